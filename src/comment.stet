@@ -1,0 +1,47 @@
+// A comment, and the draw that decides whether it's reserved for testing.
+import sha256
+import ./words
+
+// One comment in this many is reserved.
+pub const test_share = 5
+
+pub type Comment {
+  pub readonly text: Text,
+  pub readonly words: List<Text>,
+  pub readonly is_reserved: Bool,
+  // Sorting by this shuffles the comments.
+  pub readonly lot: u32,
+}
+
+// Drawing by a hash gives the same answer in every run, however the file is sorted or added to.
+fn draw(purpose: Str, text: Str) -> u32 {
+  sha256.sha256("{purpose}:{text}").be32(0) else panic("a digest has 32 bytes")
+}
+
+pub fn Comment.new(text: Str) -> Comment {
+  found = words.split(text)
+  Comment {
+    text,
+    // This goes by the words alone, so that comments which the classifier can't tell apart are on
+    // the same side. Otherwise it could be tested on what it was trained on.
+    is_reserved: draw("reserve", found.sorted().join(" ")) % test_share == 0,
+    words: found,
+    lot: draw("order", text),
+  }
+}
+
+test "about one comment in five is reserved" {
+  var reserved = 0
+  for number in 0..5000 {
+    if Comment.new("order {number} is late").is_reserved { reserved += 1 }
+  }
+
+  expect 900 <= reserved <= 1100
+}
+
+test "case, punctuation and the order of words don't change which side a comment is on" {
+  for number in 0..100 {
+    expect Comment.new("order {number} is late").is_reserved
+      == Comment.new("Is order #{number} LATE?!").is_reserved
+  }
+}

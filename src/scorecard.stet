@@ -1,0 +1,43 @@
+// Measures the classifier on the labeled comments that it was never trained on.
+import ./classifier { Classifier, Percent }
+import ./labeling { Labeling }
+
+// One test comment. `guess` is none if it was withheld.
+pub data Trial { comment: Size, label: Size, guess: Size? }
+
+pub type Scorecard { pub readonly trials: List<Trial> }
+
+pub fn measure(labeling: Labeling, classifier: Classifier, min_confidence: Percent) -> Scorecard {
+  // The trials are the reserved comments that have a label, with the label that the person gave.
+  claim every trial in result.trials {
+    trial.comment < labeling.comments.size
+      and labeling.comments[trial.comment].is_reserved
+      and labeling.replies[trial.comment] == :topic(trial.label)
+  }
+
+  claim result.trials.size == labeling.answers.count(answer => {
+    answer.reply is :topic(_) and labeling.comments[answer.comment].is_reserved
+  })
+
+  var trials = List<Trial>()
+  for answer in labeling.answers {
+    answered = labeling.comments[answer.comment]
+    if answer.reply is :topic(label) and answered.is_reserved {
+      guess = classifier.guess(answered.words, min_confidence)
+      trials.push(Trial { comment: answer.comment, label, guess: guess?.topic })
+    }
+  }
+
+  Scorecard { trials }
+}
+
+// One cell of the table of confusions.
+pub fn Scorecard.count(self, label: Size, guess: Size?) -> Int {
+  @trials.count(trial => trial.label == label and trial.guess == guess)
+}
+
+pub fn Scorecard.right(self) -> Int { @trials.count(trial => trial.guess == trial.label) }
+
+pub fn Scorecard.withheld(self) -> Int { @trials.count(trial => trial.guess is none) }
+
+pub fn Scorecard.guessed(self) -> Int { @trials.size - @withheld() }

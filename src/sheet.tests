@@ -1,0 +1,46 @@
+fn positions(sheet: Sheet) -> List<Size?> { sheet.rows.map(row => row.comment) }
+
+test "copies share a comment, and an empty line has none" {
+  sheet = from_lines("\u{feff}late\r\n\nrefund, please\n late \n")
+  expect sheet.comments == ["late", "refund, please"]
+  expect positions(sheet) == [0, none, 1, 0]
+  expect sheet.rows[3].cells == [" late "]
+}
+
+test "the comments of a CSV file are in the column called comment" {
+  sheet = from_csv("\u{feff}id,Comment\r\n1,\"late,\nvery late\"\r\n2,\r\n", none)
+  expect sheet.header == ["id", "Comment"] and sheet.comments == ["late,\nvery late"]
+  expect positions(sheet) == [0, none]
+}
+
+test "another column can be named, and a lone column needs no name" {
+  expect from_csv("comment,body\na,b\n", "Body").comments == ["b"]
+  expect from_csv("body\nb\n", none).comments == ["b"]
+  expect from_csv("id,body\n1,b\n", none) fails Problem.no_column("comment", ["id", "body"])
+  expect from_csv("body\nb\n", "text") fails Problem.no_column("text", ["body"])
+}
+
+test "the header decides the separator" {
+  expect from_csv("id;comment\n1;late, lost, broken\n", none).comments == ["late, lost, broken"]
+  expect from_csv("comment\nlate; lost\nslow; rude\n", none).comments
+    == ["late; lost", "slow; rude"]
+}
+
+test "a damaged CSV file is refused" {
+  expect from_csv("", none) fails Problem.no_header
+  expect from_csv("id,comment\n1,late\n2,late, lost\n", none) fails Problem.uneven_row(3)
+  expect from_csv("id,comment\n1,\"late\n", none) fails csv.ParseError { kind: :unclosed_quote, .. }
+}
+
+test "each row leads to its own text" (cells: List<Text>) {
+  var writer = csv.Writer.for_programs(',')
+  writer.write_row(["id", "comment"])
+  for id, cell in cells { writer.write_row(["{id}", cell]) }
+
+  sheet = from_csv(writer.take_text(), none)
+  expect sheet.rows.map(row => row.cells[1]) == cells
+  for at, row in sheet.rows {
+    expect (if row.comment is some(found) { sheet.comments[found] } else { "" })
+      == unicode.trim(cells[at])
+  }
+}

@@ -37,7 +37,7 @@ fn Sheet.of(
 // Reads a file that has a comment on each line.
 pub fn from_lines(text: Str) -> Sheet {
   var records = List<List<Text>>()
-  for line in text.trim_prefix("\u{feff}").lines() { records.push([line]) }
+  for line in text.lines() { records.push([line]) }
   Sheet.of([usual_column], records, 0, ',')
 }
 

@@ -1,0 +1,104 @@
+// Gives every row of the file a human label, a confident guess or a blank.
+import csv
+import unicode
+import ./classifier { Classifier, Guess, Percent }
+import ./labeling { Labeling }
+import ./sheet { Sheet }
+
+pub type Verdict = human(Size) | guess(Guess) | blank
+
+// Returns a verdict for each comment.
+pub fn verdicts(
+  labeling: Labeling,
+  classifier: Classifier,
+  min_confidence: Percent,
+) -> List<Verdict> {
+  claim result.size == labeling.comments.size
+
+  // A person's label is passed off as nothing else, and nothing else is passed off as one.
+  claim every at, verdict in result {
+    if labeling.replies[at] is some(:topic(topic)) {
+      verdict == :human(topic)
+    } else {
+      verdict is not :human(_)
+    }
+  }
+
+  claim every verdict in result {
+    if verdict is :guess(guess) { guess.confidence >= min_confidence }
+  }
+
+  var found = List<Verdict>()
+  for at, comment in labeling.comments {
+    if labeling.replies[at] is some(:topic(topic)) {
+      found.push(:human(topic))
+    } else if classifier.guess(comment.words, min_confidence) is some(guess) {
+      found.push(:guess(guess))
+    } else {
+      found.push(:blank)
+    }
+  }
+
+  found
+}
+
+// A row whose comment is empty is left blank.
+fn verdict_for(row: sheet.Row, verdicts: [Verdict]) -> Verdict {
+  if row.comment is some(at) { verdicts[at] } else { :blank }
+}
+
+// How many rows the export has of each kind.
+pub data Coverage { human: Int, guessed: Int, blank: Int }
+
+pub fn coverage(source: Sheet, verdicts: [Verdict]) -> Coverage {
+  Coverage {
+    human: source.rows.count(row => verdict_for(row, verdicts) is :human(_)),
+    guessed: source.rows.count(row => verdict_for(row, verdicts) is :guess(_)),
+    blank: source.rows.count(row => verdict_for(row, verdicts) is :blank),
+  }
+}
+
+// The cells that the export adds to a row.
+data Marks { topic: Text = "", source: Text = "", confidence: Text = "" }
+
+fn marks(verdict: Verdict, topics: [Text]) -> Marks {
+  claim (result.source == "guess") == (verdict is :guess(_))
+  claim (result.source == "human") == (verdict is :human(_))
+  claim if verdict is :blank { result.topic == "" }
+
+  match verdict {
+    :human(topic) => Marks { topic: topics[topic], source: "human" }
+    :guess(guess) => Marks {
+      topic: topics[guess.topic],
+      source: "guess",
+      confidence: "{guess.confidence}%",
+    }
+    :blank => Marks {}
+  }
+}
+
+// If the file has a column with one of these names, as an earlier export does, all three are
+// numbered, so that a topic can't be read beside the wrong source.
+fn added_columns(header: [Text]) -> List<Text> {
+  taken = Set.of(header.map(title => unicode.name_key(title)))
+  var names: List<Text> = ["topic", "source", "confidence"], number = 1
+  while names.any(name => taken.has(name)) {
+    number += 1
+    names = ["topic_{number}", "source_{number}", "confidence_{number}"]
+  }
+
+  names
+}
+
+pub fn to_csv(source: Sheet, verdicts: [Verdict], topics: [Text]) -> Text {
+  // Customers wrote these cells, so a spreadsheet mustn't run one as a formula.
+  var writer = csv.Writer.for_people(source.separator)
+  writer.write_row(source.header + added_columns(source.header))
+  for row in source.rows {
+    added = marks(verdict_for(row, verdicts), topics)
+    writer.write_row(row.cells + [added.topic, added.source, added.confidence])
+  }
+
+  // Excel needs this mark to read the file as UTF-8.
+  "\u{feff}{writer.take_text()}"
+}

@@ -1,0 +1,58 @@
+import ./fixtures { reserved, trainable }
+import ./labeling { Answer }
+
+const topics: List<Text> = ["shipping", "billing"]
+
+fn verdicts_at(min_confidence: Percent) -> List<Verdict> {
+  var work = Labeling.new(
+    [
+      trainable("late parcel"),
+      trainable("refund please"),
+      reserved("late late parcel parcel"),
+      trainable("late late late"),  // 8 to 1 for shipping
+      reserved("refund"),           // 2 to 1 for billing
+      trainable("hello"),
+    ],
+    2,
+  )
+  for comment, topic in [0, 1, 1] { work.record(Answer { comment, reply: :topic(topic) }) }
+  work.record(Answer { comment: 3, reply: :skipped })
+  verdicts(work, Classifier.new(work.tallies), min_confidence)
+}
+
+test "a label stands even where the classifier is sure that it's wrong" {
+  expect verdicts_at(0)[..3] == [:human(0), :human(1), :human(1)]
+}
+
+test "the rest are guesses or blanks, by the chosen confidence" {
+  sure = Verdict.guess(Guess { topic: 0, confidence: 88 })
+  expect verdicts_at(66)[3..] == [sure, :guess(Guess { topic: 1, confidence: 66 }), :blank]
+  expect verdicts_at(67)[3..] == [sure, :blank, :blank]
+  expect verdicts_at(89)[3..] == [:blank, :blank, :blank]
+}
+
+test "every row is exported in order, with its own cells and its marks" {
+  source =
+    sheet.from_csv("id,comment\n1,\"late, lost\"\n2,refund\n3,\n4,hi\n5,\"late, lost\"", none)
+  given: List<Verdict> = [:human(0), :guess(Guess { topic: 1, confidence: 93 }), :blank]
+  exported = to_csv(source, given, topics)
+  expect exported.starts_with("\u{feff}")
+  expect exported.lines() == [
+    "id,comment,topic,source,confidence",
+    `1,"late, lost",shipping,human,`,
+    "2,refund,billing,guess,93%",
+    "3,,,,",
+    "4,hi,,,",
+    `5,"late, lost",shipping,human,`,
+  ]
+  expect coverage(source, given) == Coverage { human: 2, guessed: 1, blank: 2 }
+}
+
+test "a comment can't run as a formula" {
+  expect to_csv(sheet.from_lines("=1+1"), [:blank], topics).lines()[1] == `"'=1+1","","",""`
+}
+
+test "the added columns don't take a name that the file has" {
+  expect added_columns(["comment", "Source"]) == ["topic_2", "source_2", "confidence_2"]
+  expect added_columns(["topic", "topic_2"]) == ["topic_3", "source_3", "confidence_3"]
+}

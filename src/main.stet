@@ -1,27 +1,31 @@
-// doubtful COMMENTS --topics A,B
+// doubtful COMMENTS FOLDER --topics A,B
 //
-// Asks a person for the topics of the comments that a classifier is least sure about.
+// Asks a person for the topics of the comments that a classifier is least sure about, and
+// keeps the work in FOLDER.
 import cli
 import csv
 import io
+import json
 import screen_io { ScreenIo }
 import terminal
 import extra/term_ui as ui
-import ./app { App }
+import ./app { App, Change }
 import ./project { Project, Saved }
 import ./sheet { Sheet }
 import ./topics { Topics }
 import ./view
 
-// Labels the doubtful comments in COMMENTS, which is a .csv file or has a comment on each line.
+// Labels the doubtful comments in COMMENTS, which is a .csv file or has a comment on each line. The
+// labels are kept in FOLDER, and a later run carries on from them.
 data Options {
   comments: cli.File,
-  topics: Text,   // the topics, with commas between them
+  folder: cli.File,
+  topics: Text?,  // the topics, with commas between them; needed the first time
   column: Text?,  // the column of a .csv file that has the comments, if it isn't "comment"
 }
 
 Options is cli.Cli {
-  comments as "COMMENTS", topics as "--topics LIST", column as "--column NAME"
+  comments as "COMMENTS", folder as "FOLDER", topics as "--topics LIST", column as "--column NAME"
 }
 
 // How long the program has to finish after a signal such as SIGTERM.
@@ -49,24 +53,78 @@ fn read_sheet(file: cli.File, column: Str?) -> Sheet {
   }
 }
 
-fn open_project(options: Options) -> Project {
-  source = read_sheet(options.comments, options.column)
-  if source.comments.is_empty() {
-    fail Failure { message: "{options.comments} has no comments" }
+fn labels_path(folder: Path) -> Path { "{folder}/labels.json" }
+
+// Keeps other runs out until the lock is dropped, since each would save over the other's labels.
+fn lock_folder(folder: Path) -> io.Lock {
+  {
+    io.make_folders(folder)
+    io.lock("{folder}/", 0s)
+  } catch e {
+    if e.reason is :busy { fail Failure { message: "another run is using that folder" } }
+    fail Failure { message: "can't use {e}" }
+  }
+}
+
+// Returns none if nothing has been saved yet.
+fn load(folder: Path) -> Saved? {
+  bytes = io.read(labels_path(folder)) catch e {
+    if e.reason is :missing { return none }
+    fail Failure { message: "can't read {e}" }
   }
 
-  chosen = Topics.parse(options.topics) catch e {
-    fail Failure { message: "--topics: {e.message}" }
+  json.decode_saved<Saved>(bytes) catch e {
+    fail Failure { message: "labels.json is damaged: {e}" }
+  }
+}
+
+fn save(folder: Path, current: Project) {
+  io.save(labels_path(folder), json.pretty(json.encode(current.to_saved())))
+}
+
+// The saved work, with whatever the command line changes about it.
+fn starting_point(options: Options) -> Saved {
+  earlier = load(options.folder.path())
+  list = options.topics
+    else return earlier else fail Failure { message: "the first run needs --topics" }
+
+  chosen = Topics.parse(list) catch e { fail Failure { message: "--topics: {e.message}" } }
+  if earlier is some(saved) {
+    Saved { ..saved, topics: chosen.names }
+  } else {
+    Saved { topics: chosen.names }
+  }
+}
+
+fn open_project(take source: Sheet, saved: Saved) -> Project {
+  Project.open(source, saved) catch e {
+    message: LogLine = match e {
+      project.Problem(:missing_topic(name)) =>
+        "{name} has labels, so it has to be one of the topics"
+      project.Problem(:answered_twice(text)) => "labels.json has two answers for {text}"
+      topics.Problem(problem) => "labels.json is damaged: {problem.message}"
+    }
+
+    fail Failure { message }
+  }
+}
+
+// A change is shown only once it's on the disk, so there's never anything left to save at the end.
+fn apply(edit app: App, change: Change, folder: Path) {
+  next = app.after(change) else return
+  save(folder, next.project) catch e {
+    app.notice = :warning("That key was ignored, since it couldn't be saved: {e}")
+    return
   }
 
-  Project.open(source, Saved { topics: chosen.names }) catch _ { panic("nothing is saved yet") }
+  app = next
 }
 
 // Takes over the terminal, runs the view until it ends, and then puts the terminal back.
-fn run_on_screen(edit app: App) -> ui.Ending {
+fn run_on_screen(edit app: App, folder: Path) -> ui.Ending {
   (ending, received) = terminal.full_screen(time_to_stop, screen => with ScreenIo = screen.io() {
     ui.run(edit app, (edit draft, edit provider) => with ui.View = edit provider {
-      if view.show(draft) is some(change) and draft.after(change) is some(next) { draft = next }
+      if view.show(draft) is some(change) { apply(edit draft, change, folder) }
     })
   }) catch e {
     fail Failure { message: "can't use the terminal: {e}" }
@@ -78,8 +136,16 @@ fn run_on_screen(edit app: App) -> ui.Ending {
 }
 
 fn run(options: Options) -> ui.Ending {
-  var app = App.new(open_project(options))
-  run_on_screen(edit app)
+  source = read_sheet(options.comments, options.column)
+  if source.comments.is_empty() {
+    fail Failure { message: "{options.comments} has no comments" }
+  }
+
+  folder = options.folder.path()
+  _lock = lock_folder(folder)
+  var app = App.new(open_project(source, starting_point(options)))
+  save(folder, app.project) catch e { fail Failure { message: "can't save {e}" } }
+  run_on_screen(edit app, folder)
 }
 
 fn main() -> u8 {

@@ -1,6 +1,8 @@
 // These tests run the real main on a simulated machine, with a terminal.
 import extra/tui
-import server/scenarios { HostProcess, becomes_true, start_command }
+import server/scenarios {
+  HostProcess, becomes_true, main_host, read_file, start_command, write_file,
+}
 
 const comments_csv = """
   id,comment
@@ -12,7 +14,7 @@ const comments_csv = """
   6,
   """
 
-const first_run = "in.csv --topics shipping,billing"
+const first_run = "in.csv work --topics shipping,billing"
 
 fn with_comments(scene: fn()) {
   scenarios.run(main, autostart: false, files: [("in.csv", comments_csv)], scene)
@@ -48,6 +50,11 @@ fn refusal(arguments: Str) -> Text {
   process.stderr().trim()
 }
 
+fn saved_topics() -> List<Text?> {
+  text = read_file("work/labels.json") else return []
+  json.decode_saved<Saved>(text).answers.map(answer => answer.topic)
+}
+
 test "it asks about each different comment once, and q quits" with scenarios {
   with_comments(() => {
     process = launch(first_run)
@@ -76,8 +83,8 @@ test "the terminal is put back after SIGTERM" with scenarios {
 
 test "a comment can't send commands to the terminal" with scenarios {
   with_comments(() => {
-    scenarios.write_file("in.txt", "hello \x1b]0;title\x07 there")
-    process = launch("in.txt --topics a,b", "hello")
+    write_file("in.txt", "hello \x1b]0;title\x07 there")
+    process = launch("in.txt work --topics a,b", "hello")
     press(process, "1", "Saved a: hello")
     expect not process.terminal_output().contains("\x1b]0;")
   })
@@ -85,14 +92,95 @@ test "a comment can't send commands to the terminal" with scenarios {
 
 test "it says what's wrong with its input" with scenarios {
   with_comments(() => {
-    scenarios.write_file("empty.txt", "\n \n")
+    write_file("empty.txt", "\n \n")
     expect refusal(first_run).contains("can't use the terminal")
-    expect refusal("none.csv --topics a,b")
+    expect refusal("none.csv work --topics a,b")
       == `doubtful: can't read "none.csv": no such file or folder`
-    expect refusal("empty.txt --topics a,b") == `doubtful: empty.txt has no comments`
-    expect refusal("in.csv --topics a")
+    expect refusal("empty.txt work --topics a,b") == `doubtful: empty.txt has no comments`
+    expect refusal("in.csv work --topics a")
       == "doubtful: --topics: there have to be at least two topics"
     expect refusal("{first_run} --column body")
       == `doubtful: in.csv: no column is called body. Give --column one of "id, comment"`
+  })
+}
+
+test "a killed run has lost nothing, and the next can undo its labels" with scenarios {
+  with_comments(() => {
+    first = launch(first_run)
+    press(first, "2 1", "Question 4")
+    first.signal(:kill)
+    _ = first.wait_for_exit(5s)
+    expect saved_topics() == ["billing", none, "shipping"]
+
+    second = launch("in.csv work", "Question 4")
+    press(second, "uu", "Undid skip")
+    quit(second)
+    expect saved_topics() == ["billing"]
+  })
+}
+
+test "whatever fails, a label that the screen has accepted is kept" with scenarios {
+  with_comments(() => {
+    process = launch(first_run)
+    press(process, "1", "Question 2")
+    simulate(() => {
+      process.type_text("2q")
+      _ = process.wait_for_exit(1m)
+    })
+
+    kept = saved_topics()
+    expect kept == ["shipping", "billing"]
+      or (kept == ["shipping"] and not process.terminal_output().contains("Saved billing"))
+    quit(launch("in.csv work", "Question {kept.size + 1}"))
+  })
+}
+
+test "a label that can't be saved is refused, and can be given again" with scenarios {
+  with_comments(() => {
+    process = launch(first_run)
+    main_host().edit_disk(disk => disk.free_bytes = 0)
+    press(process, "1", "couldn't be saved")
+    expect screen(process).contains("Question 1")
+
+    main_host().edit_disk(disk => disk.free_bytes = 1 << 20)
+    press(process, "2", "Question 2")
+    expect saved_topics() == ["billing"]
+  })
+}
+
+test "of two runs that start together, one gets the folder and the other is refused"
+    with scenarios {
+  with_comments(() => {
+    runs = List.filled_by(2, _ => start_command(first_run, has_terminal: true))
+    expect becomes_true(5s, () => runs.any(each => each.exit_code() == 1))
+    (loser, winner) = if runs[0].exit_code() == 1 { (runs[0], runs[1]) } else { (runs[1], runs[0]) }
+    expect screen(loser).contains("another run is using that folder")
+    press(winner, "", "Question 1")
+    press(winner, "1", "Question 2")
+    expect saved_topics() == ["shipping"]
+  })
+}
+
+test "a later run can add a topic, but not drop one that has labels" with scenarios {
+  with_comments(() => {
+    expect refusal("in.csv work") == "doubtful: the first run needs --topics"
+    process = launch(first_run)
+    press(process, "2", "Question 2")
+    quit(process)
+
+    expect refusal("in.csv work --topics shipping,app")
+      == `doubtful: "billing" has labels, so it has to be one of the topics`
+    quit(launch("in.csv work --topics billing,app", "2 app"))
+    quit(launch("in.csv work", "2 app"))
+    expect saved_topics() == ["billing"]
+  })
+}
+
+test "a damaged labels file is left alone" with scenarios {
+  with_comments(() => {
+    quit(launch(first_run))
+    write_file("work/labels.json", "shopping list")
+    expect refusal(first_run).starts_with("doubtful: labels.json is damaged")
+    expect read_file("work/labels.json") == "shopping list"
   })
 }

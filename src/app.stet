@@ -1,10 +1,13 @@
 // What the person can do, and everything that the screen shows. There are no ports here.
-import ./classifier { Classifier, Guess }
+import ./classifier { Classifier, Guess, Percent }
 import ./labeling { Answer, Reply }
 import ./project { Project }
 import ./queue
+import ./scorecard { Scorecard }
 
-pub type Change = answer(Reply) | undo
+const confidence_steps: [Percent] = [0, 50, 60, 70, 80, 85, 90, 95, 98, 99, 100]
+
+pub type Change = answer(Reply) | undo | raise_confidence | lower_confidence
 
 // The line that says what has just happened.
 pub type Notice = info(Text) | warning(Text)
@@ -17,7 +20,9 @@ pub type App {
   pub readonly project: Project,
   // None when every comment has been answered.
   pub readonly question: Question?,
+  pub readonly scorecard: Scorecard,
   pub notice: Notice,
+  pub is_table_open: Bool = false,
 }
 
 fn ask(project: Project, classifier: Classifier, comment: Size) -> Question {
@@ -34,7 +39,12 @@ fn ask(project: Project, classifier: Classifier, comment: Size) -> Question {
 fn App.of(take project: Project, comment: Size?, take notice: Text) -> App {
   classifier = Classifier.new(project.labeling.tallies)
   next = comment else queue.next_question(project.labeling, classifier)
-  App { question: next.map(at => ask(project, classifier, at)), project, notice: :info(notice) }
+  App {
+    question: next.map(at => ask(project, classifier, at)),
+    scorecard: scorecard.measure(project.labeling, classifier, project.min_confidence),
+    project,
+    notice: :info(notice),
+  }
 }
 
 pub fn App.new(take project: Project) -> App {
@@ -56,7 +66,12 @@ fn describe(project: Project, answer: Answer) -> Text {
   }
 }
 
-// Returns the app as it is after a change, or none if there's nothing to answer or undo.
+fn App.with_confidence(self, min_confidence: Percent) -> App {
+  next = App.of(Project { ..@project, min_confidence }, @question?.comment, "")
+  App { ..next, is_table_open: @is_table_open }
+}
+
+// Returns the app as it is after a change, or none if the change has nothing to act on.
 pub fn App.after(self, change: Change) -> App? {
   var project = copy @project
   match change {
@@ -69,5 +84,9 @@ pub fn App.after(self, change: Change) -> App? {
       undone = try project.labeling.undo()
       App.of(project, undone.comment, "Undid {describe(project, undone)}")
     }
+    :raise_confidence =>
+      @with_confidence(try confidence_steps.first_where(step => step > project.min_confidence))
+    :lower_confidence =>
+      @with_confidence(try confidence_steps.last_where(step => step < project.min_confidence))
   }
 }

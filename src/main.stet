@@ -124,7 +124,7 @@ fn apply(edit app: App, change: Change, folder: Path) {
 fn run_on_screen(edit app: App, folder: Path) -> ui.Ending {
   (ending, received) = terminal.full_screen(time_to_stop, screen => with ScreenIo = screen.io() {
     ui.run(edit app, (edit draft, edit provider) => with ui.View = edit provider {
-      if view.show(draft) is some(change) { apply(edit draft, change, folder) }
+      if view.show(edit draft) is some(change) { apply(edit draft, change, folder) }
     })
   }) catch e {
     fail Failure { message: "can't use the terminal: {e}" }

@@ -107,13 +107,14 @@ test "it says what's wrong with its input" with scenarios {
 test "a killed run has lost nothing, and the next can undo its labels" with scenarios {
   with_comments(() => {
     first = launch(first_run)
-    press(first, "2 1", "Question 4")
+    press(first, "2+ 1", "Question 4")
     first.signal(:kill)
     _ = first.wait_for_exit(5s)
     expect saved_topics() == ["billing", none, "shipping"]
 
     second = launch("in.csv work", "Question 4")
     press(second, "uu", "Undid skip")
+    expect screen(second).contains("at 95% confidence")
     quit(second)
     expect saved_topics() == ["billing"]
   })

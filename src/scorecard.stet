@@ -41,3 +41,20 @@ pub fn Scorecard.right(self) -> Int { @trials.count(trial => trial.guess == tria
 pub fn Scorecard.withheld(self) -> Int { @trials.count(trial => trial.guess is none) }
 
 pub fn Scorecard.guessed(self) -> Int { @trials.size - @withheld() }
+
+// `count` comments with this label were guessed to be another topic.
+pub data MixUp { label: Size, guess: Size, count: Int }
+
+// The commonest comes first.
+pub fn Scorecard.mix_ups(self) -> List<MixUp> {
+  var counts = Map<(Size, Size), Int>()
+  for trial in @trials {
+    if trial.guess is some(guess) and guess != trial.label {
+      counts.increment((trial.label, guess))
+    }
+  }
+
+  counts
+    .map((pair, count) => MixUp { label: pair.0, guess: pair.1, count })
+    .sorted_by(mix_up => (-mix_up.count, mix_up.label, mix_up.guess))
+}

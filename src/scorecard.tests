@@ -38,3 +38,10 @@ test "a withheld guess is neither right nor wrong" {
   expect card.count(billing, shipping) == 0 and card.count(billing, none) == 2
   expect (card.right(), card.guessed(), card.withheld()) == (1, 1, 2)
 }
+
+test "mix-ups are the wrong guesses, the commonest first" {
+  outcomes: List<(Size, Size?)> = [(0, 1), (2, 0), (1, 1), (2, 0), (1, none)]
+  card = Scorecard { trials: outcomes.map(((label, guess)) => Trial { comment: 0, label, guess }) }
+  expect card.mix_ups()
+    == [MixUp { label: 2, guess: 0, count: 2 }, MixUp { label: 0, guess: 1, count: 1 }]
+}

@@ -7,19 +7,32 @@ import ./topics
 
 const faint = Style { dim: true }
 const key_style = Style { color: :cyan, bold: true }
+const min_name_columns = 5
 const max_name_columns = 20
 
 // Draws the screen, and returns the change that a key has asked for, if any.
-pub fn show(app: App) -> Change? {
-  var change: Change? = none
+pub fn show(edit app: App) -> Change? {
   ui.with_size((columns, _) => {
-    if app.question is some(question) { question_panel(app, question) } else { finished_panel() }
-    topics_panel(app, columns)
+    if app.is_table_open {
+      table_panel(app)
+    } else {
+      if app.question is some(question) { question_panel(app, question) } else { finished_panel() }
+      topics_panel(app, columns)
+    }
+
+    ui.text(score_line(app))
     notice_line(app)
     ui.key_help()
   })
 
-  if app.question is not none {
+  handle_keys(edit app)
+}
+
+fn handle_keys(edit app: App) -> Change? {
+  var change: Change? = none
+
+  // Nobody should label a comment that they can't see.
+  if app.question is not none and not app.is_table_open {
     for topic in 0..app.project.topics.names.size {
       if ui.is_pressed(:char(topics.key(topic))) { change = :answer(:topic(topic)) }
     }
@@ -28,6 +41,16 @@ pub fn show(app: App) -> Change? {
   }
 
   if ui.is_pressed(:char('u'), help: "undo") { change = :undo }
+  if ui.is_pressed(:char('t'), help: if app.is_table_open { "back" } else { "table" }) {
+    app.is_table_open = not app.is_table_open
+  }
+
+  if ui.is_pressed(:escape) { app.is_table_open = false }
+  if ui.is_pressed(:char('+'), help: "stricter") or ui.is_pressed(:char('=')) {
+    change = :raise_confidence
+  }
+
+  if ui.is_pressed(:char('-'), help: "looser") { change = :lower_confidence }
   if ui.is_pressed(:char('q'), help: "quit") { ui.quit() }
   change
 }
@@ -58,7 +81,8 @@ fn finished_panel() {
 }
 
 fn name_columns(names: [Text]) -> Int {
-  min(names.map(name => unicode.display_width(name)).max() else 0, max_name_columns)
+  widest = names.map(name => unicode.display_width(name)).max() else 0
+  widest.clamp(min_name_columns, max_name_columns)
 }
 
 // Lists each topic's key and name, and how many comments have trained it.
@@ -78,6 +102,67 @@ fn topics_panel(app: App, columns: Size) {
       ui.styled_text(row.flat_map(entry => copy entry[..]), wraps: false)
     }
   })
+}
+
+// The rows are the person's labels and the columns are the guesses, so mistakes are off the
+// diagonal.
+fn table_panel(app: App) {
+  names = app.project.topics.names
+  name_width = name_columns(names)
+
+  // No count is larger than the number of trials.
+  cell_width = "{app.scorecard.trials.size}".size + 2
+
+  var header: List<Run> = [Run { text: "guess:".pad_start(name_width + 2), style: faint }]
+  for topic in 0..names.size {
+    header.push(Run { text: "{topics.key(topic)}".pad_start(cell_width), style: key_style })
+  }
+
+  header.push(Run { text: "  withheld", style: faint })
+  ui.panel("Test comments, by your label and its guess", height: :fill, padding: (1, 0), () => {
+    ui.styled_text(header, wraps: false)
+    ui.scroll("table", () => {
+      for label in 0..names.size {
+        ui.styled_text(table_row(app, label, name_width, cell_width), wraps: false)
+      }
+
+      ui.label("")
+      for mix_up in app.scorecard.mix_ups() {
+        times = mix_up.count.with_noun("time", "times")
+        ui.label("{names[mix_up.label]} was guessed as {names[mix_up.guess]} {times}")
+      }
+    })
+  })
+}
+
+fn table_row(app: App, label: Size, name_width: Int, cell_width: Int) -> List<Run> {
+  names = app.project.topics.names
+  var runs: List<Run> = [
+    Run { text: "{topics.key(label)} ", style: key_style },
+    Run { text: unicode.fit(names[label], name_width) },
+  ]
+  for guess in 0..names.size {
+    color: tui.Color = if guess == label { :green } else { :red }
+    runs.push(cell(app.scorecard.count(label, guess), cell_width, color))
+  }
+
+  runs.push(cell(app.scorecard.count(label, none), "  withheld".size, :usual))
+  runs
+}
+
+fn cell(count: Int, width: Int, color: tui.Color) -> Run {
+  if count == 0 { return Run { text: ".".pad_start(width), style: faint } }
+  Run { text: "{count}".pad_start(width), style: Style { color } }
+}
+
+fn score_line(app: App) -> Text {
+  card = app.scorecard
+  start = "Test at {app.project.min_confidence}% confidence:"
+  if card.trials.is_empty() { return "{start} no test comment has a label yet" }
+  if card.guessed() == 0 { return "{start} no guesses, {card.withheld()} withheld" }
+
+  share = card.right() * 100 / card.guessed()
+  "{start} {card.right()} of {card.guessed()} right ({share}%), {card.withheld()} withheld"
 }
 
 fn notice_line(app: App) {

@@ -23,7 +23,7 @@ fn trained_app(last: Str, min_confidence: classifier.Percent) -> App {
 
 fn render(edit session: ui.Session, edit app: App) -> Text {
   frame = session.render((edit provider) => with ui.View = edit provider {
-    if show(app) is some(change) and app.after(change) is some(next) { app = next }
+    if show(edit app) is some(change) and app.after(change) is some(next) { app = next }
   })
 
   frame.text()
@@ -80,6 +80,33 @@ test "a test comment says so, and shows no guess" {
 test "the last answer ends the questions, and can be undone" {
   expect screen_of(orders(2), "1 1").contains("Every comment has been labeled or skipped.")
   expect screen_of(orders(2), "1 1u").contains("Undid skip: ")
+}
+
+test "+ and - choose the confidence, and leave the question where it is" {
+  var app = trained_app(trainable("late late late").text, 88)
+  expect press(edit app, "+").contains("No guess reaches 90%")
+  expect press(edit app, "-").contains("Guess: shipping (88%)") and app.project.min_confidence == 85
+  expect press(edit app, "+".repeat(20)).contains("Test at 100%")
+  expect press(edit app, "-".repeat(20)).contains("Test at 0%")
+}
+
+test "the table shows which topic was taken for which" {
+  // The person says billing, where the classifier would say shipping.
+  var app = trained_app(reserved("late late late").text, 85)
+  screen = press(edit app, "2t")
+  expect screen.contains("    guess:  1  2  withheld")
+  expect screen.contains("1 shipping  .  .         .")
+  expect screen.contains("2 billing   1  .         .")
+  expect screen.contains("billing was guessed as shipping 1 time")
+  expect screen.contains("Test at 85% confidence: 0 of 1 right (0%), 0 withheld")
+
+  stricter = press(edit app, "+")
+  expect stricter.contains("2 billing   .  .         1") and not stricter.contains("was guessed")
+  expect stricter.contains("Test at 90% confidence: no guesses, 1 withheld")
+}
+
+test "the table hides the comment, so it takes no answers" {
+  expect screen_of(orders(9), "t1 2t").contains("Question 1:")
 }
 
 test "a long comment scrolls" {

@@ -1,5 +1,6 @@
 // What the person can do, and everything that the screen shows. There are no ports here.
 import ./classifier { Classifier, Guess, Percent }
+import ./export { Coverage, Verdict }
 import ./labeling { Answer, Reply }
 import ./project { Project }
 import ./queue
@@ -21,6 +22,8 @@ pub type App {
   // None when every comment has been answered.
   pub readonly question: Question?,
   pub readonly scorecard: Scorecard,
+  verdicts: Frozen<List<Verdict>>,
+  pub readonly coverage: Coverage,
   pub notice: Notice,
   pub is_table_open: Bool = false,
 }
@@ -39,9 +42,12 @@ fn ask(project: Project, classifier: Classifier, comment: Size) -> Question {
 fn App.of(take project: Project, comment: Size?, take notice: Text) -> App {
   classifier = Classifier.new(project.labeling.tallies)
   next = comment else queue.next_question(project.labeling, classifier)
+  verdicts = export.verdicts(project.labeling, classifier, project.min_confidence)
   App {
     question: next.map(at => ask(project, classifier, at)),
     scorecard: scorecard.measure(project.labeling, classifier, project.min_confidence),
+    coverage: export.coverage(project.sheet.value, verdicts),
+    verdicts: Frozen.of(verdicts),
     project,
     notice: :info(notice),
   }
@@ -89,4 +95,8 @@ pub fn App.after(self, change: Change) -> App? {
     :lower_confidence =>
       @with_confidence(try confidence_steps.last_where(step => step < project.min_confidence))
   }
+}
+
+pub fn App.to_csv(self) -> Text {
+  export.to_csv(@project.sheet.value, @verdicts.value, @project.topics.names)
 }

@@ -54,6 +54,7 @@ fn read_sheet(file: cli.File, column: Str?) -> Sheet {
 }
 
 fn labels_path(folder: Path) -> Path { "{folder}/labels.json" }
+fn export_path(folder: Path) -> Path { "{folder}/export.csv" }
 
 // Keeps other runs out until the lock is dropped, since each would save over the other's labels.
 fn lock_folder(folder: Path) -> io.Lock {
@@ -120,11 +121,24 @@ fn apply(edit app: App, change: Change, folder: Path) {
   app = next
 }
 
+fn write_export(edit app: App, folder: Path) {
+  io.save(export_path(folder), app.to_csv()) catch e {
+    app.notice = :warning("Couldn't export: {e}")
+    return
+  }
+
+  app.notice = :info("Exported to {export_path(folder).display()}")
+}
+
 // Takes over the terminal, runs the view until it ends, and then puts the terminal back.
 fn run_on_screen(edit app: App, folder: Path) -> ui.Ending {
   (ending, received) = terminal.full_screen(time_to_stop, screen => with ScreenIo = screen.io() {
     ui.run(edit app, (edit draft, edit provider) => with ui.View = edit provider {
-      if view.show(edit draft) is some(change) { apply(edit draft, change, folder) }
+      match view.show(edit draft) {
+        some(:change(change)) => apply(edit draft, change, folder)
+        some(:export) => write_export(edit draft, folder)
+        none => {}
+      }
     })
   }) catch e {
     fail Failure { message: "can't use the terminal: {e}" }
@@ -143,6 +157,14 @@ fn run(options: Options) -> ui.Ending {
 
   folder = options.folder.path()
   _lock = lock_folder(folder)
+  is_export = io.is_same_file(options.comments.path(), export_path(folder)) catch e {
+    fail Failure { message: "can't use {e}" }
+  }
+
+  if is_export {
+    fail Failure { message: "the export would replace {options.comments}" }
+  }
+
   var app = App.new(open_project(source, starting_point(options)))
   save(folder, app.project) catch e { fail Failure { message: "can't save {e}" } }
   run_on_screen(edit app, folder)

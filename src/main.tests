@@ -1,5 +1,6 @@
 // These tests run the real main on a simulated machine, with a terminal.
 import extra/tui
+import ./project { SavedAnswer }
 import server/scenarios {
   HostProcess, becomes_true, main_host, read_file, start_command, write_file,
 }
@@ -183,5 +184,46 @@ test "a damaged labels file is left alone" with scenarios {
     write_file("work/labels.json", "shopping list")
     expect refusal(first_run).starts_with("doubtful: labels.json is damaged")
     expect read_file("work/labels.json") == "shopping list"
+  })
+}
+
+test "e exports every row, with the guesses that reach the chosen confidence" with scenarios {
+  with_comments(() => {
+    quit(launch(first_run))
+    late = SavedAnswer { comment: "My parcel is late", topic: "shipping" }
+    charged = SavedAnswer { comment: "I was charged twice", topic: "billing" }
+    saved = Saved { topics: ["shipping", "billing"], min_confidence: 80, answers: [late, charged] }
+    write_file("work/labels.json", json.encode(saved))
+    write_file("in.csv", "{comments_csv}\n7,Parcel is late\n8,Charged")
+
+    process = launch("in.csv work")
+    press(process, "e", "Exported to work/export.csv")
+    expect (read_file("work/export.csv") else "").lines() == [
+      "id,comment,topic,source,confidence",
+      "1,My parcel is late,shipping,human,",
+      "2,I was charged twice,billing,human,",
+      "3,The box arrived crushed,,,",
+      "4,Please refund the fee,,,",
+      "5,My parcel is late,shipping,human,",
+      "6,,,,",
+      "7,Parcel is late,shipping,guess,88%",
+      "8,Charged,,,",
+    ]
+  })
+}
+
+test "an export that fails says so" with scenarios {
+  with_comments(() => {
+    process = launch(first_run)
+    main_host().edit_disk(disk => disk.free_bytes = 0)
+    press(process, "e", "Couldn't export")
+  })
+}
+
+test "the export can't replace the comments" with scenarios {
+  with_comments(() => {
+    quit(launch(first_run))
+    write_file("work/export.csv", comments_csv)
+    expect refusal("work/export.csv work") == "doubtful: the export would replace work/export.csv"
   })
 }

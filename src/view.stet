@@ -10,8 +10,11 @@ const key_style = Style { color: :cyan, bold: true }
 const min_name_columns = 5
 const max_name_columns = 20
 
-// Draws the screen, and returns the change that a key has asked for, if any.
-pub fn show(edit app: App) -> Change? {
+// What a key can ask for that needs the disk.
+pub type Request = change(Change) | export
+
+// Draws the screen, and returns what a key has asked for, if anything.
+pub fn show(edit app: App) -> Request? {
   ui.with_size((columns, _) => {
     if app.is_table_open {
       table_panel(app)
@@ -21,6 +24,7 @@ pub fn show(edit app: App) -> Change? {
     }
 
     ui.text(score_line(app))
+    ui.text(coverage_line(app))
     notice_line(app)
     ui.key_help()
   })
@@ -28,31 +32,32 @@ pub fn show(edit app: App) -> Change? {
   handle_keys(edit app)
 }
 
-fn handle_keys(edit app: App) -> Change? {
-  var change: Change? = none
+fn handle_keys(edit app: App) -> Request? {
+  var request: Request? = none
 
   // Nobody should label a comment that they can't see.
   if app.question is not none and not app.is_table_open {
     for topic in 0..app.project.topics.names.size {
-      if ui.is_pressed(:char(topics.key(topic))) { change = :answer(:topic(topic)) }
+      if ui.is_pressed(:char(topics.key(topic))) { request = :change(:answer(:topic(topic))) }
     }
 
-    if ui.is_pressed(:char(' '), help: "skip") { change = :answer(:skipped) }
+    if ui.is_pressed(:char(' '), help: "skip") { request = :change(:answer(:skipped)) }
   }
 
-  if ui.is_pressed(:char('u'), help: "undo") { change = :undo }
+  if ui.is_pressed(:char('u'), help: "undo") { request = :change(:undo) }
   if ui.is_pressed(:char('t'), help: if app.is_table_open { "back" } else { "table" }) {
     app.is_table_open = not app.is_table_open
   }
 
   if ui.is_pressed(:escape) { app.is_table_open = false }
   if ui.is_pressed(:char('+'), help: "stricter") or ui.is_pressed(:char('=')) {
-    change = :raise_confidence
+    request = :change(:raise_confidence)
   }
 
-  if ui.is_pressed(:char('-'), help: "looser") { change = :lower_confidence }
+  if ui.is_pressed(:char('-'), help: "looser") { request = :change(:lower_confidence) }
+  if ui.is_pressed(:char('e'), help: "export") { request = :export }
   if ui.is_pressed(:char('q'), help: "quit") { ui.quit() }
-  change
+  request
 }
 
 fn question_panel(app: App, question: Question) {
@@ -163,6 +168,12 @@ fn score_line(app: App) -> Text {
 
   share = card.right() * 100 / card.guessed()
   "{start} {card.right()} of {card.guessed()} right ({share}%), {card.withheld()} withheld"
+}
+
+fn coverage_line(app: App) -> Text {
+  rows = app.coverage
+  "Rows to export: {rows.human.with_commas()} human, {rows.guessed.with_commas()} guessed, "
+    + "{rows.blank.with_commas()} blank"
 }
 
 fn notice_line(app: App) {

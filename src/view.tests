@@ -23,7 +23,7 @@ fn trained_app(last: Str, min_confidence: classifier.Percent) -> App {
 
 fn render(edit session: ui.Session, edit app: App) -> Text {
   frame = session.render((edit provider) => with ui.View = edit provider {
-    if show(edit app) is some(change) and app.after(change) is some(next) { app = next }
+    if show(edit app) is some(:change(change)) and app.after(change) is some(next) { app = next }
   })
 
   frame.text()
@@ -103,6 +103,13 @@ test "the table shows which topic was taken for which" {
   stricter = press(edit app, "+")
   expect stricter.contains("2 billing   .  .         1") and not stricter.contains("was guessed")
   expect stricter.contains("Test at 90% confidence: no guesses, 1 withheld")
+}
+
+test "the screen says what the export would hold" {
+  var app = trained_app(trainable("late late late").text, 85)
+  expect press(edit app, "").contains("Rows to export: 2 human, 1 guessed, 0 blank")
+  expect press(edit app, "+").contains("Rows to export: 2 human, 0 guessed, 1 blank")
+  expect press(edit app, "2").contains("Rows to export: 3 human, 0 guessed, 0 blank")
 }
 
 test "the table hides the comment, so it takes no answers" {

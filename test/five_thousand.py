@@ -1,0 +1,138 @@
+#!/usr/bin/env python3
+"""Labels 300 of 5,000 comments in the built program, as the spec's support team would.
+
+A naive Bayes of this script's own, in exact fractions, checks the questions and the export. It
+trains only on the comments that the screen didn't call reserved.
+"""
+import csv
+import hashlib
+import random
+import re
+import time
+from collections import Counter
+from fractions import Fraction
+
+from driver import Program
+
+COMMENTS, LABELS, CONFIDENCE = 5000, 300, 90
+TOPICS = {
+    "billing": "charged refund invoice card fee price twice payment receipt overcharged",
+    "shipping": "parcel late courier tracking delivery lost box arrived address depot",
+    "account": "password login locked email reset profile code username verify settings",
+    "product": "broken size color quality stitching faulty smaller material scratched fit",
+}
+FILLER = "my the is was and i it please help again why still order not very today".split()
+NAMES = list(TOPICS)
+rng = random.Random(1)
+
+
+def make_comment(number):
+    topic = rng.choice(NAMES)
+    words = rng.choices(TOPICS[topic].split(), k=rng.randint(1, 4))
+    words += rng.choices(TOPICS[rng.choice(NAMES)].split(), k=rng.randint(0, 2))
+    words += rng.choices(FILLER, k=rng.randint(3, 20))
+    rng.shuffle(words)
+    return topic, [f"ticket{number}"] + words
+
+
+truth, words_of = zip(*map(make_comment, range(COMMENTS)))
+with open("comments.csv", "w", newline="") as file:
+    rows = [(number, " ".join(words)) for number, words in enumerate(words_of)]
+    csv.writer(file).writerows([("id", "comment")] + rows)
+
+
+def make_classifier(numbers):
+    """Returns a function that gives a comment's likeliest topic and its probability."""
+    examples = Counter(truth[number] for number in numbers)
+    counts = {topic: Counter() for topic in NAMES}
+    for number in numbers:
+        counts[truth[number]].update(words_of[number])
+    known = set().union(*counts.values())
+    totals = {topic: sum(counts[topic].values()) + len(known) for topic in NAMES}
+
+    def classify(number):
+        words = [word for word in words_of[number] if word in known]
+        joint = {}
+        for topic in NAMES:
+            product = examples[topic] + 1
+            for word in words:
+                product *= counts[topic][word] + 1
+            joint[topic] = Fraction(product, totals[topic] ** len(words))
+        best = max(joint, key=joint.get)
+        return best, joint[best] / sum(joint.values())
+
+    return classify
+
+
+def is_drawn(number):
+    """Saved work relies on this draw never changing, so it's spelled out here."""
+    digest = hashlib.sha256(("reserve:" + " ".join(sorted(words_of[number]))).encode()).digest()
+    return int.from_bytes(digest[:4], "big") % 5 == 0
+
+
+def question(screen):
+    return int(re.search(r"ticket(\d+)", screen)[1]), "reserved for testing" in screen
+
+
+def export(program):
+    program.press("e", "Exported")
+    with open("work/export.csv", encoding="utf-8-sig", newline="") as file:
+        return list(csv.DictReader(file))
+
+
+def settle(program, keys, expected):
+    """Waits for the whole of the next question. Flipping to the table and back draws it again."""
+    program.press(keys, expected)
+    program.press("t", "by your label")
+    return program.press("t", "t table")
+
+
+program = Program("comments.csv", "work", "--topics", ",".join(NAMES))
+screen = settle(program, "", "Question 1:")
+trained, tested = [], []
+start = time.monotonic()
+for turn in range(1, LABELS + 1):
+    number, is_reserved = question(screen)
+    assert is_reserved == is_drawn(number) == (turn % 5 == 0)
+    (tested if is_reserved else trained).append(number)
+    screen = settle(program, str(NAMES.index(truth[number]) + 1), f"Question {turn + 1}:")
+print(f"{(time.monotonic() - start) / LABELS * 1000:.0f} ms for each label")
+assert len(set(trained + tested)) == LABELS
+
+classify = make_classifier(trained)
+exported = export(program)
+assert [(int(row["id"]), row["comment"]) for row in exported] == rows
+certainties = []
+for number, row in enumerate(exported):
+    topic, probability = classify(number)
+    if number in trained or number in tested:
+        expected = (truth[number], "human", "")
+    else:
+        if not is_drawn(number):
+            certainties.append(probability)
+        percent = int(probability * 100)
+        expected = (topic, "guess", f"{percent}%") if percent >= CONFIDENCE else ("", "", "")
+    assert (row["topic"], row["source"], row["confidence"]) == expected, (row, expected)
+
+# The next question is the least certain of those that could train.
+assert classify(question(screen)[0])[1] == min(certainties)
+
+guessed = [number for number in tested if classify(number)[1] * 100 >= CONFIDENCE]
+right = sum(classify(number)[0] == truth[number] for number in guessed)
+assert f"{right} of {len(guessed)} right" in screen, screen
+assert f"{len(tested) - len(guessed)} withheld" in screen, screen
+
+# A few hundred labels are worth the trouble: each buys several guesses, and few of those are wrong.
+guesses = [row["topic"] == truth[int(row["id"])] for row in exported if row["source"] == "guess"]
+print(f"{sum(guesses)} of {len(guesses)} guesses are right")
+assert len(guesses) > 5 * LABELS and sum(guesses) > 0.9 * len(guesses)
+
+# Twenty wrong labels, a restart and twenty undos leave the same question and the same export.
+program.press("1" * 20, f"Question {LABELS + 21}:")
+assert export(program) != exported
+program.quit()
+program = Program("comments.csv", "work")
+program.press("", f"Question {LABELS + 21}:")
+assert question(settle(program, "u" * 20, f"Question {LABELS + 1}:")) == question(screen)
+assert export(program) == exported
+program.quit()

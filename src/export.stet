@@ -28,6 +28,13 @@ pub fn verdicts(
     if verdict is :guess(guess) { guess.confidence >= min_confidence }
   }
 
+  // Nothing is left blank that the classifier would guess.
+  claim every at, verdict in result {
+    if verdict is :blank {
+      classifier.guess(labeling.comments[at].words, min_confidence) is none
+    }
+  }
+
   var found = List<Verdict>()
   for at, comment in labeling.comments {
     if labeling.replies[at] is some(:topic(topic)) {

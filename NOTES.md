@@ -12,3 +12,19 @@
 5. A guess below the chosen confidence is withheld, on the screen and in the export.
 6. The export has every row once, in order, with a human label, a confident guess or a blank.
 7. A label that the screen has accepted is never lost.
+
+## Other rules
+- A word is a run of letters and digits, in any case and without apostrophes. So text that has no spaces, such as Chinese, is learned poorly.
+- A hash of a comment's words decides whether it's reserved, so that's the same in every run and every folder. Comments with the same words, in any order, are on the same side.
+- A test question shows no guess, so as not to sway the label.
+- The least certain comment is the one whose likeliest topic has the lowest probability. One with no known word is the least certain of all, but one with no words at all is asked about last.
+- When either the test comments or the others run out, the rest are asked about in every turn.
+- There's no guess, even at 0%, until two topics have examples, for a comment with no known word, or for a topic with no example.
+- Confidence is rounded down and is at most 99%, so choosing 100% withholds every guess. The choice is saved.
+- There are 2 to 32 topics, since each needs a key. A topic that has labels can't be dropped or renamed by `--topics`.
+- Space around a comment is ignored. An empty comment is never asked about, and is exported blank. A blank line in a CSV isn't a row.
+- A CSV's separator is found from its header, and the export uses the same one. A row with too many or too few cells is refused.
+- Labels are saved with their comments' text, so the file can be sorted or added to. If a labeled comment leaves the file, its label is kept and still counts, but isn't exported.
+- A key whose change can't be saved is ignored, with a warning. Only one run can use a folder at a time.
+- `export.csv` changes only when `e` is pressed. A cell that a spreadsheet would run as a formula gets a `'` in front. If the file already has a column called `topic`, `source` or `confidence`, the added ones are numbered, as in `topic_2`.
+- It exits with 0 after `q`, 130 after Ctrl-C, 2 for a command line that it can't read, and 1 if it can't start for another reason.

@@ -9,6 +9,7 @@ const faint = Style { dim: true }
 const key_style = Style { color: :cyan, bold: true }
 const min_name_columns = 5
 const max_name_columns = 20
+const max_topic_rows = 11
 
 // What a key can ask for that needs the disk.
 pub type Request = change(Change) | export
@@ -93,15 +94,18 @@ fn name_columns(names: [Text]) -> Int {
 // Lists each topic's key and name, and how many comments have trained it.
 fn topics_panel(app: App, columns: Size) {
   names = app.project.topics.names
-  name_width = name_columns(names)
+
+  // The border and the padding take 4 columns, and an entry takes 11 beside its name. With many
+  // topics the names are cut shorter, to leave room for the comment.
+  room = columns - 4
+  per_row = max(room / (name_columns(names) + 11), names.size.ceil_div(max_topic_rows))
+  name_width = (room / per_row - 11).clamp(min_name_columns, name_columns(names))
   entries = List.filled_by(names.size, topic => [
     Run { text: "{topics.key(topic)} ", style: key_style },
     Run { text: unicode.fit(names[topic], name_width) },
     Run { text: " ({app.project.labeling.tallies[topic].examples})".pad_end(9), style: faint },
   ])
 
-  // The border and the padding take 4 columns, and an entry takes 11 beside its name.
-  per_row = max((columns - 4) / (name_width + 11), 1)
   ui.panel("Press a topic's key", padding: (1, 0), () => {
     for row in entries.chunks(per_row) {
       ui.styled_text(row.flat_map(entry => copy entry[..]), wraps: false)

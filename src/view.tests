@@ -132,6 +132,12 @@ test "all 32 topics fit, and each has a key of its own" {
   }
 }
 
+test "many long topics leave room for the comment" {
+  names = List.filled_by(32, number => "{number} is a topic with a long name")
+  screen = screen_of(app_with(["late parcel"], Saved { topics: names }))
+  expect screen.contains("late parcel") and screen.contains("z 31 is a topic…")
+}
+
 test "any keys work on a screen of any size" (columns: u8, rows: u8, choices: List<u8>) {
   var app = orders(6), session = ui.Session.new((Int(columns), Int(rows)))
   _ = render(edit session, edit app)

@@ -29,9 +29,15 @@ pub type App {
 }
 
 fn ask(project: Project, classifier: Classifier, comment: Size) -> Question {
+  claim result.comment == comment
+
   // A guess could sway the label that it's about to be measured against.
   claim if project.labeling.comments[comment].is_reserved { result.guess is none }
   claim if result.guess is some(guess) { guess.confidence >= project.min_confidence }
+  claim if not project.labeling.comments[comment].is_reserved {
+    result.guess
+      == classifier.guess(project.labeling.comments[comment].words, project.min_confidence)
+  }
 
   asked = project.labeling.comments[comment]
   if asked.is_reserved { return Question { comment, guess: none } }

@@ -28,6 +28,13 @@ pub fn verdicts(
     if verdict is :guess(guess) { guess.confidence >= min_confidence }
   }
 
+  // A guess is the classifier's own, for that comment's words.
+  claim every at, verdict in result {
+    if verdict is :guess(guess) {
+      classifier.guess(labeling.comments[at].words, min_confidence) == guess
+    }
+  }
+
   // Nothing is left blank that the classifier would guess.
   claim every at, verdict in result {
     if verdict is :blank {
@@ -71,7 +78,11 @@ data Marks { topic: Text = "", source: Text = "", confidence: Text = "" }
 fn marks(verdict: Verdict, topics: [Text]) -> Marks {
   claim (result.source == "guess") == (verdict is :guess(_))
   claim (result.source == "human") == (verdict is :human(_))
-  claim if verdict is :blank { result.topic == "" }
+  claim if verdict is :blank { result == Marks {} }
+  claim if verdict is :human(topic) { result.topic == topics[topic] and result.confidence == "" }
+  claim if verdict is :guess(guess) {
+    result.topic == topics[guess.topic] and result.confidence == "{guess.confidence}%"
+  }
 
   match verdict {
     :human(topic) => Marks { topic: topics[topic], source: "human" }

@@ -15,6 +15,24 @@ pub fn measure(labeling: Labeling, classifier: Classifier, min_confidence: Perce
       and labeling.replies[trial.comment] == :topic(trial.label)
   }
 
+  // Each of them is counted exactly once.
+  claim every at, comment in labeling.comments {
+    if comment.is_reserved and labeling.replies[at] is some(:topic(_)) {
+      result.trials.any(trial => trial.comment == at)
+    }
+  }
+
+  claim every later in 0..result.trials.size {
+    every earlier in 0..later {
+      result.trials[earlier].comment != result.trials[later].comment
+    }
+  }
+
+  // A trial's guess is the classifier's, for that comment's words at the chosen confidence.
+  claim every trial in result.trials {
+    trial.guess == classifier.guess(labeling.comments[trial.comment].words, min_confidence)?.topic
+  }
+
   claim result.trials.size == labeling.answers.count(answer => {
     answer.reply is :topic(_) and labeling.comments[answer.comment].is_reserved
   })

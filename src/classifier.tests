@@ -86,3 +86,13 @@ test "it agrees with the textbook formula" (more: Examples, comment: Phrase) {
     expect expected.all(other => other < found.probability + 1e-9)
   }
 }
+
+// The queue's claim about the least certain comment leaves out a certainty that's NaN.
+test "a certainty is a probability, even with no examples or no words" (
+  examples: Examples,
+  comment: Phrase,
+) {
+  var tallies = List.filled(3, Tally.new())
+  for (topic, phrase) in examples { tallies[topic].learn(spelled(phrase)) }
+  expect 0.0 <= Classifier.new(tallies).certainty(spelled(comment)) <= 1.0
+}

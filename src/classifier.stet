@@ -19,8 +19,16 @@ pub type Classifier {
 }
 
 pub fn Classifier.new(tallies: [Tally]) -> Classifier {
+  claim result.is_trained == tallies.map(tally => tally.examples > 0)
+  claim every word, _ in result.log_likelihoods { tallies.any(tally => tally.count(word) > 0) }
+
   var vocabulary = Set<Text>()
-  for tally in tallies { vocabulary.extend(tally.words.keys()) }
+  for tally in tallies {
+    invariant every word in vocabulary { tallies.any(each => each.count(word) > 0) }
+
+    vocabulary.extend(tally.words.keys())
+  }
+
   totals = tallies.map(tally => F64(tally.words.values().sum() + vocabulary.size))
 
   var log_likelihoods = Map<Text, List<F64>>()
@@ -42,6 +50,12 @@ pub fn Classifier.new(tallies: [Tally]) -> Classifier {
 // Returns none if there's no evidence: there aren't two topics to compare, none of the words is
 // known, or the topic that wins does so by smoothing alone.
 fn Classifier.opinion(self, words: [Text]) -> Opinion? {
+  claim if result is some(found) {
+    @is_trained.get(found.topic) == true
+      and @is_trained.count(is_trained => is_trained) >= 2
+      and words.any(word => @log_likelihoods.has(word))
+  }
+
   if @is_trained.count(is_trained => is_trained) < 2 { return none }
 
   var scores = copy @log_priors, has_known_word = false
@@ -80,4 +94,15 @@ pub fn Classifier.guess(self, words: [Text], min_confidence: Percent) -> Guess? 
 
   best = try @best_guess(words)
   if best.confidence >= min_confidence { best } else { none }
+}
+
+// Whatever the arithmetic gives, a guess has evidence behind it, and is never called certain.
+pub proof fn guesses_have_evidence(tallies: [Tally], words: [Text], min_confidence: Percent) {
+  claim if Classifier.new(tallies).guess(words, min_confidence) is some(guess) {
+    guess.confidence < 100
+      and guess.topic < tallies.size
+      and tallies[guess.topic].examples > 0
+      and tallies.count(tally => tally.examples > 0) >= 2
+      and words.any(word => tallies.any(tally => tally.count(word) > 0))
+  }
 }

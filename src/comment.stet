@@ -12,22 +12,32 @@ pub type Comment {
   // Sorting by this shuffles the comments.
   pub readonly lot: u32,
 }
+  claim @words == words.split(@text)
+  claim @is_reserved == is_drawn_for_testing(@words)
 
 // Drawing by a hash gives the same answer in every run, however the file is sorted or added to.
 fn draw(purpose: Str, text: Str) -> u32 {
   sha256.sha256("{purpose}:{text}").be32(0) else panic("a digest has 32 bytes")
 }
 
+// This goes by the words alone, so that comments which the classifier can't tell apart are on the
+// same side. Otherwise it could be tested on what it was trained on.
+fn is_drawn_for_testing(found: [Text]) -> Bool {
+  draw("reserve", found.sorted().join(" ")) % test_share == 0
+}
+
 pub fn Comment.new(text: Str) -> Comment {
+  claim result.text == text
+
   found = words.split(text)
-  Comment {
-    text,
-    // This goes by the words alone, so that comments which the classifier can't tell apart are on
-    // the same side. Otherwise it could be tested on what it was trained on.
-    is_reserved: draw("reserve", found.sorted().join(" ")) % test_share == 0,
-    words: found,
-    lot: draw("order", text),
-  }
+  Comment { text, is_reserved: is_drawn_for_testing(found), words: found, lot: draw("order", text) }
+}
+
+// So the classifier is never trained on a copy of a test comment, even with its words reordered.
+pub proof fn same_words_are_on_the_same_side(a: Comment, b: Comment) {
+  require is_permutation(a.words, b.words)
+
+  claim a.is_reserved == b.is_reserved
 }
 
 test "about one comment in five is reserved" {

@@ -9,10 +9,25 @@ pub data Row { cells: List<Text>, comment: Size? }
 
 pub type Sheet {
   pub readonly header: List<Text>,
+  // Which of a row's cells has its comment.
+  pub readonly column: Size,
   pub readonly rows: List<Row> = [],
   // Each different text once, in the order that they first appear.
   pub readonly comments: List<Text> = [],
   pub readonly separator: csv.Separator,
+}
+  claim every row in @rows { row.cells.size == @header.size }
+  claim every row in @rows { leads_to_its_text(row, @column, @comments) }
+  claim every later in 0..@comments.size {
+    every earlier in 0..later { @comments[earlier] != @comments[later] }
+  }
+
+// Whether the row's `comment` is the one with the row's own text, or none if it has no text.
+spec fn leads_to_its_text(row: Row, column: Size, comments: [Text]) -> Bool {
+  column < row.cells.size and match row.comment {
+    some(at) => at < comments.size and comments[at] == unicode.trim(row.cells[column])
+    none => unicode.trim(row.cells[column]).is_empty()
+  }
 }
 
 pub type Problem = no_header | no_column(wanted: Text, header: List<Text>) | uneven_row(line: Size)
@@ -23,19 +38,40 @@ fn Sheet.of(
   column: Size,
   separator: csv.Separator,
 ) -> Sheet {
+  proved require column < header.size
+  proved require every cells in records { cells.size == header.size }
+
+  claim result.header == old header and result.column == column
+  claim result.rows.map(row => row.cells) == old records
+
   var rows = List<Row>(), positions = Map<Text, Size>()
-  for cells in take records {
+  for done, cells in take records {
+    invariant every at, entry in positions.entry_list() { entry.value == at }
+    invariant every row in rows {
+      column < row.cells.size and match row.comment {
+        some(at) =>
+          at < positions.size and positions.entry_list()[at].key == unicode.trim(row.cells[column])
+        none => unicode.trim(row.cells[column]).is_empty()
+      }
+    }
+
+    invariant every row in rows { row.cells.size == header.size }
+    invariant rows.map(row => row.cells) == (old records)[..done]
+
     text = copy unicode.trim(cells[column])
     var comment: Size? = none
     if not text.is_empty() { comment = positions.get_or_insert(text, positions.size) }
     rows.push(Row { cells, comment })
   }
 
-  Sheet { header, rows, comments: positions.keys(), separator }
+  Sheet { header, column, rows, comments: positions.keys(), separator }
 }
 
 // Reads a file that has a comment on each line.
 pub fn from_lines(text: Str) -> Sheet {
+  claim result.rows.size == text.lines().size
+  claim every at, row in result.rows { row.cells[0] == text.lines()[at] }
+
   var records = List<List<Text>>()
   for line in text.lines() { records.push([line]) }
   Sheet.of([usual_column], records, 0, ',')

@@ -5,6 +5,18 @@ import unicode
 const keys = "1234567890abcdfghijklmnoprsvwxyz"
 
 pub type Topics { pub readonly names: List<Text> }
+  claim are_usable(@names)
+
+// Names that `Topics.new` accepts and keeps as they are.
+pub spec fn are_usable(names: [Text]) -> Bool {
+  2 <= names.size <= 32
+    and (every name in names { not name.is_empty() and unicode.trim(name) == name })
+    and every later in 0..names.size {
+      every earlier in 0..later {
+        unicode.name_key(names[earlier]) != unicode.name_key(names[later])
+      }
+    }
+}
 
 pub table Problem | message: LogLine {
   too_few         | "there have to be at least two topics"
@@ -13,18 +25,30 @@ pub table Problem | message: LogLine {
   repeated        | "two topics have the same name"
 }
 
-pub fn Topics.new(names: [Text]) -> Topics {
-  if names.size < 2 { fail Problem.too_few }
-  if names.size > keys.size { fail Problem.too_many }
-  if names.any(name => unicode.trim(name).is_empty()) { fail Problem.blank }
+pub fn Topics.new(given: [Text]) -> Topics {
+  claim if are_usable(given) { succeeds and result.names == given }
+
+  if given.size < 2 { fail Problem.too_few }
+  if given.size > keys.size { fail Problem.too_many }
+
+  names = given.map(name => copy unicode.trim(name))
+  if names.any(name => name.is_empty()) { fail Problem.blank }
   if Set.of(names.map(name => unicode.name_key(name))).size < names.size { fail Problem.repeated }
-  Topics { names: names.map(name => copy unicode.trim(name)) }
+  Topics { names }
 }
 
 // Reads a list such as "billing, shipping".
 pub fn Topics.parse(list: Str) -> Topics { Topics.new(list.split(',').map(name => copy name)) }
 
 pub fn Topics.find(self, name: Str) -> Size? {
+  claim every at, own in @names {
+    if own == name { result == at }
+  }
+
+  claim if result is some(at) {
+    at < @names.size and unicode.name_key(@names[at]) == unicode.name_key(name)
+  }
+
   @names.find_where(each => unicode.name_key(each) == unicode.name_key(name))
 }
 

@@ -79,7 +79,9 @@ fn describe(project: Project, answer: Answer) -> Text {
 }
 
 fn App.with_confidence(self, min_confidence: Percent) -> App {
-  next = App.of(Project { ..@project, min_confidence }, @question?.comment, "")
+  var project = copy @project
+  project.min_confidence = min_confidence
+  next = App.of(project, @question?.comment, "")
   App { ..next, is_table_open: @is_table_open }
 }
 
@@ -89,11 +91,11 @@ pub fn App.after(self, change: Change) -> App? {
   match change {
     :answer(reply) => {
       answer = Answer { comment: (try @question).comment, reply }
-      project.labeling.record(answer)
+      project.record(answer)
       App.of(project, none, "Saved {describe(project, answer)}")
     }
     :undo => {
-      undone = try project.labeling.undo()
+      undone = try project.undo()
       App.of(project, undone.comment, "Undid {describe(project, undone)}")
     }
     :raise_confidence =>

@@ -59,6 +59,9 @@ spec fn taught(comments: [Comment], answer: Answer, topic: Int, word: Text) -> I
 }
 
 pub fn Labeling.new(take comments: List<Comment>, topic_count: Size) -> Labeling {
+  claim result.comments.value == old comments and result.tallies.size == topic_count
+  claim result.answers.is_empty()
+
   Labeling {
     replies: List.filled(comments.size, none),
     comments: Frozen.of(comments),

@@ -1,5 +1,6 @@
 // A file of comments and the work that's been done on it, and the form in which that work is saved.
 import json { Json }
+import unicode
 import ./classifier { Percent }
 import ./comment { Comment }
 import ./labeling { Answer, Labeling, Reply }
@@ -8,13 +9,23 @@ import ./topics { Topics }
 
 const usual_confidence = 90
 
-pub data Project {
-  sheet: Frozen<Sheet>,
-  topics: Topics,
-  // Its comments are the sheet's, followed by any that were answered and have since left the file.
-  labeling: Labeling,
-  min_confidence: Percent,
+pub type Project {
+  pub readonly sheet: Frozen<Sheet>,
+  pub readonly topics: Topics,
+  pub readonly labeling: Labeling,
+  pub min_confidence: Percent,
 }
+  claim @labeling.tallies.size == @topics.names.size
+
+  // The labeling's comments are the sheet's, followed by any that were answered and have since left
+  // the file. No text is there twice, so a saved answer can't go to another comment.
+  claim @sheet.comments.size <= @labeling.comments.size
+    and every at, text in @sheet.comments { @labeling.comments[at].text == text }
+  claim every later in 0..@labeling.comments.size {
+    every earlier in 0..later {
+      @labeling.comments[earlier].text != @labeling.comments[later].text
+    }
+  }
 
 // Comments and topics are saved as text, so that a label stays with its comment when the file or
 // the topics are put in another order. The word counts aren't saved, since they follow from these.
@@ -31,15 +42,110 @@ pub Saved is Json { is_saved = true }
 
 pub type Problem = missing_topic(Text) | answered_twice(Text)
 
-pub fn Project.open(take source: Sheet, saved: Saved) -> Project {
-  chosen = Topics.new(saved.topics)
+// Whether `saved` has just the project's topics, confidence and answers, in the same order.
+pub spec fn describes(saved: Saved, project: Project) -> Bool {
+  saved.topics == project.topics.names
+    and saved.min_confidence == project.min_confidence
+    and saved.answers.size == project.labeling.answers.size
+    and every at, answer in project.labeling.answers {
+      saved.answers[at].comment == project.labeling.comments[answer.comment].text
+        and match answer.reply {
+          :topic(topic) => saved.answers[at].topic == project.topics.names[topic]
+          :skipped => saved.answers[at].topic is none
+        }
+    }
+}
+
+// What this program saves always has this form.
+spec fn is_well_formed(saved: Saved) -> Bool {
+  topics.are_usable(saved.topics)
+    and (every given in saved.answers {
+      if given.topic is some(name) { saved.topics.has(name) }
+    })
+    and every later in 0..saved.answers.size {
+      every earlier in 0..later {
+        saved.answers[earlier].comment != saved.answers[later].comment
+      }
+    }
+}
+
+// Whether the answer is for the saved one's comment, with its topic in any case of letters.
+spec fn is_read_from(
+  answer: Answer,
+  given: SavedAnswer,
+  comments: [Comment],
+  names: [Text],
+) -> Bool {
+  answer.comment < comments.size
+    and comments[answer.comment].text == given.comment
+    and match answer.reply {
+      :topic(topic) => topic < names.size
+        and given.topic is some(name)
+        and unicode.name_key(name) == unicode.name_key(names[topic])
+      :skipped => given.topic is none
+    }
+}
+
+// Gives each different text a position: first the sheet's, and then those that only `answers` has.
+fn number_comments(source: Sheet, answers: [SavedAnswer]) -> Map<Text, Size> {
+  claim every at, entry in result.entry_list() { entry.value == at }
+  claim source.comments.size <= result.size
+    and every at, text in source.comments { result.entry_list()[at].key == text }
+  claim every given in answers { result.has(given.comment) }
+
   var positions = Map<Text, Size>()
-  for text in source.comments + saved.answers.map(answer => answer.comment) {
-    _ = positions.get_or_insert(text, positions.size)
+  for done, text in source.comments {
+    invariant positions.size == done
+    invariant every at, entry in positions.entry_list() {
+      entry.value == at and entry.key == source.comments[at]
+    }
+
+    positions[text] = done
   }
 
+  for done, given in answers {
+    invariant every at, entry in positions.entry_list() { entry.value == at }
+    invariant source.comments.size <= positions.size
+      and every at, text in source.comments { positions.entry_list()[at].key == text }
+    invariant every at in 0..done { positions.has(answers[at].comment) }
+
+    _ = positions.get_or_insert(given.comment, positions.size)
+  }
+
+  positions
+}
+
+pub fn Project.open(take source: Sheet, saved: Saved) -> Project {
+  claim if succeeds { result.sheet.value == old source }
+  claim if is_well_formed(saved) { succeeds and describes(saved, result) }
+
+  // Even if the topics have been changed, no answer is lost or goes to another comment or topic.
+  claim if succeeds {
+    result.min_confidence == saved.min_confidence
+      and result.labeling.answers.size == saved.answers.size
+      and every at, answer in result.labeling.answers {
+        is_read_from(answer, saved.answers[at], result.labeling.comments.value, result.topics.names)
+      }
+  }
+
+  chosen = Topics.new(saved.topics)
+  positions = number_comments(source, saved.answers)
   var work = Labeling.new(positions.keys().map(text => Comment.new(text)), chosen.names.size)
-  for given in saved.answers {
+  spec comments = work.comments
+  prove comments.size == positions.size
+  prove every at, entry in positions.entry_list() { comments[at].text == entry.key }
+  prove every given in saved.answers {
+    positions[given.comment] < comments.size
+      and comments[positions[given.comment]].text == given.comment
+  }
+
+  for done, given in saved.answers {
+    invariant work.comments == comments and work.tallies.size == chosen.names.size
+    invariant work.answers.size == done
+    invariant every at, answer in work.answers {
+      is_read_from(answer, saved.answers[at], comments.value, chosen.names)
+    }
+
     var reply = Reply.skipped
     if given.topic is some(name) {
       reply = :topic(chosen.find(name) else fail Problem.missing_topic(name))
@@ -58,13 +164,46 @@ pub fn Project.open(take source: Sheet, saved: Saved) -> Project {
   }
 }
 
+pub fn Project.record(edit self, answer: Answer) {
+  require @labeling.accepts(answer)
+
+  claim @labeling.answers == old @labeling.answers + [answer]
+  claim is_same_task(self, old self) and @min_confidence == old @min_confidence
+
+  @labeling.record(answer)
+}
+
+pub fn Project.undo(edit self) -> Answer? {
+  claim result == (old @labeling.answers).last()
+  claim if result is some(undone) { old @labeling.answers == @labeling.answers + [undone] }
+  claim is_same_task(self, old self) and @min_confidence == old @min_confidence
+
+  @labeling.undo()
+}
+
+// Whether the two have the same file, comments and topics.
+pub spec fn is_same_task(a: Project, b: Project) -> Bool {
+  a.sheet == b.sheet and a.topics == b.topics and a.labeling.comments == b.labeling.comments
+}
+
 pub fn Project.to_saved(self) -> Saved {
+  claim describes(result, self) and is_well_formed(result)
+
   answers = @labeling.answers.map(answer => SavedAnswer {
     comment: @labeling.comments[answer.comment].text,
     topic: if answer.reply is :topic(topic) { @topics.names[topic] } else { none },
   })
 
   Saved { topics: @topics.names, min_confidence: @min_confidence, answers }
+}
+
+// Saved work always opens, and as it was saved, however the file of comments has changed.
+pub proof fn saved_work_opens_as_it_was(project: Project, source: Sheet) {
+  claim if project.to_saved() returns saved { not (Project.open(source, saved) fails _) }
+
+  claim if project.to_saved() returns saved and Project.open(source, saved) returns reopened {
+    describes(saved, project) and describes(saved, reopened)
+  }
 }
 
 // How many answers are for comments that the file no longer has.

@@ -27,6 +27,29 @@ pub type App {
   pub notice: Notice,
   pub is_table_open: Bool = false,
 }
+  // The score and the export come from the project's own labels and its own chosen confidence.
+  claim @scorecard == scorecard.measure(
+    @project.labeling,
+    Classifier.new(@project.labeling.tallies),
+    @project.min_confidence,
+  )
+  claim @verdicts.value == export.verdicts(
+    @project.labeling,
+    Classifier.new(@project.labeling.tallies),
+    @project.min_confidence,
+  )
+  claim @coverage == export.coverage(@project.sheet.value, @verdicts.value)
+
+  // So does the question, which is about a comment that has no answer.
+  claim if @question is some(asked) {
+    is_unanswered(@project, asked.comment)
+      and asked == ask(@project, Classifier.new(@project.labeling.tallies), asked.comment)
+  }
+  claim (@question is none) == @project.labeling.replies.all(reply => reply is not none)
+
+spec fn is_unanswered(project: Project, comment: Size) -> Bool {
+  comment < project.labeling.replies.size and project.labeling.replies[comment] is none
+}
 
 fn ask(project: Project, classifier: Classifier, comment: Size) -> Question {
   claim result.comment == comment
@@ -44,8 +67,19 @@ fn ask(project: Project, classifier: Classifier, comment: Size) -> Question {
   Question { comment, guess: classifier.guess(asked.words, project.min_confidence) }
 }
 
+// Whether the question is the one that the queue chooses.
+pub fn App.asks_in_turn(self) -> Bool {
+  @question?.comment
+    == queue.next_question(@project.labeling, Classifier.new(@project.labeling.tallies))
+}
+
 // Asks about `comment`, or if that's none, about the one that the queue chooses.
 fn App.of(take project: Project, comment: Size?, take notice: Text) -> App {
+  proved require if comment is some(at) { is_unanswered(project, at) }
+
+  claim identical(result.project, old project)
+  claim if comment is some(at) { result.question?.comment == at } else { result.asks_in_turn() }
+
   classifier = Classifier.new(project.labeling.tallies)
   next = comment else queue.next_question(project.labeling, classifier)
   verdicts = export.verdicts(project.labeling, classifier, project.min_confidence)
@@ -60,6 +94,8 @@ fn App.of(take project: Project, comment: Size?, take notice: Text) -> App {
 }
 
 pub fn App.new(take project: Project) -> App {
+  claim identical(result.project, old project) and result.asks_in_turn()
+
   strays = project.stray_answers()
   notice = if strays == 0 {
     ""

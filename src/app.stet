@@ -1,8 +1,8 @@
 // What the person can do, and everything that the screen shows. There are no ports here.
 import ./classifier { Classifier, Guess, Percent }
 import ./export { Coverage, Verdict }
-import ./labeling { Answer, Reply }
-import ./project { Project }
+import ./labeling { Answer, Reply, have_same_counts }
+import ./project { Project, is_same_task }
 import ./queue
 import ./scorecard { Scorecard }
 
@@ -115,6 +115,11 @@ fn describe(project: Project, answer: Answer) -> Text {
 }
 
 fn App.with_confidence(self, min_confidence: Percent) -> App {
+  claim identical(result.project.labeling, @project.labeling)
+    and is_same_task(result.project, @project)
+  claim result.project.min_confidence == min_confidence
+  claim result.question?.comment == @question?.comment
+
   var project = copy @project
   project.min_confidence = min_confidence
   next = App.of(project, @question?.comment, "")
@@ -123,6 +128,51 @@ fn App.with_confidence(self, min_confidence: Percent) -> App {
 
 // Returns the app as it is after a change, or none if the change has nothing to act on.
 pub fn App.after(self, change: Change) -> App? {
+  claim if result is some(next) { is_same_task(next.project, @project) }
+
+  // An answer goes to the comment that's being asked about, and the queue chooses the next.
+  claim if change is :answer(reply) {
+    (result is none) == (@question is none)
+      and if result is some(next) and @question is some(asked) {
+        next.project.labeling.answers
+            == @project.labeling.answers + [Answer { comment: asked.comment, reply }]
+          and next.project.min_confidence == @project.min_confidence
+          and next.asks_in_turn()
+      }
+  }
+
+  // An undo takes back the latest answer and no other, and asks about its comment again.
+  claim if change is :undo {
+    (result is none) == @project.labeling.answers.is_empty()
+      and if result is some(next) and @project.labeling.answers.last() is some(undone) {
+        next.project.labeling.answers + [undone] == @project.labeling.answers
+          and next.project.min_confidence == @project.min_confidence
+          and next.question?.comment == undone.comment
+      }
+  }
+
+  // The confidence moves the way that was asked, until it's 0 or 100, and nothing else changes.
+  claim if change is :raise_confidence {
+    if result is some(next) {
+      next.project.min_confidence > @project.min_confidence
+    } else {
+      @project.min_confidence == 100
+    }
+  }
+
+  claim if change is :lower_confidence {
+    if result is some(next) {
+      next.project.min_confidence < @project.min_confidence
+    } else {
+      @project.min_confidence == 0
+    }
+  }
+
+  claim if change is :raise_confidence | :lower_confidence and result is some(next) {
+    identical(next.project.labeling, @project.labeling)
+      and next.question?.comment == @question?.comment
+  }
+
   var project = copy @project
   match change {
     :answer(reply) => {
@@ -138,6 +188,21 @@ pub fn App.after(self, change: Change) -> App? {
       @with_confidence(try confidence_steps.first_where(step => step > project.min_confidence))
     :lower_confidence =>
       @with_confidence(try confidence_steps.last_where(step => step < project.min_confidence))
+  }
+}
+
+// Any answer can be undone, which brings back its comment and every word count.
+pub proof fn undo_restores_the_counts(app: App, reply: Reply) {
+  claim if app.after(:answer(reply)) returns some(answered)
+      and answered.after(:undo) returns undone {
+    undone is some(back)
+      and back.question?.comment == app.question?.comment
+      and back.project.labeling.answers == app.project.labeling.answers
+      and have_same_counts(back.project.labeling, app.project.labeling)
+  }
+
+  if app.after(:answer(reply)) returns some(answered) and answered.after(:undo) returns some(back) {
+    labeling.same_answers_give_same_counts(back.project.labeling, app.project.labeling)
   }
 }
 

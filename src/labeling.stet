@@ -114,7 +114,11 @@ pub proof fn same_answers_give_same_counts(a: Labeling, b: Labeling) {
   require a.comments == b.comments and a.tallies.size == b.tallies.size
   require a.answers == b.answers
 
-  claim every topic in 0..a.tallies.size {
+  claim have_same_counts(a, b)
+}
+
+pub spec fn have_same_counts(a: Labeling, b: Labeling) -> Bool {
+  a.tallies.size == b.tallies.size and every topic in 0..a.tallies.size {
     a.tallies[topic].examples == b.tallies[topic].examples and every word: Text {
       a.tallies[topic].words.get(word) == b.tallies[topic].words.get(word)
     }

@@ -1,4 +1,5 @@
 // What the person can do, and everything that the screen shows. There are no ports here.
+import unicode
 import ./classifier { Classifier, Guess, Percent }
 import ./export { Coverage, Verdict }
 import ./labeling { Answer, Reply, have_same_counts }
@@ -33,11 +34,8 @@ pub type App {
     Classifier.new(@project.labeling.tallies),
     @project.min_confidence,
   )
-  claim @verdicts.value == export.verdicts(
-    @project.labeling,
-    Classifier.new(@project.labeling.tallies),
-    @project.min_confidence,
-  )
+  claim @verdicts.size == @project.labeling.comments.size
+  claim every at, verdict in @verdicts { verdict == due_verdict(@project, at) }
   claim @coverage == export.coverage(@project.sheet.value, @verdicts.value)
 
   // So does the question, which is about a comment that has no answer.
@@ -46,6 +44,16 @@ pub type App {
       and asked == ask(@project, Classifier.new(@project.labeling.tallies), asked.comment)
   }
   claim (@question is none) == @project.labeling.replies.all(reply => reply is not none)
+
+// What the export owes a comment: the person's label, or else a guess from the project's own word
+// counts that reaches its chosen confidence, or else a blank.
+spec fn due_verdict(project: Project, comment: Int) -> Verdict {
+  work = project.labeling
+  if comment < 0 or comment >= work.comments.size { return :blank }
+  if work.replies[comment] is some(:topic(topic)) { return :human(topic) }
+  guess = Classifier.new(work.tallies).guess(work.comments[comment].words, project.min_confidence)
+  if guess is some(confident) { :guess(confident) } else { :blank }
+}
 
 spec fn is_unanswered(project: Project, comment: Size) -> Bool {
   comment < project.labeling.replies.size and project.labeling.replies[comment] is none
@@ -206,6 +214,44 @@ pub proof fn undo_restores_the_counts(app: App, reply: Reply) {
   }
 }
 
+pub fn App.exported_rows(self) -> List<List<Text>> {
+  spec source = @project.sheet.value
+  spec work = @project.labeling
+  spec names = @project.topics.names
+  claim result.size == source.rows.size + 1
+
+  // A row has the label that the person gave to a comment with the row's own text.
+  claim every at, row in source.rows {
+    every own, comment in work.comments {
+      if not comment.text.is_empty() and comment.text == unicode.trim(row.cells[source.column]) {
+        export.is_marked(result[at + 1], row, due_verdict(@project, own), names)
+      }
+    }
+  }
+
+  claim every at, row in source.rows {
+    if unicode.trim(row.cells[source.column]).is_empty() {
+      export.is_marked(result[at + 1], row, :blank, names)
+    }
+  }
+
+  prove every row in source.rows {
+    if unicode.trim(row.cells[source.column]).is_empty() { row.comment is none }
+  }
+
+  prove every row in source.rows {
+    every own, comment in work.comments {
+      if not comment.text.is_empty() and comment.text == unicode.trim(row.cells[source.column]) {
+        row.comment == own
+      }
+    }
+  }
+
+  export.rows(@project.sheet.value, @verdicts.value, @project.topics.names)
+}
+
 pub fn App.to_csv(self) -> Text {
-  export.to_csv(@project.sheet.value, @verdicts.value, @project.topics.names)
+  claim result == export.to_csv(@exported_rows(), @project.sheet.separator)
+
+  export.to_csv(@exported_rows(), @project.sheet.separator)
 }

@@ -65,6 +65,8 @@ fn verdict_for(row: sheet.Row, verdicts: [Verdict]) -> Verdict {
 pub data Coverage { human: Int, guessed: Int, blank: Int }
 
 pub fn coverage(source: Sheet, verdicts: [Verdict]) -> Coverage {
+  claim result.human + result.guessed + result.blank == source.rows.size
+
   Coverage {
     human: source.rows.count(row => verdict_for(row, verdicts) is :human(_)),
     guessed: source.rows.count(row => verdict_for(row, verdicts) is :guess(_)),
@@ -98,6 +100,8 @@ fn marks(verdict: Verdict, topics: [Text]) -> Marks {
 // If the file has a column with one of these names, as an earlier export does, all three are
 // numbered, so that a topic can't be read beside the wrong source.
 fn added_columns(header: [Text]) -> List<Text> {
+  claim result.size == 3
+
   taken = Set.of(header.map(title => unicode.name_key(title)))
   var names: List<Text> = ["topic", "source", "confidence"], number = 1
   while names.any(name => taken.has(name)) {
@@ -108,14 +112,53 @@ fn added_columns(header: [Text]) -> List<Text> {
   names
 }
 
-pub fn to_csv(source: Sheet, verdicts: [Verdict], topics: [Text]) -> Text {
-  // Customers wrote these cells, so a spreadsheet mustn't run one as a formula.
-  var writer = csv.Writer.for_people(source.separator)
-  writer.write_row(source.header + added_columns(source.header))
+// Returns the header, and then each of the file's rows once and in order, with its comment's marks.
+pub fn rows(source: Sheet, verdicts: [Verdict], topics: [Text]) -> List<List<Text>> {
+  claim result.size == source.rows.size + 1 and source.header.is_prefix_of(result[0])
+  claim every cells in result { cells.size == source.header.size + 3 }
+  claim every at, row in source.rows {
+    is_marked(
+      result[at + 1],
+      row,
+      if row.comment is some(own) { verdicts[own] } else { :blank },
+      topics,
+    )
+  }
+
+  var found: List<List<Text>> = [source.header + added_columns(source.header)]
   for row in source.rows {
     added = marks(verdict_for(row, verdicts), topics)
-    writer.write_row(row.cells + [added.topic, added.source, added.confidence])
+    found.push(row.cells + [added.topic, added.source, added.confidence])
   }
+
+  found
+}
+
+// Whether the cells are the row's own, followed by the verdict's topic, source and confidence.
+pub spec fn is_marked(cells: [Text], row: sheet.Row, verdict: Verdict, topics: [Text]) -> Bool {
+  size = row.cells.size
+  cells.size == size + 3 and cells[..size] == row.cells and match verdict {
+    :human(topic) =>
+      topics.get(topic) == cells[size] and cells[size + 1] == "human" and cells[size + 2] == ""
+    :guess(guess) => topics.get(guess.topic) == cells[size]
+      and cells[size + 1] == "guess"
+      and cells[size + 2] == "{guess.confidence}%"
+    :blank => cells[size] == "" and cells[size + 1] == "" and cells[size + 2] == ""
+  }
+}
+
+pub fn to_csv(records: [List<Text>], separator: csv.Separator) -> Text {
+  // The writer is given each row once and in order, and the result is what it wrote.
+  claim before csv.Writer.write_row(_, cells) {
+    records.get(csv.Writer.write_row.calls.size) == cells
+  }
+
+  claim csv.Writer.write_row.calls.size == records.size
+  claim last csv.Writer.take_text returned written and result == "\u{feff}{written}"
+
+  // Customers wrote these cells, so a spreadsheet mustn't run one as a formula.
+  var writer = csv.Writer.for_people(separator)
+  for cells in records { writer.write_row(cells) }
 
   // Excel needs this mark to read the file as UTF-8.
   "\u{feff}{writer.take_text()}"

@@ -35,7 +35,7 @@ test "every row is exported in order, with its own cells and its marks" {
   source =
     sheet.from_csv("id,comment\n1,\"late, lost\"\n2,refund\n3,\n4,hi\n5,\"late, lost\"", none)
   given: List<Verdict> = [:human(0), :guess(Guess { topic: 1, confidence: 93 }), :blank]
-  exported = to_csv(source, given, topics)
+  exported = to_csv(rows(source, given, topics), ',')
   expect exported.starts_with("\u{feff}")
   expect exported.lines() == [
     "id,comment,topic,source,confidence",
@@ -49,7 +49,8 @@ test "every row is exported in order, with its own cells and its marks" {
 }
 
 test "a comment can't run as a formula" {
-  expect to_csv(sheet.from_lines("=1+1"), [:blank], topics).lines()[1] == `"'=1+1","","",""`
+  exported = to_csv(rows(sheet.from_lines("=1+1"), [:blank], topics), ',')
+  expect exported.lines()[1] == `"'=1+1","","",""`
 }
 
 test "the added columns don't take a name that the file has" {

@@ -18,6 +18,7 @@ pub type Sheet {
 }
   claim every row in @rows { row.cells.size == @header.size }
   claim every row in @rows { leads_to_its_text(row, @column, @comments) }
+  claim every text in @comments { not text.is_empty() }
   claim every later in 0..@comments.size {
     every earlier in 0..later { @comments[earlier] != @comments[later] }
   }
@@ -55,6 +56,7 @@ fn Sheet.of(
       }
     }
 
+    invariant every text, _ in positions { not text.is_empty() }
     invariant every row in rows { row.cells.size == header.size }
     invariant rows.map(row => row.cells) == (old records)[..done]
 

@@ -31,6 +31,10 @@ Options is cli.Cli {
 // How long the program has to finish after a signal such as SIGTERM.
 const time_to_stop = 5s
 
+// These are the only ways that a file is written, and each has claims about what it writes.
+claim never uses files except [files.read, lock_folder, save, write_export]
+claim never uses save except [resume, apply]
+
 type Failure { message: LogLine }
 
 fn read_sheet(file: cli.File, column: Str?) -> Sheet {
@@ -69,6 +73,14 @@ fn lock_folder(folder: Path) -> io.Lock {
 
 // Returns none if nothing has been saved yet.
 fn load(folder: Path) -> Saved? {
+  claim if succeeds and result is some(saved) {
+    any io.read(path, _) returned bytes {
+      path == labels_path(folder) and every written: Saved {
+        if json.means_as_saved(bytes, written) { saved == written }
+      }
+    }
+  }
+
   bytes = io.read(labels_path(folder)) catch e {
     if e.reason is :missing { return none }
     fail Failure { message: "can't read {e}" }
@@ -79,7 +91,20 @@ fn load(folder: Path) -> Saved? {
   }
 }
 
+// Whether the bytes are JSON for the project's topics, confidence and answers.
+spec fn holds(bytes: [u8], current: Project) -> Bool {
+  any saved: Saved {
+    json.means_as_saved(bytes, saved) and project.describes(saved, current)
+  }
+}
+
 fn save(folder: Path, current: Project) {
+  claim if succeeds {
+    any io.save(path, bytes, is_durable) returned _ {
+      path == labels_path(folder) and is_durable and holds(bytes, current)
+    }
+  }
+
   io.save(labels_path(folder), json.pretty(json.encode(current.to_saved())))
 }
 
@@ -110,8 +135,41 @@ fn open_project(take source: Sheet, saved: Saved) -> Project {
   }
 }
 
+// Opens the folder's work, and saves it with any new topics.
+fn resume(take source: Sheet, options: Options) -> App {
+  // What's saved over the earlier work has all of its answers.
+  claim before save(_, current) {
+    last load returned earlier and if earlier is some(saved) { project.is_kept_in(saved, current) }
+  }
+
+  claim if succeeds {
+    last save(_, current) returned _ and identical(current, result.project)
+  }
+
+  claim if succeeds and options.topics is none {
+    last load returned some(saved)
+      and if project.is_well_formed(saved) { project.describes(saved, result.project) }
+  }
+
+  app = App.new(open_project(source, starting_point(options)))
+  save(options.folder.path(), app.project) catch e { fail Failure { message: "can't save {e}" } }
+  app
+}
+
 // A change is shown only once it's on the disk, so there's never anything left to save at the end.
 fn apply(edit app: App, change: Change, folder: Path) {
+  // The app becomes what `after` gives, if that was saved, and otherwise only its notice changes.
+  claim if (old app).after(change) is some(next) and save returned _ { identical(app, next) }
+  claim if not save returned _ {
+    identical(app.project, old app.project) and app.question == old app.question
+  }
+
+  claim before save(into, current) {
+    into == folder and (old app).after(change) is some(next) and identical(current, next.project)
+  }
+
+  claim if (old app).after(change) is not none { save called }
+
   next = app.after(change) else return
   save(folder, next.project) catch e {
     app.notice = :warning("That key was ignored, since it couldn't be saved: {e}")
@@ -122,6 +180,13 @@ fn apply(edit app: App, change: Change, folder: Path) {
 }
 
 fn write_export(edit app: App, folder: Path) {
+  claim before io.save(path, bytes, _) {
+    path == export_path(folder) and bytes == (old app).to_csv()
+  }
+
+  claim identical(app.project, old app.project)
+  claim (app.notice is :info(_)) == io.save returned _
+
   io.save(export_path(folder), app.to_csv()) catch e {
     app.notice = :warning("Couldn't export: {e}")
     return
@@ -130,15 +195,31 @@ fn write_export(edit app: App, folder: Path) {
   app.notice = :info("Exported to {export_path(folder).display()}")
 }
 
+// One pass of the view, and whatever its key asked for.
+fn show_and_act(edit app: App, folder: Path) {
+  claim before apply(_, change, into) {
+    last view.show returned some(:change(asked)) and change == asked and into == folder
+  }
+
+  claim if view.show returned some(:change(_)) { apply.calls.size == 1 }
+  claim (write_export called) == (view.show returned some(:export))
+
+  // Whatever the key, the work that's on the screen is the work that's on the disk.
+  claim identical(app.project, old app.project)
+    or last save(into, current) returned _ and into == folder and identical(current, app.project)
+
+  match view.show(edit app) {
+    some(:change(change)) => apply(edit app, change, folder)
+    some(:export) => write_export(edit app, folder)
+    none => {}
+  }
+}
+
 // Takes over the terminal, runs the view until it ends, and then puts the terminal back.
 fn run_on_screen(edit app: App, folder: Path) -> ui.Ending {
   (ending, received) = terminal.full_screen(time_to_stop, screen => with ScreenIo = screen.io() {
     ui.run(edit app, (edit draft, edit provider) => with ui.View = edit provider {
-      match view.show(edit draft) {
-        some(:change(change)) => apply(edit draft, change, folder)
-        some(:export) => write_export(edit draft, folder)
-        none => {}
-      }
+      show_and_act(edit draft, folder)
     })
   }) catch e {
     fail Failure { message: "can't use the terminal: {e}" }
@@ -165,8 +246,7 @@ fn run(options: Options) -> ui.Ending {
     fail Failure { message: "the export would replace {options.comments}" }
   }
 
-  var app = App.new(open_project(source, starting_point(options)))
-  save(folder, app.project) catch e { fail Failure { message: "can't save {e}" } }
+  var app = resume(source, options)
   run_on_screen(edit app, folder)
 }
 

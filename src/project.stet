@@ -57,7 +57,7 @@ pub spec fn describes(saved: Saved, project: Project) -> Bool {
 }
 
 // What this program saves always has this form.
-spec fn is_well_formed(saved: Saved) -> Bool {
+pub spec fn is_well_formed(saved: Saved) -> Bool {
   topics.are_usable(saved.topics)
     and (every given in saved.answers {
       if given.topic is some(name) { saved.topics.has(name) }
@@ -83,6 +83,16 @@ spec fn is_read_from(
         and given.topic is some(name)
         and unicode.name_key(name) == unicode.name_key(names[topic])
       :skipped => given.topic is none
+    }
+}
+
+// Whether the project has the saved confidence and answers, with none lost or moved to another
+// comment or topic.
+pub spec fn is_kept_in(saved: Saved, project: Project) -> Bool {
+  project.min_confidence == saved.min_confidence
+    and project.labeling.answers.size == saved.answers.size
+    and every at, answer in project.labeling.answers {
+      is_read_from(answer, saved.answers[at], project.labeling.comments.value, project.topics.names)
     }
 }
 
@@ -119,14 +129,8 @@ pub fn Project.open(take source: Sheet, saved: Saved) -> Project {
   claim if succeeds { result.sheet.value == old source }
   claim if is_well_formed(saved) { succeeds and describes(saved, result) }
 
-  // Even if the topics have been changed, no answer is lost or goes to another comment or topic.
-  claim if succeeds {
-    result.min_confidence == saved.min_confidence
-      and result.labeling.answers.size == saved.answers.size
-      and every at, answer in result.labeling.answers {
-        is_read_from(answer, saved.answers[at], result.labeling.comments.value, result.topics.names)
-      }
-  }
+  // This holds even if the topics have been changed.
+  claim if succeeds { is_kept_in(saved, result) }
 
   chosen = Topics.new(saved.topics)
   positions = number_comments(source, saved.answers)

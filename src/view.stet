@@ -16,6 +16,9 @@ pub type Request = change(Change) | export
 
 // Draws the screen, and returns what a key has asked for, if anything.
 pub fn show(edit app: App) -> Request? {
+  claim identical(app.project, old app.project)
+  claim last handle_keys returned request and result == request
+
   ui.with_size((columns, _) => {
     if app.is_table_open {
       table_panel(app)
@@ -33,7 +36,28 @@ pub fn show(edit app: App) -> Request? {
   handle_keys(edit app)
 }
 
+// Whether the view was told that this key was pressed, and no other.
+spec fn is_only_key(pressed: tui.Key) -> Bool {
+  every ui.is_pressed(key, _, _) returned is_it { is_it == (key == pressed) }
+}
+
 fn handle_keys(edit app: App) -> Request? {
+  // A key only asks for a change, which main makes once it's saved.
+  claim identical(app.project, old app.project)
+
+  claim if is_only_key(:char('u')) { result == :change(:undo) }
+  claim if result == :change(:undo) { ui.is_pressed(:char('u'), _, _) returned true }
+
+  // A label is given only by its topic's key, and only while the comment is on the screen.
+  claim if result is some(:change(:answer(:topic(topic)))) {
+    topic < app.project.topics.names.size
+      and any ui.is_pressed(key, _, _) returned true { key == :char(topics.key(topic)) }
+  }
+
+  claim if result is some(:change(:answer(_))) {
+    app.question is not none and not old app.is_table_open
+  }
+
   var request: Request? = none
 
   // Nobody should label a comment that they can't see.

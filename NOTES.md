@@ -20,7 +20,7 @@
 - The least certain comment is the one whose likeliest topic has the lowest probability. One with no known word is the least certain of all, but one with no words at all is asked about last.
 - When either the test comments or the others run out, the rest are asked about in every turn.
 - There's no guess, even at 0%, until two topics have examples, for a comment with no known word, or for a topic with no example.
-- Confidence is rounded down and is at most 99%, so choosing 100% withholds every guess. The choice is saved.
+- Confidence is rounded down, after allowing a ten-billionth of a percent for the error in the arithmetic, so odds of exactly 4 to 1 are 80%. It's at most 99%, so choosing 100% withholds every guess. The choice is saved.
 - There are 2 to 32 topics, since each needs a key. A topic that has labels can't be dropped or renamed by `--topics`.
 - Space around a comment is ignored. An empty comment is never asked about, and is exported blank. A blank line in a CSV isn't a row.
 - A CSV's separator is found from its header, and the export uses the same one. A row with too many or too few cells is refused.

@@ -77,9 +77,16 @@ fn Classifier.opinion(self, words: [Text]) -> Opinion? {
 // Returns the probability of the likeliest topic, or 0 if there's no evidence for any.
 pub fn Classifier.certainty(self, words: [Text]) -> F64 { @opinion(words)?.probability else 0.0 }
 
+// Logarithms can leave an exact 80% a hair short. This much of a percent makes up for that.
+const rounding_error = 1e-10
+
 // Rounds down. Smoothing gives every topic some chance, so a probability of 1 is a rounding error,
 // and the true one is in the 99s.
-fn to_percent(probability: F64) -> Percent { (probability * 100.0).to_int_clamped(0, 99) }
+fn to_percent(probability: F64) -> Percent {
+  (probability * 100.0 + rounding_error).to_int_clamped(0, 99)
+}
+
+expect to_percent(0.799_999_999_99) == 79
 
 fn Classifier.best_guess(self, words: [Text]) -> Guess? {
   opinion = try @opinion(words)

@@ -96,3 +96,29 @@ test "a certainty is a probability, even with no examples or no words" (
   for (topic, phrase) in examples { tallies[topic].learn(spelled(phrase)) }
   expect 0.0 <= Classifier.new(tallies).certainty(spelled(comment)) <= 1.0
 }
+
+// Each topic's share of the probability, as a whole number. Two topics have an example with these
+// counts of "a" and "b", and the comment has the word "a" so many times.
+fn exact_shares(counts: [(Int, Int)], repeats: Int) -> List<Int> {
+  List.filled_by(2, topic => {
+    (own, other) = (counts[topic], counts[1 - topic])
+    ((own.0 + 1) * (other.0 + other.1 + 2)).pow(repeats)
+  })
+}
+
+// Small counts often give a probability that's just a whole percent, such as 4 to 1, where the
+// least rounding error would change what's shown and what's withheld.
+test "the confidence is the exact probability rounded down, for all small counts" {
+  for code in 0..6.pow(4) {
+    counts = [(code % 6 + 1, code / 6 % 6), (code / 36 % 6, code / 216 + 1)]
+    texts = counts.map(((a, b)) => "a ".repeat(a) + "b ".repeat(b))
+    classifier = trained(2, [(0, texts[0]), (1, texts[1])])
+    for repeats in 1..=3 {
+      shares = exact_shares(counts, repeats)
+      best = max(shares[0], shares[1])
+      guess = classifier.guess(words.split("a ".repeat(repeats)), 0) else panic("a is known")
+      expect (counts, repeats, shares[guess.topic], Int(guess.confidence))
+        == (counts, repeats, best, best * 100 / (shares[0] + shares[1]))
+    }
+  }
+}

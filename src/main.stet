@@ -158,25 +158,43 @@ fn resume(take source: Sheet, options: Options) -> App {
 
 // A change is shown only once it's on the disk, so there's never anything left to save at the end.
 fn apply(edit app: App, change: Change, folder: Path) {
-  // The app becomes what `after` gives, if that was saved, and otherwise only its notice changes.
-  claim if (old app).after(change) is some(next) and save returned _ { identical(app, next) }
-  claim if not save returned _ {
+  // The app becomes what `after` gives, if that was saved, and otherwise its work stays the same.
+  claim if (old app).after(change) is some(next) and save never failed {
+    save returned _ and identical(app, next)
+  }
+
+  claim if save failed _ or (old app).after(change) is none {
     identical(app.project, old app.project) and app.question == old app.question
   }
 
+  // What's saved is the changed work, or if that has failed, the work as it was.
   claim before save(into, current) {
-    into == folder and (old app).after(change) is some(next) and identical(current, next.project)
+    into == folder
+      and (old app).after(change) is some(next)
+      and identical(current, if save failed _ { old app.project } else { next.project })
   }
-
-  claim if (old app).after(change) is not none { save called }
 
   next = app.after(change) else return
   save(folder, next.project) catch e {
-    app.notice = :warning("That key was ignored, since it couldn't be saved: {e}")
+    app.notice = if put_back(folder, app.project) {
+      :warning("That key was ignored, since it couldn't be saved: {e}")
+    } else {
+      :warning("That key couldn't be saved safely, but may count in the next run: {e}")
+    }
+
     return
   }
 
   app = next
+}
+
+// A save can fail after it has replaced the file. Returns whether the file is as it was before.
+fn put_back(folder: Path, earlier: Project) -> Bool {
+  save(folder, earlier) catch _ {
+    return (load(folder) catch _ { none }) == earlier.to_saved()
+  }
+
+  true
 }
 
 fn write_export(edit app: App, folder: Path) {

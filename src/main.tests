@@ -227,3 +227,36 @@ test "the export can't replace the comments" with scenarios {
     expect refusal("work/export.csv work") == "doubtful: the export would replace work/export.csv"
   })
 }
+
+test "a key that's said to be ignored changes nothing, whichever step of its save fails"
+    with scenarios {
+  (key, changed) = each(("u", List<Text?>()), ("2", ["shipping", "billing"]))
+  step = each(0..8)
+  with_comments(() => {
+    process = launch(first_run)
+    press(process, "1", "Question 2")
+    main_host().edit_disk(disk => disk.failing_changes = [step])
+    process.type_text(key)
+    expect becomes_true(5s, () => not screen(process).contains("Saved shipping"))
+    is_ignored = screen(process).contains("That key was ignored")
+    if step == 0 { expect is_ignored }
+    if step == 7 { expect not is_ignored }  // So every step has been tried.
+    quit(process)
+    expect saved_topics() == if is_ignored { ["shipping"] } else { changed }
+  })
+}
+
+test "if the disk breaks once the file is replaced, the key isn't said to be ignored"
+    with scenarios {
+  with_comments(() => {
+    process = launch(first_run)
+    press(process, "1", "Question 2")
+    main_host().edit_disk(disk => disk.syncs_before_failure = 1)
+    press(process, "u", "may count in the next run")
+    expect screen(process).contains("Question 2") and saved_topics().is_empty()
+
+    main_host().edit_disk(disk => disk.syncs_before_failure = none)
+    press(process, "2", "Question 3")
+    expect saved_topics() == ["shipping", "billing"]
+  })
+}

@@ -73,6 +73,9 @@ fn lock_folder(folder: Path) -> io.Lock {
 
 // Returns none if nothing has been saved yet.
 fn load(folder: Path) -> Saved? {
+  // Taking an unreadable file for a missing one would save over all of its labels.
+  claim if succeeds and result is none { io.read failed io.Error { reason: :missing, .. } }
+
   claim if succeeds and result is some(saved) {
     any io.read(path, _) returned bytes {
       path == labels_path(folder) and every written: Saved {
@@ -138,8 +141,10 @@ fn open_project(take source: Sheet, saved: Saved) -> Project {
 // Opens the folder's work, and saves it with any new topics.
 fn resume(take source: Sheet, options: Options) -> App {
   // What's saved over the earlier work has all of its answers.
-  claim before save(_, current) {
-    last load returned earlier and if earlier is some(saved) { project.is_kept_in(saved, current) }
+  claim before save(into, current) {
+    last load(from) returned earlier
+      and from == into
+      and if earlier is some(saved) { project.is_kept_in(saved, current) }
   }
 
   claim if succeeds {

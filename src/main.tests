@@ -137,6 +137,41 @@ test "whatever fails, a label that the screen has accepted is kept" with scenari
   })
 }
 
+test "whatever fails, an undo takes back the latest label or nothing" with scenarios {
+  with_comments(() => {
+    process = launch(first_run)
+    press(process, "12", "Question 3")
+    simulate(() => {
+      process.type_text("u")
+      _ = becomes_true(1m, () => not screen(process).contains("Saved billing"))
+      process.type_text("q")
+      _ = process.wait_for_exit(1m)
+    })
+
+    kept = saved_topics()
+    expect kept == ["shipping"] or kept == ["shipping", "billing"]
+    if process.terminal_output().contains("Undid") { expect kept.size == 1 }
+    if process.terminal_output().contains("was ignored") { expect kept.size == 2 }
+    quit(launch("in.csv work", "Question {kept.size + 1}"))
+  })
+}
+
+test "whatever fails as a run starts with new topics, the labels are kept" with scenarios {
+  with_comments(() => {
+    first = launch(first_run)
+    press(first, "21", "Question 3")
+    quit(first)
+    simulate(() => {
+      second = start_command("in.csv work --topics app,billing,shipping", has_terminal: true)
+      second.type_text("q")
+      _ = second.wait_for_exit(1m)
+    })
+
+    expect saved_topics() == ["billing", "shipping"]
+    quit(launch("in.csv work", "Question 3"))
+  })
+}
+
 test "a label that can't be saved is refused, and can be given again" with scenarios {
   with_comments(() => {
     process = launch(first_run)
@@ -163,6 +198,32 @@ test "of two runs that start together, one gets the folder and the other is refu
   })
 }
 
+test "the folder stays locked for as long as a run is on the screen" with scenarios {
+  with_comments(() => {
+    first = launch(first_run)
+    press(first, "1", "Question 2")
+    expect refusal(first_run) == "doubtful: another run is using that folder"
+    press(first, "2", "Question 3")
+    expect saved_topics() == ["shipping", "billing"]
+  })
+}
+
+test "a label whose comment has left the file is kept, and isn't exported" with scenarios {
+  with_comments(() => {
+    write_file("in.txt", "My parcel is late")
+    first = launch("in.txt work --topics shipping,billing")
+    press(first, "1", "Finished")
+    quit(first)
+
+    write_file("in.txt", "I was charged twice")
+    second = launch("in.txt work", "Kept 1 answer whose comment is no longer in the file.")
+    press(second, "2e", "Exported")
+    expect saved_topics() == ["shipping", "billing"]
+    expect (read_file("work/export.csv") else "").lines()
+      == ["comment,topic,source,confidence", "I was charged twice,billing,human,"]
+  })
+}
+
 test "a later run can add a topic, but not drop one that has labels" with scenarios {
   with_comments(() => {
     expect refusal("in.csv work") == "doubtful: the first run needs --topics"
@@ -184,7 +245,30 @@ test "a damaged labels file is left alone" with scenarios {
     write_file("work/labels.json", "shopping list")
     expect refusal(first_run).starts_with("doubtful: labels.json is damaged")
     expect read_file("work/labels.json") == "shopping list"
+
+    hello = SavedAnswer { comment: "hello", topic: none }
+    twice = json.encode(Saved { topics: ["a", "b"], answers: [hello, hello] })
+    write_file("work/labels.json", twice)
+    expect refusal("in.csv work") == "doubtful: labels.json has two answers for hello"
+    expect read_file("work/labels.json") == twice
   })
+}
+
+test "a labels file that can't be read isn't taken for a new start" with scenarios {
+  with_comments(() => {
+    process = launch(first_run)
+    press(process, "1", "Question 2")
+    quit(process)
+
+    main_host().edit_disk(disk => disk.denied = ["work/labels.json"])
+    expect refusal(first_run).starts_with(`doubtful: can't read "work/labels.json"`)
+    main_host().edit_disk(disk => disk.denied = [])
+    expect saved_topics() == ["shipping"]
+  })
+}
+
+test "a command line that can't be read exits with 2" with scenarios {
+  with_comments(() => { expect start_command("in.csv").wait_for_exit(5s) == 2 })
 }
 
 test "e exports every row, with the guesses that reach the chosen confidence" with scenarios {

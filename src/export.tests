@@ -57,3 +57,31 @@ test "the added columns don't take a name that the file has" {
   expect added_columns(["comment", "Source"]) == ["topic_2", "source_2", "confidence_2"]
   expect added_columns(["topic", "topic_2"]) == ["topic_3", "source_3", "confidence_3"]
 }
+
+type Cell = List<Piece> where it.size <= 4
+
+table Piece | written: Str {
+  word      | "late"
+  comma     | ","
+  semicolon | ";"
+  quote     | "\""
+  newline   | "\n"
+  crlf      | "\r\n"
+  formula   | "="
+  minus     | "-"
+  tick      | "'"
+  space     | " "
+}
+
+test "whatever its cells hold, the export reads back with each one in its place" (
+  pairs: List<(Cell, Cell)>,
+  has_semicolons: Bool,
+) {
+  separator: csv.Separator = if has_semicolons { ';' } else { ',' }
+  records = pairs.map(((comment, topic)) => [comment, topic].map(cell => {
+    cell.map(piece => piece.written).join("")
+  }))
+
+  read_back = csv.rows(to_csv(records, separator), separator)
+  expect read_back.map(row => row.map(cell => copy csv.unescape_formula(cell))) == records
+}

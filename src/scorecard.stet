@@ -65,8 +65,22 @@ pub data MixUp { label: Size, guess: Size, count: Int }
 
 // The commonest comes first.
 pub fn Scorecard.mix_ups(self) -> List<MixUp> {
+  claim every mix_up in result {
+    mix_up.guess != mix_up.label and mix_up.count == @count(mix_up.label, mix_up.guess)
+  }
+
+  claim result.sum(mix_up => mix_up.count) == @guessed() - @right()
+
   var counts = Map<(Size, Size), Int>()
-  for trial in @trials {
+  for done, trial in @trials {
+    invariant every pair: (Size, Size) {
+      (counts.get(pair) else 0) == if pair.0 == pair.1 { 0 } else {
+        @trials[..done].count(each => each.label == pair.0 and each.guess == pair.1)
+      }
+    }
+    invariant every pair, _ in counts { pair.0 != pair.1 }
+    invariant counts.values().sum() == done - @trials[..done].count(each => each.guess is none) - @trials[..done].count(each => each.guess == each.label)
+
     if trial.guess is some(guess) and guess != trial.label {
       counts.increment((trial.label, guess))
     }

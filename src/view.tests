@@ -148,3 +148,35 @@ test "any keys work on a screen of any size" (columns: u8, rows: u8, choices: Li
     expect (app.question is none) == (app.project.labeling.answers.size == 6)
   }
 }
+
+type Key = first | second | third | skip | undo | stricter | looser | restart
+type Keys = List<Key> where it.size <= 24
+
+// What a person can see of the work, apart from which comment is being asked about.
+fn results(app: App) -> Text { "{score_line(app)} {coverage_line(app)} {app.to_csv()}" }
+
+// The proofs say that the counts come back. This checks that the classifier goes by nothing else,
+// such as the order in which it met the words.
+test "after any keys, an undo or a restart gives the same score and export" (keys: Keys) {
+  vocabulary = ["late", "parcel", "refund", "fee", "login"]
+  lines = List.filled_by(25, at => "{vocabulary[at % 5]} {vocabulary[at / 5]} {at % 7}")
+  var app = app_with(lines, Saved { topics: ["a", "b", "c"], min_confidence: 50 })
+  for key in keys {
+    before = results(app)
+    match key {
+      :first | :second | :third | :skip => {
+        typed = if key is :skip { " " } else { "{Int(key) + 1}" }
+        _ = press(edit app, "{typed}u")
+        expect results(app) == before
+        _ = press(edit app, typed)
+      }
+      :undo => { _ = press(edit app, "u") }
+      :stricter => { _ = press(edit app, "+") }
+      :looser => { _ = press(edit app, "-") }
+      :restart => {
+        app = app_with(lines, app.project.to_saved())
+        expect results(app) == before
+      }
+    }
+  }
+}

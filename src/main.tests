@@ -21,10 +21,22 @@ fn with_comments(scene: fn()) {
   scenarios.run(main, autostart: false, files: [("in.csv", comments_csv)], scene)
 }
 
+// The screen as it is, or as it last was if the program has ended. Only the cells that change are
+// redrawn, so a search of the raw output can miss what was shown.
 fn screen(process: HostProcess) -> Text {
   var pane = tui.Pane.new(80, 24, 0)
-  _ = pane.push(process.terminal_output().bytes)
+  _ = pane.push(process.terminal_output().cut_text("\x1b[?1049l").0.bytes)
   pane.frame(0).text()
+}
+
+// Types a key, gives the screen time to answer it, and then quits. The program may die at any
+// point.
+fn try_key_and_quit(process: HostProcess, key: Str) {
+  before = screen(process)
+  process.type_text(key)
+  _ = becomes_true(1m, () => screen(process) != before or process.exit_code() is not none)
+  process.type_text("q")
+  _ = process.wait_for_exit(1m)
 }
 
 // Types the keys, and waits for the screen to show the text.
@@ -125,14 +137,12 @@ test "whatever fails, a label that the screen has accepted is kept" with scenari
   with_comments(() => {
     process = launch(first_run)
     press(process, "1", "Question 2")
-    simulate(() => {
-      process.type_text("2q")
-      _ = process.wait_for_exit(1m)
-    })
+    simulate(() => try_key_and_quit(process, "2"))
 
     kept = saved_topics()
-    expect kept == ["shipping", "billing"]
-      or (kept == ["shipping"] and not process.terminal_output().contains("Saved billing"))
+    expect kept == ["shipping"] or kept == ["shipping", "billing"]
+    if screen(process).contains("Saved billing") { expect kept.size == 2 }
+    if screen(process).contains("was ignored") { expect kept.size == 1 }
     quit(launch("in.csv work", "Question {kept.size + 1}"))
   })
 }
@@ -141,17 +151,12 @@ test "whatever fails, an undo takes back the latest label or nothing" with scena
   with_comments(() => {
     process = launch(first_run)
     press(process, "12", "Question 3")
-    simulate(() => {
-      process.type_text("u")
-      _ = becomes_true(1m, () => not screen(process).contains("Saved billing"))
-      process.type_text("q")
-      _ = process.wait_for_exit(1m)
-    })
+    simulate(() => try_key_and_quit(process, "u"))
 
     kept = saved_topics()
     expect kept == ["shipping"] or kept == ["shipping", "billing"]
-    if process.terminal_output().contains("Undid") { expect kept.size == 1 }
-    if process.terminal_output().contains("was ignored") { expect kept.size == 2 }
+    if screen(process).contains("Undid") { expect kept.size == 1 }
+    if screen(process).contains("was ignored") { expect kept.size == 2 }
     quit(launch("in.csv work", "Question {kept.size + 1}"))
   })
 }
@@ -176,7 +181,7 @@ test "a label that can't be saved is refused, and can be given again" with scena
   with_comments(() => {
     process = launch(first_run)
     main_host().edit_disk(disk => disk.free_bytes = 0)
-    press(process, "1", "couldn't be saved")
+    press(process, "1", "That key was ignored, since it couldn't be saved")
     expect screen(process).contains("Question 1")
 
     main_host().edit_disk(disk => disk.free_bytes = 1 << 20)

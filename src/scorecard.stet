@@ -74,12 +74,19 @@ pub fn Scorecard.mix_ups(self) -> List<MixUp> {
   var counts = Map<(Size, Size), Int>()
   for done, trial in @trials {
     invariant every pair: (Size, Size) {
-      (counts.get(pair) else 0) == if pair.0 == pair.1 { 0 } else {
-        @trials[..done].count(each => each.label == pair.0 and each.guess == pair.1)
-      }
+      (counts.get(pair) else 0)
+        == if pair.0 == pair.1 {
+          0
+        } else {
+          @trials[..done].count(each => each.label == pair.0 and each.guess == pair.1)
+        }
     }
+
     invariant every pair, _ in counts { pair.0 != pair.1 }
-    invariant counts.values().sum() == done - @trials[..done].count(each => each.guess is none) - @trials[..done].count(each => each.guess == each.label)
+    invariant counts.values().sum()
+      == done
+        - @trials[..done].count(each => each.guess is none)
+        - @trials[..done].count(each => each.guess == each.label)
 
     if trial.guess is some(guess) and guess != trial.label {
       counts.increment((trial.label, guess))

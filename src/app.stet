@@ -76,7 +76,7 @@ fn ask(project: Project, classifier: Classifier, comment: Size) -> Question {
 }
 
 // Whether the question is the one that the queue chooses.
-pub fn App.asks_in_turn(self) -> Bool {
+pub spec fn App.asks_in_turn(self) -> Bool {
   @question?.comment
     == queue.next_question(@project.labeling, Classifier.new(@project.labeling.tallies))
 }
@@ -220,7 +220,7 @@ pub fn App.exported_rows(self) -> List<List<Text>> {
   spec names = @project.topics.names
   claim result.size == source.rows.size + 1
 
-  // A row has the label that the person gave to a comment with the row's own text.
+  // Each row is there in its place, with what's due to the comment that has the row's own text.
   claim every at, row in source.rows {
     every own, comment in work.comments {
       if not comment.text.is_empty() and comment.text == unicode.trim(row.cells[source.column]) {

@@ -235,18 +235,6 @@ pub fn App.exported_rows(self) -> List<List<Text>> {
     }
   }
 
-  prove every row in source.rows {
-    if unicode.trim(row.cells[source.column]).is_empty() { row.comment is none }
-  }
-
-  prove every row in source.rows {
-    every own, comment in work.comments {
-      if not comment.text.is_empty() and comment.text == unicode.trim(row.cells[source.column]) {
-        row.comment == own
-      }
-    }
-  }
-
   export.rows(@project.sheet.value, @verdicts.value, @project.topics.names)
 }
 

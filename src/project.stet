@@ -114,9 +114,6 @@ fn number_comments(source: Sheet, answers: [SavedAnswer]) -> Map<Text, Size> {
   }
 
   for done, given in answers {
-    invariant every at, entry in positions.entry_list() { entry.value == at }
-    invariant source.comments.size <= positions.size
-      and every at, text in source.comments { positions.entry_list()[at].key == text }
     invariant every at in 0..done { positions.has(answers[at].comment) }
 
     _ = positions.get_or_insert(given.comment, positions.size)

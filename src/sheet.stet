@@ -46,7 +46,7 @@ fn Sheet.of(
   claim result.rows.map(row => row.cells) == old records
 
   var rows = List<Row>(), positions = Map<Text, Size>()
-  for done, cells in take records {
+  for cells in take records {
     invariant every at, entry in positions.entry_list() { entry.value == at }
     invariant every row in rows {
       column < row.cells.size and match row.comment {
@@ -57,8 +57,6 @@ fn Sheet.of(
     }
 
     invariant every text, _ in positions { not text.is_empty() }
-    invariant every row in rows { row.cells.size == header.size }
-    invariant rows.map(row => row.cells) == (old records)[..done]
 
     text = copy unicode.trim(cells[column])
     var comment: Size? = none

@@ -34,7 +34,25 @@ fn priority(candidate: Comment, classifier: Classifier) -> (Bool, F64, u32) {
   (candidate.words.is_empty(), classifier.certainty(candidate.words), candidate.lot)
 }
 
+// Whether no comment that could train, has words and is still waiting is less certain than this
+// one. That a certainty is never NaN is only tested.
+spec fn is_least_certain(labeling: Labeling, classifier: Classifier, chosen: Comment) -> Bool {
+  every other, rival in labeling.comments {
+    if is_waiting(labeling, other, false)
+        and not rival.words.is_empty()
+        and not classifier.certainty(rival.words).is_nan() {
+      not chosen.words.is_empty()
+        and classifier.certainty(chosen.words) <= classifier.certainty(rival.words)
+    }
+  }
+}
+
 fn most_doubtful(labeling: Labeling, classifier: Classifier) -> Size? {
+  claim if result is some(at) {
+    is_waiting(labeling, at, false)
+      and is_least_certain(labeling, classifier, labeling.comments[at])
+  }
+
   unanswered(labeling, is_reserved: false).min_by(at => priority(labeling.comments[at], classifier))
 }
 
@@ -61,17 +79,8 @@ pub fn next_question(labeling: Labeling, classifier: Classifier) -> Size? {
     }
   }
 
-  // Of the others that have words, none is less certain than the one that's asked about. That a
-  // certainty is never NaN is only tested.
   claim if result is some(at) and not labeling.comments[at].is_reserved {
-    every other, rival in labeling.comments {
-      if is_waiting(labeling, other, false)
-          and not rival.words.is_empty()
-          and not classifier.certainty(rival.words).is_nan() {
-        not labeling.comments[at].words.is_empty()
-          and classifier.certainty(labeling.comments[at].words) <= classifier.certainty(rival.words)
-      }
-    }
+    is_least_certain(labeling, classifier, labeling.comments[at])
   }
 
   if (labeling.answers.size + 1) % test_share == 0 {

@@ -220,6 +220,7 @@ fn write_export(edit app: App, folder: Path) {
 
 // One pass of the view, and whatever its key asked for.
 fn show_and_act(edit app: App, folder: Path) {
+  claim view.show.calls.size == 1
   claim before apply(_, change, into) {
     last view.show returned some(:change(asked)) and change == asked and into == folder
   }
@@ -227,7 +228,7 @@ fn show_and_act(edit app: App, folder: Path) {
   claim if view.show returned some(:change(_)) { apply.calls.size == 1 }
   claim (write_export called) == (view.show returned some(:export))
 
-  // Whatever the key, the work that's on the screen is the work that's on the disk.
+  // Whatever the key, the work on the screen changes only to what has just been saved.
   claim identical(app.project, old app.project)
     or last save(into, current) returned _ and into == folder and identical(current, app.project)
 

@@ -34,14 +34,40 @@ The export repeats every row and adds three columns:
 Naive Bayes is often surer than it should be, so 90% confidence doesn't promise that 90% are right. Choose the confidence by the line that says how many guesses on the test comments were right. The table counts only the guesses that reach that confidence, so lower it to 0% to see every confusion.
 
 ## What's proved
+Each proof is about calls that return, so none rules out a panic. `stet prove --list-claims` prints the claims themselves.
+
+**Training and undo**
 - The word counts are exactly those of the labeled comments that aren't reserved for testing. So a reserved comment never trains the classifier.
-- Undo takes back the latest answer and no other, and restores every word count exactly.
-- The test results cover the reserved comments that you've labeled and no others, with the labels that you gave.
-- The guess that's chosen for a question or for the export reaches the chosen confidence, and none is chosen for a test question.
-- A comment is marked `human` just when you labeled it, and a guess is marked `guess`. A comment is left blank only if the classifier withholds its guess.
+- Comments with the same words, in any order, are either all reserved or all not, so a copy doesn't train it either. Splitting a text into words is only tested.
+- An answer goes to the comment that's being asked about, and a label comes only from its topic's key, while the table is closed.
+- The `u` key asks for an undo. That takes back the latest answer and no other, restores every word count exactly, and asks about that comment again.
+
+**Questions**
+- A question is always about a comment that has no answer, and the questions end only when every comment has one.
+- At the start and after each answer, every fifth question is a reserved comment and the others aren't, until one kind runs out. The reserved ones come in a fixed order that the classifier has no say in. Any other is the least certain of those left that have words. That a certainty is always a number is only tested.
+
+**Guesses and the test**
+- Every guess, in a question, the test results or the export, is the classifier's for that comment's words, from the current word counts, and reaches the confidence that's chosen now. A test question has none. The classifier's arithmetic, which gives the topic and the confidence, is only tested.
+- There's no guess until two topics have examples, for a comment with no known word, or for a topic with no example. No guess is 100% confident.
+- The test results have each reserved comment that you've labeled exactly once, with your label, and no other comment. The list of confusions agrees with the table, and adds up to the wrong guesses.
+
+**The export**
+- It has each row once and in order, with the row's own cells. Then comes your label for that row's text, marked `human`. Failing that, it's the classifier's guess, marked `guess`, with that topic's name and that confidence. It's blank only if the guess is withheld or the comment is empty.
+- Those rows are what the CSV writer is given, and its text is what `e` saves. Reading the CSV into rows, and the writer's quoting, are only tested.
+
+**Saving**
+- A key changes the work on the screen only once the changed work has been saved, as JSON that has every answer in order, the topics and the confidence. That a finished save survives a power cut is only tested.
+- Work that this program saved is never refused as damaged, and opens with the same answers, topics and confidence, however the file of comments has changed. With a new `--topics`, it's either refused or keeps every answer, on the same comment and topic.
+- Only a missing `labels.json` is taken for a new start. No code changes a file except to make and lock the folder, save the labels and write the export.
+
+## What's checked as it runs
+- An answer is recorded only if its comment has none yet and its topic exists.
+- `labels.json` is refused, and left alone, if it can't be read as saved work.
+- The program can read only what its command line names, and change only the folder.
 
 ## What's only tested
-- The classifier's arithmetic and the order of the questions. A script labels 300 of 5,000 comments in the built program, and compares the export with a separate naive Bayes in exact fractions.
-- Which comments are reserved, and that comments with the same words are on the same side.
-- Splitting words, reading the file, matching its rows to comments, writing the CSV, adding up the table and drawing the screen.
-- Saving and carrying on, including a kill, a power cut, a full disk and two runs at once.
+- The classifier's arithmetic, against exact fractions on small counts. A script also labels 300 of 5,000 comments in the built program, and compares the export with a separate naive Bayes.
+- That the draw reserves about one comment in five, and that the same counts give the same guesses after an undo or a restart.
+- Splitting words, reading the CSV, quoting the export and naming its added columns.
+- Drawing the screen, including the word "Guess" before a guess and the numbers in the table and the lines below it. Also the event loop, and that each key but `u` does its job.
+- What the disk holds after a kill, a power cut, a full disk or a failure at any step of a save, and that two runs can't share a folder.

@@ -62,6 +62,8 @@ fn export_path(folder: Path) -> Path { "{folder}/export.csv" }
 
 // Keeps other runs out until the lock is dropped, since each would save over the other's labels.
 fn lock_folder(folder: Path) -> io.Lock {
+  claim never uses files except [io.make_folders, io.lock]
+
   {
     io.make_folders(folder)
     io.lock("{folder}/", 0s)
@@ -84,6 +86,12 @@ fn load(folder: Path) -> Saved? {
     }
   }
 
+  claim every io.read(_, _) returned bytes {
+    every written: Saved {
+      if is_utf8(bytes) and json.means_as_saved(bytes, written) { succeeds and result == written }
+    }
+  }
+
   bytes = io.read(labels_path(folder)) catch e {
     if e.reason is :missing { return none }
     fail Failure { message: "can't read {e}" }
@@ -96,19 +104,23 @@ fn load(folder: Path) -> Saved? {
 
 // Whether the bytes are JSON for the project's topics, confidence and answers.
 spec fn holds(bytes: [u8], current: Project) -> Bool {
-  any saved: Saved {
+  is_utf8(bytes) and any saved: Saved {
     json.means_as_saved(bytes, saved) and project.describes(saved, current)
   }
 }
 
 fn save(folder: Path, current: Project) {
+  claim never uses files except [io.save]
+  claim io.save.calls.size <= 1
   claim if succeeds {
     any io.save(path, bytes, is_durable) returned _ {
       path == labels_path(folder) and is_durable and holds(bytes, current)
     }
   }
 
-  io.save(labels_path(folder), json.pretty(json.encode(current.to_saved())))
+  text = json.pretty(json.encode(current.to_saved()))
+  prove holds(text, current)  // Without this step, the proof needs a long search.
+  io.save(labels_path(folder), text)
 }
 
 // The saved work, with whatever the command line changes about it.
@@ -154,6 +166,11 @@ fn resume(take source: Sheet, options: Options) -> App {
   claim if succeeds and options.topics is none {
     last load returned some(saved)
       and if project.is_well_formed(saved) { project.describes(saved, result.project) }
+  }
+
+  // Work that this program saved is never refused as damaged.
+  claim after load(_) returned some(saved) {
+    if options.topics is none and project.is_well_formed(saved) { save called }
   }
 
   app = App.new(open_project(source, starting_point(options)))
@@ -203,6 +220,7 @@ fn put_back(folder: Path, earlier: Project) -> Bool {
 }
 
 fn write_export(edit app: App, folder: Path) {
+  claim never uses files except [io.save]
   claim before io.save(path, bytes, _) {
     path == export_path(folder) and bytes == (old app).to_csv()
   }

@@ -69,6 +69,12 @@ pub fn Scorecard.mix_ups(self) -> List<MixUp> {
     mix_up.guess != mix_up.label and mix_up.count == @count(mix_up.label, mix_up.guess)
   }
 
+  claim every trial in @trials {
+    if trial.guess is some(guess) and guess != trial.label {
+      result.any(mix_up => mix_up.label == trial.label and mix_up.guess == guess)
+    }
+  }
+
   claim result.sum(mix_up => mix_up.count) == @guessed() - @right()
 
   var counts = Map<(Size, Size), Int>()
@@ -80,6 +86,10 @@ pub fn Scorecard.mix_ups(self) -> List<MixUp> {
         } else {
           @trials[..done].count(each => each.label == pair.0 and each.guess == pair.1)
         }
+    }
+
+    invariant every each in @trials[..done] {
+      if each.guess is some(guess) and guess != each.label { counts.has((each.label, guess)) }
     }
 
     invariant every pair, _ in counts { pair.0 != pair.1 }

@@ -212,6 +212,13 @@ fn apply(edit app: App, change: Change, folder: Path) {
 
 // A save can fail after it has replaced the file. Returns whether the file is as it was before.
 fn put_back(folder: Path, earlier: Project) -> Bool {
+  // A file that's been replaced is only back once a save has succeeded. After one that failed, it
+  // can read as it did before, and still have the change after a power cut.
+  claim before load(_) { save never called }
+  claim result
+    == (save(folder, earlier) returned _
+      or any load(from) returned found { from == folder and found == earlier.to_saved() })
+
   save(folder, earlier) catch _ {
     return (load(folder) catch _ { none }) == earlier.to_saved()
   }

@@ -364,3 +364,29 @@ test "an undo that's said to be ignored stays ignored after a power cut" with sc
     if screen(process).contains("was ignored") { expect saved_topics() == ["shipping"] }
   })
 }
+
+// A save has six steps, so failing step 6 of the second lets it put the file back.
+test "whichever steps of a save and of putting it back fail, a power cut bears out the warning"
+    with scenarios {
+  (key, changed) = each(("u", List<Text?>()), ("2", ["shipping", "billing"]))
+  steps: List<Int> = [each(0..6), each(0..=6)]
+  seed = each(0..4)
+  with_comments(() => {
+    process = launch(first_run)
+    press(process, "1", "Question 2")
+    main_host().edit_disk(disk => disk.failing_changes = steps)
+    process.type_text(key)
+    expect becomes_true(5s, () => not screen(process).contains("Saved shipping"))
+    quit(process)
+    main_host().edit_disk(disk => disk.restart(seed))
+
+    kept = saved_topics()
+    if screen(process).contains("was ignored") {
+      expect kept == ["shipping"]
+    } else if screen(process).contains("may count") {
+      expect steps[1] < 6 and (kept == ["shipping"] or kept == changed)
+    } else {
+      expect kept == changed
+    }
+  })
+}

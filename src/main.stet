@@ -219,10 +219,8 @@ fn put_back(folder: Path, earlier: Project) -> Bool {
     == (save(folder, earlier) returned _
       or any load(from) returned found { from == folder and found == earlier.to_saved() })
 
-  save(folder, earlier) catch _ {
-    return (load(folder) catch _ { none }) == earlier.to_saved()
-  }
-
+  is_untouched = (load(folder) catch _ { none }) == earlier.to_saved()
+  save(folder, earlier) catch _ { return is_untouched }
   true
 }
 

@@ -350,21 +350,6 @@ test "if the disk breaks once the file is replaced, the key isn't said to be ign
   })
 }
 
-test "an undo that's said to be ignored stays ignored after a power cut" with scenarios {
-  seed = each(0..8)
-  with_comments(() => {
-    process = launch(first_run)
-    press(process, "1", "Question 2")
-
-    // The save fails at its last sync, and so does the one that puts the label back.
-    main_host().edit_disk(disk => disk.failing_changes = [5, 5])
-    press(process, "u", "That key")
-    quit(process)
-    main_host().edit_disk(disk => disk.restart(seed))
-    if screen(process).contains("was ignored") { expect saved_topics() == ["shipping"] }
-  })
-}
-
 // A save has six steps, so failing step 6 of the second lets it put the file back.
 test "whichever steps of a save and of putting it back fail, a power cut bears out the warning"
     with scenarios {

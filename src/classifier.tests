@@ -36,6 +36,13 @@ test "there's no guess without evidence, even at a confidence of 0" {
   expect refunds_and_parcels().guess(["hello"], 0) is none
 }
 
+// Phones send these emoji with U+FE0F after them, which asks for color.
+test "an emoji is no evidence, and doesn't hide the word beside it" {
+  classifier = trained(2, [(0, "love it ❤\u{fe0f}"), (1, "broken again")])
+  expect classifier.guess(words.split("☹\u{fe0f}"), 0) is none
+  expect classifier.guess(words.split("⚠\u{fe0f}Broken"), 0)?.topic == 1
+}
+
 test "a topic that has no examples is never guessed" {
   // Smoothing gives topic 2 a quarter for each word, which beats both of the others here.
   classifier = trained(3, [(0, "a a a a a a a a b"), (1, "c c c c c c c c d")])

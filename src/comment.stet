@@ -55,3 +55,10 @@ test "case, punctuation and the order of words don't change which side a comment
       == Comment.new("Is order #{number} LATE?!").is_reserved
   }
 }
+
+test "an emoji doesn't change which side a comment is on" {
+  for number in 0..100 {
+    expect Comment.new("order {number} came").is_reserved
+      == Comment.new("order {number} came ❤\u{fe0f}").is_reserved
+  }
+}

@@ -24,3 +24,18 @@ expect split("can't can’t cant") == ["cant", "cant", "cant"]
 expect split("CAFÉ cafe\u{301}") == ["café", "café"]
 expect split("नमस्ते दुनिया") == ["नमस्ते", "दुनिया"]
 expect split(" ?! 👍\n").is_empty()
+
+test "whatever isn't a letter or a digit adds no word, and changes none that follows it" {
+  for code in 0..=0x10ffff {
+    char = Char.of(u32(code)) else continue
+    if unicode.category(char) is :unassigned | :private_use { continue }
+
+    // The case is folded first, and one Greek mark folds to a letter.
+    folded = unicode.name_key("{char}")
+    if folded.char_list().any(each => unicode.is_letter(each) or unicode.is_digit(each)) {
+      continue
+    }
+
+    expect (code, split("{char} ❤{char}{char}late")) == (code, ["late"])
+  }
+}

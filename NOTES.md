@@ -14,7 +14,7 @@
 7. A label that the screen has accepted is never lost.
 
 ## Other rules
-- A word is a run of letters and digits, in any case and without apostrophes. So text that has no spaces, such as Chinese, is learned poorly.
+- A word is a run of letters and digits, in any case and without apostrophes (' and ’). An emoji isn't a word. Text that has no spaces, such as Chinese, is learned poorly.
 - A hash of a comment's words decides whether it's reserved, so that's the same in every run and every folder. Comments with the same words, in any order, are on the same side.
 - A test question shows no guess, so as not to sway the label.
 - The least certain comment is the one whose likeliest topic has the lowest probability. One with no known word is the least certain of all, but one with no words at all is asked about last.

@@ -1,19 +1,21 @@
 // Splits a comment into the words that the classifier counts.
 import unicode
 
+fn is_mark(char: Char) -> Bool { unicode.category(char) is :nonspacing_mark | :spacing_mark }
+
 fn is_part_of_word(char: Char) -> Bool {
-  unicode.is_letter(char)
-    or unicode.is_digit(char)
-    or unicode.category(char) is :nonspacing_mark | :spacing_mark
+  unicode.is_letter(char) or unicode.is_digit(char) or is_mark(char)
 }
 
-// Returns the runs of letters and digits, in lower case. Apostrophes are dropped, so that "can't"
-// and "cant" are one word.
+// Returns the runs of letters and digits, with their marks, in lower case. Apostrophes are dropped,
+// so that "can't" and "cant" are one word.
 pub fn split(text: Str) -> List<Text> {
   plain = unicode.name_key(text).replace("'", "").replace("’", "")
   var found = List<Text>()
   for part in unicode.split_where(plain, char => not is_part_of_word(char)) {
-    if not part.is_empty() { found.push(part) }
+    // A mark belongs to the character before it, which at the start of a run may be an emoji.
+    (_, word) = unicode.split_prefix_where(part, is_mark)
+    if not word.is_empty() { found.push(word) }
   }
 
   found

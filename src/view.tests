@@ -138,6 +138,15 @@ test "many long topics leave room for the comment" {
   expect screen.contains("late parcel") and screen.contains("z 31 is a topic…")
 }
 
+test "topics that differ only at the end of their names can be told apart" {
+  names: List<Text> = ["Shipping problem: late", "Shipping problem: lost"]
+  for keys in ["", "t"] {
+    screen = screen_of(app_with(["late parcel"], Saved { topics: names }), keys)
+    expect screen.contains("1 Shipping problem: late")
+      and screen.contains("2 Shipping problem: lost")
+  }
+}
+
 test "any keys work on a screen of any size" (columns: u8, rows: u8, choices: List<u8>) {
   var app = orders(6), session = ui.Session.new((Int(columns), Int(rows)))
   _ = render(edit session, edit app)

@@ -147,6 +147,73 @@ test "topics that differ only at the end of their names can be told apart" {
   }
 }
 
+type TopicCount = Int where 2 <= it <= 32
+type NameSize = Int where 5 <= it <= 70
+type Columns = Int where 80 <= it <= 200
+type Rows = Int where 24 <= it <= 60
+
+// These differ only in their last two characters.
+fn similar_names(count: TopicCount, size: NameSize) -> List<Text> {
+  List.filled_by(count, topic => topic.zero_pad(2).pad_start(size, 'x'))
+}
+
+test "every topic is listed beside the comment, in full if the screen has a row for each" (
+  count: TopicCount,
+  name_size: NameSize,
+  columns: Columns,
+  rows: Rows,
+) {
+  names = similar_names(count, name_size)
+  var app = app_with(["late parcel"], Saved { topics: names })
+  screen = press(edit app, "", (columns, rows))
+  expect screen.contains("late parcel") and screen.count(" (0)") == count
+
+  has_room = count + 13 <= rows and name_size + 15 <= columns
+  for topic, name in names {
+    expect screen.contains("{topics.key(topic)} {if has_room { name } else { "xxx" }}")
+  }
+}
+
+// An app that takes this comment, which is all that it has left, for the first topic.
+fn app_guessing_first(names: List<Text>, last: Str) -> App {
+  late = trainable("late late parcel").text
+  refund = trainable("refund please").text
+  answers: List<SavedAnswer> = [
+    SavedAnswer { comment: late, topic: names[0] },
+    SavedAnswer { comment: refund, topic: names[1] },
+  ]
+  app_with([late, refund, last], Saved { topics: names, min_confidence: 0, answers })
+}
+
+// The words on the screen, whichever rows they've been wrapped onto.
+fn unwrapped(screen: Str) -> Text {
+  screen.replace("│", " ").replace("┃", " ").words().list().join(" ")
+}
+
+test "a name is cut before a number is, and a guess and a confusion are never cut" (
+  count: TopicCount,
+  name_size: NameSize,
+  columns: Columns,
+) {
+  names = similar_names(count, name_size)
+  var asking = app_guessing_first(names, trainable("late late").text)
+  guess = asking.question?.guess else panic("late is a known word")
+  expect unwrapped(press(edit asking, "", (columns, 24)))
+    .contains("Guess: {names[0]} ({guess.confidence}%)")
+
+  var testing = app_guessing_first(names, reserved("late late").text)
+  table = unwrapped(press(edit testing, "2t", (columns, 60)))
+  expect table.contains("{names[1]} was guessed as {names[0]} 1 time")
+
+  // A count takes 3 columns, and the border, the key, the last column and a scroll bar take 17.
+  room = columns - 3 * count - 17
+  if room >= 5 {
+    expect table.contains(" 1{" .".repeat(count)} ") and table.contains("withheld 1 x")
+  }
+
+  if room >= name_size { expect table.contains("2 {names[1]} 1 .") }
+}
+
 test "any keys work on a screen of any size" (columns: u8, rows: u8, choices: List<u8>) {
   var app = orders(6), session = ui.Session.new((Int(columns), Int(rows)))
   _ = render(edit session, edit app)

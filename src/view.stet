@@ -8,8 +8,7 @@ import ./topics
 const faint = Style { dim: true }
 const key_style = Style { color: :cyan, bold: true }
 const min_name_columns = 5
-const max_name_columns = 20
-const max_topic_rows = 11
+const min_topic_rows = 3
 
 // What a key can ask for that needs the disk.
 pub type Request = change(Change) | export
@@ -19,12 +18,12 @@ pub fn show(edit app: App) -> Request? {
   claim identical(app.project, old app.project)
   claim last handle_keys returned request and result == request
 
-  ui.with_size((columns, _) => {
+  ui.with_size((columns, rows) => {
     if app.is_table_open {
-      table_panel(app)
+      table_panel(app, columns)
     } else {
       if app.question is some(question) { question_panel(app, question) } else { finished_panel() }
-      topics_panel(app, columns)
+      topics_panel(app, columns, rows)
     }
 
     ui.text(score_line(app))
@@ -97,7 +96,7 @@ fn question_panel(app: App, question: Question) {
       ui.label("Your label measures the classifier, and never trains it.", style: faint)
     } else if question.guess is some(guess) {
       name = app.project.topics.names[guess.topic]
-      ui.label("Guess: {name} ({guess.confidence}%)", style: Style { color: :yellow })
+      ui.text("Guess: {name} ({guess.confidence}%)", style: Style { color: :yellow })
     } else {
       ui.label("No guess reaches {app.project.min_confidence}% confidence.", style: faint)
     }
@@ -110,20 +109,25 @@ fn finished_panel() {
   })
 }
 
-fn name_columns(names: [Text]) -> Int {
-  widest = names.map(name => unicode.display_width(name)).max() else 0
-  widest.clamp(min_name_columns, max_name_columns)
+// How wide to draw the names: in full, or as much of them as there's room for.
+fn name_columns(names: [Text], room: Int) -> Int {
+  widest = names.map(name => unicode.display_width(name)).max() else panic("there are topics")
+  max(min(widest, room), min_name_columns)
 }
 
 // Lists each topic's key and name, and how many comments have trained it.
-fn topics_panel(app: App, columns: Size) {
+fn topics_panel(app: App, columns: Size, rows: Size) {
   names = app.project.topics.names
 
   // The border and the padding take 4 columns, and an entry takes 11 beside its name. With many
-  // topics the names are cut shorter, to leave room for the comment.
+  // topics the names are cut shorter, to leave 13 rows for the comment and the rest of the screen.
   room = columns - 4
-  per_row = max(room / (name_columns(names) + 11), names.size.ceil_div(max_topic_rows))
-  name_width = (room / per_row - 11).clamp(min_name_columns, name_columns(names))
+  wanted_per_row = max(
+    room / (name_columns(names, room) + 11),
+    names.size.ceil_div(max(rows - 13, min_topic_rows)),
+  )
+  per_row = min(wanted_per_row, max(room / (min_name_columns + 11), 1))
+  name_width = name_columns(names, room / per_row - 11)
   entries = List.filled_by(names.size, topic => [
     Run { text: "{topics.key(topic)} ", style: key_style },
     Run { text: unicode.fit(names[topic], name_width) },
@@ -139,12 +143,14 @@ fn topics_panel(app: App, columns: Size) {
 
 // The rows are the person's labels and the columns are the guesses, so mistakes are off the
 // diagonal.
-fn table_panel(app: App) {
+fn table_panel(app: App, columns: Size) {
   names = app.project.topics.names
-  name_width = name_columns(names)
 
   // No count is larger than the number of trials.
   cell_width = "{app.scorecard.trials.size}".size + 2
+
+  // The border, the padding, the key, the last column and a scroll bar take 17 columns.
+  name_width = name_columns(names, columns - names.size * cell_width - 17)
 
   var header: List<Run> = [Run { text: "guess:".pad_start(name_width + 2), style: faint }]
   for topic in 0..names.size {
@@ -162,7 +168,7 @@ fn table_panel(app: App) {
       ui.label("")
       for mix_up in app.scorecard.mix_ups() {
         times = mix_up.count.with_noun("time", "times")
-        ui.label("{names[mix_up.label]} was guessed as {names[mix_up.guess]} {times}")
+        ui.text("{names[mix_up.label]} was guessed as {names[mix_up.guess]} {times}")
       }
     })
   })

@@ -26,6 +26,17 @@ test "the header decides the separator" {
     == ["late; lost", "slow; rude"]
 }
 
+test "the separator is found whatever the titles hold" {
+  // This is how pandas writes one column and its index, with tabs.
+  expect from_csv("\tcomment\n0\tlate\n", none).comments == ["late"]
+
+  question = "What went wrong, and when, if you recall?"
+  expect from_csv("id;{question}\n1;late\n", question).comments == ["late"]
+  expect from_csv("\"ticket\nnumber\";comment\n1;late\n", none).comments == ["late"]
+  expect from_csv("\u{feff}\r\nid;comment\r\n1;late\r\n", none).comments == ["late"]
+  expect from_csv("comment,tags|a|b\nlate,x|y|z\n", none).comments == ["late"]
+}
+
 test "a damaged CSV file is refused" {
   expect from_csv("", none) fails Problem.no_header
   expect from_csv("id,comment\n1,late\n2,late, lost\n", none) fails Problem.uneven_row(3)

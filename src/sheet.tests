@@ -55,3 +55,39 @@ test "each row leads to its own text" (cells: List<Text>) {
       == unicode.trim(cells[at])
   }
 }
+
+table Piece | written: Str {
+  word      | "name"
+  comma     | ","
+  semicolon | ";"
+  tab       | "\t"
+  bar       | "|"
+  quote     | "\""
+  newline   | "\n"
+  space     | " "
+}
+
+type Title = List<Piece> where it.size <= 5
+type Titles = List<Title> where it.size <= 3
+
+fn spelled(title: Title) -> Text { title.map(piece => piece.written).join("") }
+
+test "a file reads back as it was written, with any separator and any titles" (
+  before: Titles,
+  own: Title,
+  after: Titles,
+) {
+  separator: csv.Separator = each(',', ';', '\t', '|')
+  start = each("", "\u{feff}", "\u{feff}\r\n")
+  wanted = "what{spelled(own)}happened"
+  header = before.map(spelled) + [wanted] + after.map(spelled)
+  cells = List.filled_by(header.size, at => "cell {at}")
+
+  var writer = csv.Writer.for_programs(separator)
+  writer.write_row(header)
+  writer.write_row(cells)
+
+  sheet = from_csv("{start}{writer.take_text()}", wanted)
+  expect sheet.header == header and sheet.rows.map(row => row.cells) == [cells]
+  expect sheet.comments == [cells[before.size]]
+}

@@ -23,7 +23,7 @@
 - Confidence is rounded down, after allowing a ten-billionth of a percent for the error in the arithmetic, so odds of exactly 4 to 1 are 80%. It's at most 99%, so choosing 100% withholds every guess. The choice is saved.
 - There are 2 to 32 topics, since each needs a key. A topic that has labels can't be dropped or renamed by `--topics`.
 - Space around a comment is ignored. An empty comment is never asked about, and is exported blank. A blank line in a CSV isn't a row.
-- A CSV's separator is found from its header, and the export uses the same one. A row with too many or too few cells is refused.
+- A CSV's separator is a comma, a semicolon, a tab or a bar. It's the one that gives the header the comments' column, and then the most columns, and the export uses the same one. A row with too many or too few cells is refused.
 - Labels are saved with their comments' text, so the file can be sorted or added to. If a labeled comment leaves the file, its label is kept and still counts, but isn't exported.
 - A key whose change can't be saved is ignored, with a warning. If the disk fails after the file has been replaced, and the old one can't be put back, the warning says that the key may count in the next run. Only one run can use a folder at a time.
 - `export.csv` changes only when `e` is pressed. A cell that a spreadsheet would run as a formula gets a `'` in front. If the file already has a column called `topic`, `source` or `confidence`, the added ones are numbered, as in `topic_2`.

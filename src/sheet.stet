@@ -3,6 +3,7 @@ import csv
 import unicode
 
 const usual_column = "comment"
+const separators: [csv.Separator] = [',', ';', '\t', '|']
 
 // `comment` is a position in the sheet's `comments`, or none if the row's comment is empty.
 pub data Row { cells: List<Text>, comment: Size? }
@@ -77,18 +78,35 @@ pub fn from_lines(text: Str) -> Sheet {
   Sheet.of([usual_column], records, 0, ',')
 }
 
+fn find_title(header: [Text], wanted: Str) -> Size? {
+  header.find_where(title => unicode.name_key(title) == unicode.name_key(wanted))
+}
+
 fn find_column(header: [Text], name: Str?) -> Size {
   if name is none and header.size == 1 { return 0 }
 
   wanted = name else usual_column
-  header.find_where(title => unicode.name_key(title) == unicode.name_key(wanted))
-    else fail Problem.no_column(wanted, copy header)
+  find_title(header, wanted) else fail Problem.no_column(wanted, copy header)
+}
+
+// Returns the separator that gives the header the wanted title, best of all with no space or tab
+// around it, and then the most cells. Only the header decides this, since comments are full of
+// commas and semicolons.
+fn find_separator(text: Str, wanted: Str) -> csv.Separator {
+  // A first line of spaces would look like a header with one column.
+  trimmed = unicode.trim_where(text, char => char is ' ' | '\r' | '\n')
+  separators.max_by(separator => {
+    var reader = csv.reader(trimmed, separator)
+    has_header = reader.next() catch _ { false }
+    header: [Text] = if has_header { reader.row } else { [] }
+    is_exact = header.any(title => unicode.equals_no_case(title, wanted))
+    (find_title(header, wanted) is not none, is_exact, header.size)
+  }) else panic("there are separators")
 }
 
 // Reads a CSV file that starts with a header.
 pub fn from_csv(text: Str, column_name: Str?) -> Sheet {
-  // Only the header decides this, since comments are full of commas and semicolons.
-  separator = csv.guess_separator(text.trim_start().cut('\n').0)
+  separator = find_separator(text, column_name else usual_column)
   var reader = csv.reader(text, separator)
   if not reader.next() { fail Problem.no_header }
 

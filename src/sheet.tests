@@ -40,6 +40,7 @@ test "the separator is found whatever the titles hold" {
 test "a damaged CSV file is refused" {
   expect from_csv("", none) fails Problem.no_header
   expect from_csv("id,comment\n1,late\n2,late, lost\n", none) fails Problem.uneven_row(3)
+  expect from_csv(" \nid;comment\n1;late\n", none) fails Problem.uneven_row(2)
   expect from_csv("id,comment\n1,\"late\n", none) fails csv.ParseError { kind: :unclosed_quote, .. }
 }
 

@@ -230,6 +230,13 @@ fn write_export(edit app: App, folder: Path) {
     path == export_path(folder) and bytes == (old app).to_csv()
   }
 
+  // A save follows a link, so another name could still be the file that has the labels.
+  claim before io.save(path, _, _) {
+    last io.is_same_file(first, second) returned false
+      and first == path
+      and second == labels_path(folder)
+  }
+
   claim identical(app.project, old app.project)
   claim (app.notice is :info(_)) == io.save returned _
 

@@ -26,6 +26,6 @@
 - A CSV's separator is a comma, a semicolon, a tab or a bar. It's the one that gives the header the comments' column, and then the most columns, and the export uses the same one. A row with too many or too few cells is refused.
 - Labels are saved with their comments' text, so the file can be sorted or added to. If a labeled comment leaves the file, its label is kept and still counts, but isn't exported.
 - A key whose change can't be saved is ignored, with a warning. If the disk fails after the file has been replaced, and the old one can't be put back, the warning says that the key may count in the next run. Only one run can use a folder at a time.
-- `export.csv` changes only when `e` is pressed. A cell that a spreadsheet would run as a formula gets a `'` in front. If the file already has a column called `topic`, `source` or `confidence`, the added ones are numbered, as in `topic_2`.
+- `export.csv` changes only when `e` is pressed, and never if it's the same file as the comments or `labels.json`, as through a link. A cell that a spreadsheet would run as a formula gets a `'` in front. If the file already has a column called `topic`, `source` or `confidence`, the added ones are numbered, as in `topic_2`.
 - It exits with 0 after `q`, 130 after Ctrl-C, 2 for a command line that it can't read, and 1 if it can't start for another reason.
 - A topic's name is cut short only to fit the screen, and never in a guess or the list of confusions. If the table is wider than the terminal even with names of five letters it's cut off, and the list below it still has every confusion. A terminal smaller than 80 by 24 may not show every topic.

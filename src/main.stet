@@ -225,7 +225,7 @@ fn put_back(folder: Path, earlier: Project) -> Bool {
 }
 
 fn write_export(edit app: App, folder: Path) {
-  claim never uses files except [io.save]
+  claim never uses files except [io.is_same_file, io.save]
   claim before io.save(path, bytes, _) {
     path == export_path(folder) and bytes == (old app).to_csv()
   }
@@ -240,7 +240,14 @@ fn write_export(edit app: App, folder: Path) {
   claim identical(app.project, old app.project)
   claim (app.notice is :info(_)) == io.save returned _
 
-  io.save(export_path(folder), app.to_csv()) catch e {
+  {
+    if io.is_same_file(export_path(folder), labels_path(folder)) {
+      app.notice = :warning("Couldn't export: export.csv and labels.json are the same file")
+      return
+    }
+
+    io.save(export_path(folder), app.to_csv())
+  } catch e {
     app.notice = :warning("Couldn't export: {e}")
     return
   }

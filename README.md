@@ -9,7 +9,7 @@ A full-screen terminal program for giving topics to thousands of comments by lab
 
 The first file is UTF-8, and is either a `.csv` with a header or has a comment on each line. In a CSV the comments are in the column called `comment`, or the only column, or the one that `--column NAME` gives.
 
-Each answer is saved in the folder at once. To carry on later, leave out the topics, or list them again to add one:
+Each answer is saved in the folder at once. To carry on later, leave out the topics, or list them again to add one. If you gave `--column`, give it again:
 
     tmp/main sample/comments.csv tmp/work
 
@@ -31,6 +31,8 @@ The export repeats every row and adds three columns:
     1002,My parcel is a week late and the tracking hasn't moved.,shipping,guess,96%
     1036,"Thanks, all sorted now!",,,
 
+A `'` is put before text that a spreadsheet could run as a formula, such as `@support` or a line that starts with a dash.
+
 Naive Bayes is often surer than it should be, so 90% confidence doesn't promise that 90% are right. Choose the confidence by the line that says how many guesses on the test comments were right. The table counts only the guesses that reach that confidence, so lower it to 0% to see every confusion.
 
 ## What's proved
@@ -44,7 +46,7 @@ Each proof is about calls that return, so none rules out a panic. `stet prove --
 
 **Questions**
 - A question is always about a comment that has no answer, and the questions end only when every comment has one.
-- At the start and after each answer, every fifth question is a reserved comment and the others aren't, until one kind runs out. The reserved ones come in a fixed order that the classifier has no say in. Any other is the least certain of those left that have words. That a certainty is always a number is only tested.
+- At the start and after each answer, every fifth question is a reserved comment and the others aren't, until one kind runs out. The reserved ones come in a fixed order that the classifier has no say in. Any other is the least certain of those left that have words. Working out how certain the classifier is, and shuffling the reserved comments, are only tested.
 
 **Guesses and the test**
 - Every guess, in a question, the test results or the export, is the classifier's for that comment's words, from the current word counts, and reaches the confidence that's chosen now. A test question has none. The classifier's arithmetic, which gives the topic and the confidence, is only tested.
@@ -53,7 +55,7 @@ Each proof is about calls that return, so none rules out a panic. `stet prove --
 
 **The export**
 - It has each row once and in order, with the row's own cells. Then comes your label for that row's text, marked `human`. Failing that, it's the classifier's guess, marked `guess`, with that topic's name and that confidence. It's blank only if the guess is withheld or the comment is empty.
-- Those rows are what the CSV writer is given, and its text is what `e` saves. Reading the CSV into rows, and the writer's quoting, are only tested.
+- Those rows are what the CSV writer is given, and its text is what `e` saves. Reading the CSV into rows, and the writer's quoting and `'` marks, are only tested.
 
 **Saving**
 - A key changes the work on the screen only once the changed work has been saved, as JSON that has every answer in order, the topics and the confidence. That a finished save survives a power cut is only tested.
@@ -63,6 +65,7 @@ Each proof is about calls that return, so none rules out a panic. `stet prove --
 ## What's checked as it runs
 - An answer is recorded only if its comment has none yet and its topic exists.
 - `labels.json` is refused, and left alone, if it can't be read as saved work.
+- The export is refused if it would replace `labels.json`, and a run won't start if the export would replace the comments.
 - The program can read only what its command line names, and change only the folder.
 
 ## What's only tested
@@ -70,4 +73,4 @@ Each proof is about calls that return, so none rules out a panic. `stet prove --
 - That the draw reserves about one comment in five, and that the same counts give the same guesses after an undo or a restart.
 - Splitting words, reading the CSV, quoting the export and naming its added columns.
 - Drawing the screen, including the word "Guess" before a guess and the numbers in the table and the lines below it. Also the event loop, and that each key but `u` does its job.
-- What the disk holds after a kill, a power cut, a full disk or a failure at any step of a save, and that two runs can't share a folder.
+- What the disk holds after a kill, a power cut, a full disk or a failure at any step of a save, that the warning about a failed save is true, and that two runs can't share a folder.

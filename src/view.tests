@@ -1,5 +1,6 @@
 // A Session runs the view with no terminal.
 import ./classifier
+import ./comment { Comment }
 import ./fixtures { reserved, trainable }
 import ./project { Project, Saved, SavedAnswer }
 import ./sheet
@@ -254,5 +255,56 @@ test "after any keys, an undo or a restart gives the same score and export" (key
         expect results(app) == before
       }
     }
+  }
+}
+
+const five_lines: List<Text> = [
+  "parcel is late",
+  "card charged twice",
+  "late fee",
+  "parcel was charged twice",
+  "7000002",
+]
+
+// An app whose first two lines have been labeled shipping and billing.
+fn two_labeled(lines: [Text]) -> App {
+  answers: List<SavedAnswer> = [
+    SavedAnswer { comment: lines[0], topic: "shipping" },
+    SavedAnswer { comment: lines[1], topic: "billing" },
+  ]
+  app_with(lines, Saved { topics: ["shipping", "billing"], answers })
+}
+
+fn asked_comment(app: App) -> Comment {
+  app.project.labeling.comments[(app.question else panic("a comment is waiting")).comment]
+}
+
+test "a doubtful comment with useful words comes before an order number" {
+  var app = two_labeled(five_lines)
+  expect asked_comment(app).text == "parcel was charged twice"
+  expect press(edit app, "").contains("Question 3: doubtful")
+  expect press(edit app, " ").contains("Question 4:") and asked_comment(app).text == "late fee"
+  expect press(edit app, " ").contains("Question 5:") and asked_comment(app).text == "7000002"
+}
+
+test "a word isn't made useful by a test comment that has it" {
+  expect Comment.new("see 7000002").is_reserved
+  var app = two_labeled(five_lines + ["see 7000002"])
+  expect asked_comment(app).text == "parcel was charged twice"
+  expect press(edit app, " ").contains("Question 4:") and asked_comment(app).text == "late fee"
+}
+
+const sample_csv: Str = embed "../sample/comments.csv"
+
+test "among the sample comments, an order number comes up early only as a test question" {
+  // The samples take the four topics in turn.
+  samples = sheet.from_csv(sample_csv, none).comments
+  lines = samples + List.filled_by(100, number => "Order {7000001 + number}")
+  var app = app_with(lines, Saved { topics: ["billing", "shipping", "account", "product"] })
+  for turn in 1..=20 {
+    asked = asked_comment(app)
+    key = if samples.find(asked.text) is some(at) { "{at % 4 + 1}" } else { " " }
+    if key == " " { expect (turn, asked.is_reserved) == (turn, true) }
+    _ = press(edit app, key)
   }
 }

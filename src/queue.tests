@@ -61,3 +61,96 @@ test "a comment with no words comes last" {
   var work = Labeling.new([Comment.new("👍"), trainable("late"), trainable("refund")], 2)
   expect questions(edit work, _ => :topic(0)).last() == 0
 }
+
+// `number` is an order number, which no other comment has.
+type Word = late | parcel | refund | fee | order | number
+type Phrase = List<Word> where it.size <= 4
+type Phrases = List<Phrase> where it.size <= 10
+type Step = first | second | skip
+
+fn spelled(phrase: Phrase, at: Size) -> Text {
+  phrase.map(word => if word is :number { "{7000 + at}" } else { "{word.name}" }).join(" ")
+}
+
+fn comments_of(phrases: Phrases) -> List<Comment> {
+  List.filled_by(phrases.size, at => Comment.new("{spelled(phrases[at], at)}{"!".repeat(at)}"))
+}
+
+fn Step.reply(self) -> Reply {
+  if self is :skip { :skipped } else { :topic(Int(self)) }
+}
+
+// A comment's doubt between two topics, as an exact numerator and denominator.
+fn plain_doubt(work: Labeling, words: [Text]) -> (i128, i128) {
+  known = Set.of(work.tallies.flat_map(tally => tally.words.keys()))
+  evidence = words.filter(word => known.has(word))
+  if evidence.is_empty() or work.tallies.any(tally => tally.examples == 0) { return (1, 1) }
+
+  shares = List.filled_by(2, topic => {
+    (own, other) = (work.tallies[topic], work.tallies[1 - topic])
+    var share = i128(own.examples + 1)
+    for word in evidence {
+      share *= (own.count(word) + 1) * (other.words.values().sum() + known.size)
+    }
+
+    share
+  })
+
+  (min(shares[0], shares[1]), shares[0] + shares[1])
+}
+
+fn plain_useful_words(work: Labeling, own: Size) -> Int {
+  Set.of(work.comments[own].words).count(word => {
+    holders = List
+      .filled_by(work.comments.size, at => at)
+      .filter(at => not work.comments[at].is_reserved and work.comments[at].words.has(word))
+    holders.any(at => at != own) and not holders.any(at => work.replies[at] == :skipped)
+  })
+}
+
+// The rule for a question that isn't a test, in exact fractions, so that a tie is really a tie.
+fn plain_choice(work: Labeling) -> Size? {
+  classifier = Classifier.new(work.tallies)
+  waiting = List
+    .filled_by(work.comments.size, at => at)
+    .filter(at => work.replies[at] is none and not work.comments[at].is_reserved)
+    .sorted_by(at => {
+      rival = work.comments[at]
+      (rival.words.is_empty(), classifier.certainty(rival.words), rival.lot)
+    })
+
+  var choice: Size? = none, best: (i128, i128) = (-1, 1)
+  for at in waiting {
+    (doubt, whole) = plain_doubt(work, work.comments[at].words)
+    worth = doubt * min(plain_useful_words(work, at), 20)
+    if worth * best.1 > best.0 * whole { (choice, best) = (at, (worth, whole)) }
+  }
+
+  choice
+}
+
+test "whatever has been answered, it asks about the greatest doubt times useful words" (
+  phrases: Phrases,
+  steps: List<Step>,
+) {
+  var work = Labeling.new(comments_of(phrases), 2)
+  for step in steps {
+    at = next_question(work, Classifier.new(work.tallies)) else break
+    if not work.comments[at].is_reserved { expect at == plain_choice(work) }
+    work.record(Answer { comment: at, reply: step.reply() })
+  }
+}
+
+test "a test comment's words have no say in the other questions, even once it's answered" (
+  phrases: Phrases,
+  others: Phrases,
+  steps: List<Step>,
+) {
+  training = comments_of(phrases).filter(each => not each.is_reserved)
+  testing = comments_of(others).filter(each => each.is_reserved)
+  step_for = List.filled_by(training.size + testing.size, at => steps.get(at) else :skip)
+
+  var alone = Labeling.new(training, 2), mixed = Labeling.new(training + testing, 2)
+  expect questions(edit alone, at => step_for[at].reply())
+    == questions(edit mixed, at => step_for[at].reply()).filter(at => at < training.size)
+}

@@ -3,7 +3,6 @@
 ## Open questions
 - **Should a skipped comment come back?** The spec has no skip, but some comments fit no topic. For now a skipped comment isn't asked about again unless the skip is undone, and it's exported as a guess or a blank. A skipped test comment isn't scored, so the score can look better than the export is. It could be exported blank instead.
 - **Should copies count once or many times?** Rows with the same text are one comment for now. It's asked about once, trains once and counts once in the test results, and each of its rows is exported with the human label. So the score is per different text, and not per row.
-- **Should comments with no known word be asked about first?** They are for now, and labeling one that's only an order number teaches nothing about the next. In a trial with 300 of those among 5,000 comments, they took 242 of the first 300 questions. They could get a share of the turns, or numbers could stop counting as words.
 - **Should the export be for a spreadsheet or for a program?** It's safe for a spreadsheet for now, which changes comments such as `@support help` or a list with dashes. If it's then used as the file of comments, those count as new: they're asked about again, and can count twice. It could be written unchanged instead.
 - **Should `--column` be saved?** For now it has to be given in each run. If it's left out and the file has a column called `comment`, that one is used, and the screen says only that the labeled comments have left the file.
 - **Is a blank line in a one-column CSV an empty comment?** For now it isn't a row, so the export is shorter and can't be pasted beside the original.
@@ -18,12 +17,16 @@
 5. A guess below the chosen confidence is withheld, on the screen and in the export.
 6. The export has every row once, in order, with a human label, a confident guess or a blank.
 7. A label that the screen has accepted is never lost.
+8. A test comment's words have no say in which other comment is asked about.
 
 ## Other rules
 - A word is a run of letters and digits, in any case and without apostrophes (' and ’). An emoji isn't a word. Text that has no spaces, such as Chinese, is learned poorly.
 - A hash of a comment's words decides whether it's reserved, so that's the same in every run and every folder. Comments with the same words, in any order, are on the same side.
 - A test question shows no guess, so as not to sway the label.
-- The least certain comment is the one whose likeliest topic has the lowest probability. One with no known word is the least certain of all, but one with no words at all is asked about last.
+- A question that isn't a test is called "doubtful". It's about the waiting comment with the greatest doubt times its number of useful words, counting 20 at most.
+  - Its useful words are its different words that some other comment also has, and that no skipped comment has. Test comments count for neither.
+  - Its doubt is 1 minus the probability of its likeliest topic, or 1 where the classifier has no opinion. It's never quite 0.
+  - A tie, also at zero, goes to the greater doubt and then by a fixed shuffle, but a comment with no words at all comes last. A billionth less than the greatest is still a tie, to allow for the error in the arithmetic.
 - When either the test comments or the others run out, the rest are asked about in every turn.
 - There's no guess, even at 0%, until two topics have examples, for a comment with no known word, or for a topic with no example.
 - Confidence is rounded down, after allowing a ten-billionth of a percent for the error in the arithmetic, so odds of exactly 4 to 1 are 80%. It's at most 99%, so choosing 100% withholds every guess. The choice is saved.

@@ -1,6 +1,6 @@
 # Label the Doubtful Ones
 
-A full-screen terminal program for giving topics to thousands of comments by labeling a few hundred. It shows one comment, takes a topic's key and updates a naive Bayes classifier. Four questions in five are about the comment that the classifier is least sure of. The fifth is drawn at random from a fifth of the comments that's reserved for testing.
+A full-screen terminal program for giving topics to thousands of comments by labeling a few hundred. It shows one comment, takes a topic's key and updates a naive Bayes classifier. Four questions in five are about a doubtful comment: one that the classifier is unsure of, and whose words other comments have too. The fifth is drawn at random from a fifth of the comments that's reserved for testing.
 
 ## Running it
 
@@ -46,7 +46,9 @@ Each proof is about calls that return, so none rules out a panic. `stet prove --
 
 **Questions**
 - A question is always about a comment that has no answer, and the questions end only when every comment has one.
-- At the start and after each answer, every fifth question is a reserved comment and the others aren't, until one kind runs out. The reserved ones come in a fixed order that the classifier has no say in. Any other is the least certain of those left that have words. Working out how certain the classifier is, and shuffling the reserved comments, are only tested.
+- At the start and after each answer, every fifth question is a reserved comment and the others aren't, until one kind runs out. The reserved ones come in a fixed order that the classifier has no say in. Shuffling them is only tested.
+- Any other question has the greatest doubt times useful words, to within a billionth, and no comment that's worth as much is less certain. It's never a comment with no useful word while one that has some is waiting. Working out the certainty and the doubt, and the rest of the order for ties, are only tested.
+- Which words are useful doesn't depend on a test comment's words or its answer, or on an answer that's been undone.
 
 **Guesses and the test**
 - Every guess, in a question, the test results or the export, is the classifier's for that comment's words, from the current word counts, and reaches the confidence that's chosen now. A test question has none. The classifier's arithmetic, which gives the topic and the confidence, is only tested.
@@ -70,6 +72,7 @@ Each proof is about calls that return, so none rules out a panic. `stet prove --
 
 ## What's only tested
 - The classifier's arithmetic, against exact fractions on small counts. A script also labels 300 of 5,000 comments in the built program, and compares the export with a separate naive Bayes.
+- The whole choice of a doubtful question, against exact fractions, and that test comments don't change it.
 - That the draw reserves about one comment in five, and that the same counts give the same guesses after an undo or a restart.
 - Splitting words, reading the CSV, quoting the export and naming its added columns.
 - Drawing the screen, including the word "Guess" before a guess and the numbers in the table and the lines below it. Also the event loop, and that each key but `u` does its job.

@@ -94,7 +94,7 @@ test "it agrees with the textbook formula" (more: Examples, comment: Phrase) {
   }
 }
 
-// The queue's claim about the least certain comment leaves out a certainty that's NaN.
+// The queue's claim about ties leaves out a certainty that's NaN.
 test "a certainty is a probability, even with no examples or no words" (
   examples: Examples,
   comment: Phrase,

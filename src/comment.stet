@@ -8,11 +8,14 @@ pub const test_share = 5
 pub type Comment {
   pub readonly text: Text,
   pub readonly words: List<Text>,
+  pub readonly different_words: List<Text>,
   pub readonly is_reserved: Bool,
   // Sorting by this shuffles the comments.
   pub readonly lot: u32,
 }
   claim @words == words.split(@text)
+  claim @different_words.all_distinct(word => word)
+  claim every word: Text { @different_words.has(word) == @words.has(word) }
   claim @is_reserved == is_drawn_for_testing(@words)
 
 // Drawing by a hash gives the same answer in every run, however the file is sorted or added to.
@@ -30,7 +33,13 @@ pub fn Comment.new(text: Str) -> Comment {
   claim result.text == text
 
   found = words.split(text)
-  Comment { text, is_reserved: is_drawn_for_testing(found), words: found, lot: draw("order", text) }
+  Comment {
+    text,
+    is_reserved: is_drawn_for_testing(found),
+    different_words: Set.of(found).keys(),
+    words: found,
+    lot: draw("order", text),
+  }
 }
 
 // So the classifier is never trained on a copy of a test comment, even with its words reordered.

@@ -1,6 +1,6 @@
 // doubtful COMMENTS FOLDER --topics A,B
 //
-// Asks a person for the topics of the comments that a classifier is least sure about, and
+// Asks a person for the topics of the comments that a classifier finds doubtful, and
 // keeps the work in FOLDER.
 import cli
 import csv

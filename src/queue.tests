@@ -16,7 +16,7 @@ fn orders(count: Size) -> Labeling {
   Labeling.new(List.filled_by(count, number => Comment.new("order {number} {number % 3}")), 2)
 }
 
-test "it asks about the least certain comment" {
+test "of comments with as many useful words, it asks about the least certain" {
   var work = Labeling.new(
     [
       trainable("late parcel"),
@@ -60,6 +60,50 @@ test "when one kind runs out, the other fills its turns" {
 test "a comment with no words comes last" {
   var work = Labeling.new([Comment.new("👍"), trainable("late"), trainable("refund")], 2)
   expect questions(edit work, _ => :topic(0)).last() == 0
+}
+
+// The first question, when all of these are waiting beside a comment that has all of their words.
+fn first_of(texts: [Text]) -> Size? {
+  comments = (texts + [texts.join(" ")]).map(text => trainable(text))
+  var work = Labeling.new(comments, 2)
+  work.record(Answer { comment: texts.size, reply: :topic(0) })
+  next_question(work, Classifier.new(work.tallies))
+}
+
+fn long_comment(start: Str, size: Size) -> Text {
+  List.filled_by(size, number => "{start}x{number}").join(" ")
+}
+
+test "twenty useful words are worth more than nineteen, and as much as thirty" {
+  for round in 0..10 {
+    (twenty, thirty) = (long_comment("a{round}", 20), long_comment("b{round}", 30))
+    expect first_of([long_comment("c{round}", 19), twenty]) == 1
+    by_lot = if trainable(twenty).lot < trainable(thirty).lot { 0 } else { 1 }
+    expect first_of([twenty, thirty]) == by_lot
+  }
+}
+
+// The next question, once "late" and "refund" have each trained a topic, to odds of 2 to 1.
+fn after_two_labels(texts: [Text]) -> Size? {
+  var work = Labeling.new((texts + ["late", "refund"]).map(text => trainable(text)), 2)
+  for topic in 0..2 {
+    work.record(Answer { comment: texts.size + topic, reply: :topic(topic) })
+  }
+
+  next_question(work, Classifier.new(work.tallies))
+}
+
+test "of doubts of 1/3, 1/5 and 1/9 with 6, 10 and 18 useful words, the greater comes first" {
+  unknown = List.filled_by(17, number => "word{number}x")
+  third = "late {unknown[..5].join(" ")}"
+  fifth = "late late {unknown[..9].join(" ")}"
+  ninth = "late late late {unknown.join(" ")}"
+  expect after_two_labels([ninth, fifth, third] + unknown) == 2
+  expect after_two_labels([ninth, fifth] + unknown) == 1
+}
+
+test "a comment that's all but certain still comes before an order number" {
+  expect after_two_labels(["7000001", "late ".repeat(100)]) == 1
 }
 
 // `number` is an order number, which no other comment has.

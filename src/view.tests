@@ -46,7 +46,7 @@ test "a topic's key labels the comment on the screen, and brings the next" {
 
   screen = press(edit app, "2")
   expect app.project.labeling.replies[asked] == :topic(1)
-  expect screen.contains("Question 2: least certain") and screen.contains("2 billing  (1)")
+  expect screen.contains("Question 2: doubtful") and screen.contains("2 billing  (1)")
   expect screen.contains("Saved billing: order {asked}")
 }
 

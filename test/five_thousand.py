@@ -102,20 +102,25 @@ assert len(set(trained + tested)) == LABELS
 classify = make_classifier(trained)
 exported = export(program)
 assert [(int(row["id"]), row["comment"]) for row in exported] == rows
-certainties = []
+doubts = {}
 for number, row in enumerate(exported):
     topic, probability = classify(number)
     if number in trained or number in tested:
         expected = (truth[number], "human", "")
     else:
         if not is_drawn(number):
-            certainties.append(probability)
+            doubts[number] = 1 - probability
         percent = int(probability * 100)
         expected = (topic, "guess", f"{percent}%") if percent >= CONFIDENCE else ("", "", "")
     assert (row["topic"], row["source"], row["confidence"]) == expected, (row, expected)
 
-# The next question is the least certain of those that could train.
-assert classify(question(screen)[0])[1] == min(certainties)
+# Of those that could train, the next question has the greatest doubt times useful words.
+holders = Counter(word for at in range(COMMENTS) if not is_drawn(at) for word in set(words_of[at]))
+worths = {
+    number: doubt * min(sum(holders[word] > 1 for word in set(words_of[number])), 20)
+    for number, doubt in doubts.items()
+}
+assert worths[question(screen)[0]] == max(worths.values())
 
 guessed = [number for number in tested if classify(number)[1] * 100 >= CONFIDENCE]
 right = sum(classify(number)[0] == truth[number] for number in guessed)

@@ -308,3 +308,23 @@ test "among the sample comments, an order number comes up early only as a test q
     _ = press(edit app, key)
   }
 }
+
+// Skips every question that's left, and returns their comments.
+fn remaining_questions(take app: App) -> List<Text> {
+  var asked = List<Text>()
+  while app.question is not none {
+    asked.push(asked_comment(app).text)
+    _ = press(edit app, " ")
+  }
+
+  asked
+}
+
+test "an undone label leaves no trace in the questions, even if its comment has left the file" {
+  gone = SavedAnswer { comment: "parcel was charged twice", topic: "billing" }
+  kept = SavedAnswer { comment: "late fee", topic: "billing" }
+  lines: List<Text> = ["late fee", "card charged twice", "parcel is late"]
+  var app = app_with(lines, Saved { topics: ["shipping", "billing"], answers: [kept, gone] })
+  _ = press(edit app, "uu2")
+  expect remaining_questions(app) == ["parcel is late", "card charged twice"]
+}

@@ -314,7 +314,7 @@ fn remaining_questions(take app: App) -> List<Text> {
   var asked = List<Text>()
   while app.question is not none {
     asked.push(asked_comment(app).text)
-    _ = press(edit app, " ")
+    app = after_steps(app, [:skip])
   }
 
   asked
@@ -327,4 +327,36 @@ test "an undone label leaves no trace in the questions, even if its comment has 
   var app = app_with(lines, Saved { topics: ["shipping", "billing"], answers: [kept, gone] })
   _ = press(edit app, "uu2")
   expect remaining_questions(app) == ["parcel is late", "card charged twice"]
+}
+
+type Step = first | second | skip | undo
+type Steps = List<Step> where it.size <= 10
+
+fn after_steps(take app: App, steps: [Step]) -> App {
+  for step in steps {
+    change: Change = match step {
+      :first | :second => :answer(:topic(Int(step)))
+      :skip => :answer(:skipped)
+      :undo => :undo
+    }
+
+    if app.after(change) is some(next) { app = next }
+  }
+
+  app
+}
+
+// A new run knows nothing of what was undone, so it shows what the standing answers call for.
+test "after any undos, the later questions are those of a new run, whatever has left the file" (
+  earlier: Steps,
+  later: Steps,
+) {
+  vocabulary = ["late", "parcel", "refund", "fee", "login", "card", "box"]
+  texts = List.filled_by(14, at => "{vocabulary[at % 7]} {vocabulary[at / 2]} {at % 6}")
+  saved = after_steps(app_with(texts), earlier + [:first, :skip, :second]).project.to_saved()
+
+  // An undo asks about its own comment, so the queue has its say after one more answer.
+  app = after_steps(app_with(texts[..7], saved), later + [:first])
+  expect remaining_questions(app)
+    == remaining_questions(app_with(texts[..7], app.project.to_saved()))
 }

@@ -18,6 +18,7 @@
 6. The export has every row once, in order, with a human label, a confident guess or a blank.
 7. A label that the screen has accepted is never lost.
 8. A test comment's words have no say in which other comment is asked about.
+9. Undoing a label or a skip leaves no trace in the guesses or in the choice of later questions.
 
 ## Other rules
 - A word is a run of letters and digits, in any case and without apostrophes (' and ’). An emoji isn't a word. Text that has no spaces, such as Chinese, is learned poorly.
@@ -33,7 +34,7 @@
 - There are 2 to 32 topics, since each needs a key. A topic that has labels can't be dropped or renamed by `--topics`.
 - Space around a comment is ignored. An empty comment is never asked about, and is exported blank. A blank line in a CSV isn't a row.
 - A CSV's separator is a comma, a semicolon, a tab or a bar. It's the one that gives the header the comments' column, and then the most columns, and the export uses the same one. A row with too many or too few cells is refused.
-- Labels are saved with their comments' text, so the file can be sorted or added to. If a labeled comment leaves the file, its label is kept and still counts, but isn't exported.
+- Labels are saved with their comments' text, so the file can be sorted or added to. If a labeled comment leaves the file, its label is kept and still counts, but isn't exported. Undoing that label asks about the comment there and then. After a further undo it has no say in the questions and isn't asked about again, as in a new run.
 - A key whose change can't be saved is ignored, with a warning. If the disk fails after the file has been replaced, and the old one can't be put back, the warning says that the key may count in the next run. Only one run can use a folder at a time.
 - `export.csv` changes only when `e` is pressed, and never if it's the same file as the comments or `labels.json`, as through a link. A cell that a spreadsheet would run as a formula gets a `'` in front, and so does such text after a comma, semicolon, tab or line break inside a cell. If the file already has a column called `topic`, `source` or `confidence`, the added ones are numbered, as in `topic_2`.
 - It exits with 0 after `q`, 130 after Ctrl-C, 2 for a command line that it can't read, and 1 if it can't start for another reason.

@@ -45,7 +45,7 @@ Each proof is about calls that return, so none rules out a panic. `stet prove --
 - The `u` key asks for an undo. That takes back the latest answer and no other, restores every word count exactly, and asks about that comment again.
 
 **Questions**
-- A question is always about a comment that has no answer, and the questions end only when every comment has one.
+- A question is always about a comment that has no answer, and the questions end only when every comment in the file has one.
 - At the start and after each answer, every fifth question is a reserved comment and the others aren't, until one kind runs out. The reserved ones come in a fixed order that the classifier has no say in. Shuffling them is only tested.
 - Any other question has the greatest doubt times useful words, to within a billionth, and no comment that's worth as much is less certain. It's never a comment with no useful word while one that has some is waiting. Working out the certainty and the doubt, and the rest of the order for ties, are only tested.
 - Which words are useful doesn't depend on a test comment's words or its answer, or on an answer that's been undone.
@@ -73,7 +73,7 @@ Each proof is about calls that return, so none rules out a panic. `stet prove --
 ## What's only tested
 - The classifier's arithmetic, against exact fractions on small counts. A script also labels 300 of 5,000 comments in the built program, and compares the export with a separate naive Bayes.
 - The whole choice of a doubtful question, against exact fractions, and that test comments don't change it.
-- That the draw reserves about one comment in five, and that the same counts give the same guesses after an undo or a restart.
+- That the draw reserves about one comment in five, and that the same counts give the same guesses and later questions after an undo or a restart.
 - Splitting words, reading the CSV, quoting the export and naming its added columns.
 - Drawing the screen, including the word "Guess" before a guess and the numbers in the table and the lines below it. Also the event loop, and that each key but `u` does its job.
 - What the disk holds after a kill, a power cut, a full disk or a failure at any step of a save, that the warning about a failed save is true, and that two runs can't share a folder.

@@ -20,7 +20,7 @@ pub data Question { comment: Size, guess: Guess? }
 // A change makes a new App, so that what's worked out from the project is never out of date.
 pub type App {
   pub readonly project: Project,
-  // None when every comment has been answered.
+  // None when every comment in the file has been answered.
   pub readonly question: Question?,
   pub readonly scorecard: Scorecard,
   verdicts: Frozen<List<Verdict>>,
@@ -43,7 +43,7 @@ pub type App {
     is_unanswered(@project, asked.comment)
       and asked == ask(@project, Classifier.new(@project.labeling.tallies), asked.comment)
   }
-  claim (@question is none) == @project.labeling.replies.all(reply => reply is not none)
+  claim if @question is none { @project.labeling.is_finished() }
 
 // What the export owes a comment: the person's label, or else a guess from the project's own word
 // counts that reaches its chosen confidence, or else a blank.

@@ -10,13 +10,16 @@ pub data Answer { comment: Size, reply: Reply }
 
 pub type Labeling {
   pub readonly comments: Frozen<List<Comment>>,
+  // The file has the first so many. The rest were answered in an earlier run, and have since left
+  // it.
+  pub readonly in_file: Size,
   // In the order that they were given.
   pub readonly answers: List<Answer>,
   // The same answers, with a place for each comment.
   pub readonly replies: List<Reply?>,
   pub readonly tallies: List<Tally>,
 }
-  claim @replies.size == @comments.size
+  claim @in_file <= @comments.size and @replies.size == @comments.size
   claim every answer in @answers {
     answer.comment < @replies.size and @replies[answer.comment] == answer.reply
   }
@@ -58,16 +61,25 @@ spec fn taught(comments: [Comment], answer: Answer, topic: Int, word: Text) -> I
   }
 }
 
-pub fn Labeling.new(take comments: List<Comment>, topic_count: Size) -> Labeling {
+// The last `strays` comments have left the file.
+pub fn Labeling.new(take comments: List<Comment>, topic_count: Size, strays: Size = 0) -> Labeling {
+  proved require strays <= comments.size
+
   claim result.comments.value == old comments and result.tallies.size == topic_count
-  claim result.answers.is_empty()
+  claim result.answers.is_empty() and result.in_file == result.comments.size - strays
 
   Labeling {
     replies: List.filled(comments.size, none),
+    in_file: comments.size - strays,
     comments: Frozen.of(comments),
     answers: [],
     tallies: List.filled(topic_count, Tally.new()),
   }
+}
+
+// Whether every comment in the file has an answer.
+pub spec fn Labeling.is_finished(self) -> Bool {
+  every at in 0..@in_file { @replies[at] is not none }
 }
 
 // Whether this is a first answer to one of the comments, with one of the topics.

@@ -19,7 +19,7 @@ pub type Project {
 
   // The labeling's comments are the sheet's, followed by any that were answered and have since left
   // the file. No text is there twice, so a saved answer can't go to another comment.
-  claim @sheet.comments.size <= @labeling.comments.size
+  claim @sheet.comments.size == @labeling.in_file
     and every at, text in @sheet.comments { @labeling.comments[at].text == text }
   claim every later in 0..@labeling.comments.size {
     every earlier in 0..later {
@@ -131,7 +131,9 @@ pub fn Project.open(take source: Sheet, saved: Saved) -> Project {
 
   chosen = Topics.new(saved.topics)
   positions = number_comments(source, saved.answers)
-  var work = Labeling.new(positions.keys().map(text => Comment.new(text)), chosen.names.size)
+  strays = positions.size - source.comments.size
+  var work =
+    Labeling.new(positions.keys().map(text => Comment.new(text)), chosen.names.size, strays)
   spec comments = work.comments
   prove comments.size == positions.size
   prove every at, entry in positions.entry_list() { comments[at].text == entry.key }

@@ -3,9 +3,9 @@ import ./classifier { Classifier }
 import ./comment { Comment, test_share }
 import ./labeling { Labeling }
 
-// Whether there's such a comment, on this side of the draw, and it has no answer yet.
+// Whether the file has such a comment, on this side of the draw, and it has no answer yet.
 spec fn is_waiting(labeling: Labeling, at: Int, is_reserved: Bool) -> Bool {
-  0 <= at < labeling.comments.size
+  0 <= at < labeling.in_file
     and labeling.replies[at] is none
     and labeling.comments[at].is_reserved == is_reserved
 }
@@ -17,7 +17,7 @@ fn unanswered(labeling: Labeling, is_reserved: Bool) -> List<Size> {
   }
 
   var found = List<Size>()
-  for at, candidate in labeling.comments {
+  for at, candidate in labeling.comments[..labeling.in_file] {
     if labeling.replies[at] is none and candidate.is_reserved == is_reserved { found.push(at) }
   }
 
@@ -29,10 +29,12 @@ fn next_for_testing(labeling: Labeling) -> Size? {
   unanswered(labeling, is_reserved: true).min_by(at => labeling.comments[at].lot)
 }
 
-// Whether the comment has the word, and isn't a test comment, whose words have no say.
+// Whether the comment has the word, and a say in whether that's useful. A test comment has none,
+// and nor does one that has left the file, once its answer is undone.
 spec fn holds(labeling: Labeling, at: Int, word: Text) -> Bool {
   0 <= at < labeling.comments.size
     and not labeling.comments[at].is_reserved
+    and (at < labeling.in_file or labeling.replies[at] is not none)
     and labeling.comments[at].words.has(word)
 }
 
@@ -69,7 +71,8 @@ fn useful_words(labeling: Labeling) -> Set<Text> {
     invariant every word: Text { shared.has(word) == (holders(labeling, at, word) >= 2) }
     invariant every word: Text { skipped.has(word) == is_skipped(labeling, at, word) }
 
-    if comment.is_reserved { continue }
+    is_gone = at >= labeling.in_file and labeling.replies[at] is none
+    if comment.is_reserved or is_gone { continue }
     prove every word: Text {
       comment.different_words.has(word) == holds(labeling, at, word)
     }
@@ -100,7 +103,7 @@ pub proof fn only_training_comments_make_words_useful(a: Labeling, b: Labeling, 
 }
 
 spec fn are_alike_for_training(a: Labeling, b: Labeling) -> Bool {
-  a.comments.size == b.comments.size and every at in 0..a.comments.size {
+  a.comments.size == b.comments.size and a.in_file == b.in_file and every at in 0..a.comments.size {
     a.comments[at].is_reserved and b.comments[at].is_reserved
       or a.comments[at] == b.comments[at] and a.replies[at] == b.replies[at]
   }
@@ -216,8 +219,8 @@ spec fn has_useful_word(labeling: Labeling, comment: Comment) -> Bool {
 // Every fifth question is for testing, until one kind runs out.
 pub fn next_question(labeling: Labeling, classifier: Classifier) -> Size? {
   // Nobody is asked twice about a comment, and the questions end only when all are answered.
-  claim if result is some(at) { at < labeling.comments.size and labeling.replies[at] is none }
-  claim (result is none) == labeling.replies.all(reply => reply is not none)
+  claim if result is some(at) { at < labeling.in_file and labeling.replies[at] is none }
+  claim (result is none) == labeling.is_finished()
 
   // It's of the kind whose turn it is, if any of that kind is left.
   spec is_test_turn = labeling.answers.size % 5 == 4

@@ -393,3 +393,37 @@ test "whichever steps of a save and of putting it back fail, a power cut bears o
     }
   })
 }
+
+fn exported_lines(process: HostProcess) -> List<Text> {
+  press(process, "e", "Exported")
+  (read_file("work/export.csv") else "").lines().map(line => copy line)
+}
+
+const notes_and_bodies = "1,agent note one,parcel late\n2,agent note two,charged twice\n"
+
+test "a later run uses the column that was given, until another is" with scenarios {
+  with_comments(() => {
+    write_file("in.csv", "id,comment,body\n{notes_and_bodies}")
+    first = launch("{first_run} --column body")
+    other = if screen(first).contains("parcel late") { "charged twice" } else { "parcel late" }
+    press(first, "1", "Question 2")
+    quit(first)
+
+    second = launch("in.csv work", "Question 2")
+    expect screen(second).contains(other)
+    expect exported_lines(second).count(line => line.ends_with(",shipping,human,")) == 1
+    quit(second)
+
+    write_file("in.csv", "id,comment,text\n{notes_and_bodies}")
+    before = read_file("work/labels.json")
+    expect refusal("in.csv work")
+      == `doubtful: in.csv: no column is called body. Give --column one of "id, comment, text"`
+    expect read_file("work/labels.json") == before
+
+    for arguments in ["in.csv work --column text", "in.csv work"] {
+      process = launch(arguments, "Rows to export: 1 human")
+      expect screen(process).contains(other)
+      quit(process)
+    }
+  })
+}

@@ -427,3 +427,65 @@ test "a later run uses the column that was given, until another is" with scenari
     }
   })
 }
+
+// Each cell says which column it's in. The files differ in their separators too.
+table Input | name: Str     | columns: [Str]              | separator: Str {
+  wide      | "wide.csv"    | ["comment", "body", "text"] | ","
+  renamed   | "renamed.csv" | ["text", "comment"]         | ";"
+  lone      | "lone.csv"    | ["body"]                    | ","
+  list      | "list.txt"    | []                          | ""
+}
+
+type Column = comment | body | text
+
+test "over any runs, a CSV is read by the last column that was given, or refused with no change"
+    with scenarios {
+  choices: List<Column?> = [none, :comment, :body, :text]
+  launches: List<(Input, Column?)> = [
+    (each(Input.all), each(choices)),
+    (each(Input.all), each(choices)),
+    (:wide, none),
+  ]
+  with_comments(() => {
+    for input in Input.all {
+      cells = input.columns.map(title => "from {title}").join(input.separator)
+      csv_text = "{input.columns.join(input.separator)}\n{cells}\n"
+      write_file(input.name, if input is :list { "from list" } else { csv_text })
+    }
+
+    // This is how the program saved its work before it kept a column.
+    quit(launch(first_run))
+    write_file("work/labels.json", `{"topics":["a","b"],"min_confidence":90,"answers":[]}`)
+
+    var remembered: Column? = none
+    for turn, (input, column) in launches {
+      var arguments = "{input.name} work"
+      if column is some(given) { arguments += " --column {given.name}" }
+      if turn == 1 { arguments += " --topics a,b,c" }
+
+      usual = if input is :lone { "body" } else { "comment" }
+      wanted = if input is :list { "list" } else { (column else remembered)?.name else usual }
+      if input.columns.has(wanted) or (input is :list and column is none) {
+        quit(launch(arguments, "from {wanted}"))
+        remembered = column else remembered
+      } else {
+        before = read_file("work/labels.json")
+        expect refusal(arguments)
+          .contains(if input is :list { "--column" } else { "called {wanted}" })
+        expect read_file("work/labels.json") == before
+      }
+    }
+  })
+}
+
+test "a first run that's refused for its file makes no folder" with scenarios {
+  with_comments(() => {
+    _ = refusal("{first_run} --column body")
+    write_file("in.csv", "id,comment\n1,\n")
+    expect refusal(first_run) == "doubtful: in.csv has no comments"
+
+    // A folder would be in the way of this file.
+    write_file("work", "free")
+    expect read_file("work") == "free"
+  })
+}

@@ -9,7 +9,7 @@ A full-screen terminal program for giving topics to thousands of comments by lab
 
 The first file is UTF-8, and is either a `.csv` with a header or has a comment on each line. In a CSV the comments are in the column called `comment`, or the only column, or the one that `--column NAME` gives.
 
-Each answer is saved in the folder at once. To carry on later, leave out the topics, or list them again to add one. If you gave `--column`, give it again:
+Each answer is saved in the folder at once. To carry on later, leave out the topics, or list them again to add one. `--column` is remembered too, until you give another:
 
     tmp/main sample/comments.csv tmp/work
 
@@ -60,8 +60,9 @@ Each proof is about calls that return, so none rules out a panic. `stet prove --
 - Those rows are what the CSV writer is given, and its text is what `e` saves. Reading the CSV into rows, and the writer's quoting and `'` marks, are only tested.
 
 **Saving**
-- A key changes the work on the screen only once the changed work has been saved, as JSON that has every answer in order, the topics and the confidence. That a finished save survives a power cut is only tested.
+- A key changes the work on the screen only once the changed work has been saved, as JSON that has every answer in order, the topics, the column and the confidence. That a finished save survives a power cut is only tested.
 - Work that this program saved is never refused as damaged, and opens with the same answers, topics and confidence, however the file of comments has changed. With a new `--topics`, it's either refused or keeps every answer, on the same comment and topic.
+- The CSV reader is given the `--column` of this run, or else the saved one, and that's the one that's saved. Nothing is saved if the reader refuses the file. Finding that column in the header is only tested.
 - Only a missing `labels.json` is taken for a new start. No code changes a file except to make and lock the folder, save the labels and write the export.
 
 ## What's checked as it runs

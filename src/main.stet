@@ -21,7 +21,7 @@ data Options {
   comments: cli.File,
   folder: cli.File,
   topics: Text?,  // the topics, with commas between them; needed the first time
-  column: Text?,  // the column of a .csv file that has the comments, if it isn't "comment"
+  column: Text?,  // the column of a .csv file that has the comments; later runs remember it
 }
 
 Options is cli.Cli {
@@ -37,13 +37,16 @@ claim never uses save except [resume, apply]
 
 type Failure { message: LogLine }
 
-fn read_sheet(file: cli.File, column: Str?) -> Sheet {
-  text = io.read_text(file.path()) catch e { fail Failure { message: "can't read {e}" } }
-  if not file.text().lower_ascii().ends_with(".csv") {
-    if column is not none { fail Failure { message: "--column is only for a .csv file" } }
-    return sheet.from_lines(text)
-  }
+fn is_csv(file: cli.File) -> Bool { file.text().lower_ascii().ends_with(".csv") }
 
+// A plain list has no columns, so it ignores `column`.
+fn parse_sheet(file: cli.File, text: Str, column: Str?) -> Sheet {
+  source = if is_csv(file) { parse_csv(file, text, column) } else { sheet.from_lines(text) }
+  if source.comments.is_empty() { fail Failure { message: "{file} has no comments" } }
+  source
+}
+
+fn parse_csv(file: cli.File, text: Str, column: Str?) -> Sheet {
   sheet.from_csv(text, column) catch e {
     reason: LogLine = match e {
       csv.ParseError(problem) => "{problem}"
@@ -102,7 +105,7 @@ fn load(folder: Path) -> Saved? {
   }
 }
 
-// Whether the bytes are JSON for the project's topics, confidence and answers.
+// Whether the bytes are JSON for the project's topics, column, confidence and answers.
 spec fn holds(bytes: [u8], current: Project) -> Bool {
   is_utf8(bytes) and any saved: Saved {
     json.means_as_saved(bytes, saved) and project.describes(saved, current)
@@ -126,15 +129,16 @@ fn save(folder: Path, current: Project) {
 // The saved work, with whatever the command line changes about it.
 fn starting_point(options: Options) -> Saved {
   earlier = load(options.folder.path())
-  list = options.topics
-    else return earlier else fail Failure { message: "the first run needs --topics" }
-
-  chosen = Topics.parse(list) catch e { fail Failure { message: "--topics: {e.message}" } }
-  if earlier is some(saved) {
-    Saved { ..saved, topics: chosen.names }
-  } else {
-    Saved { topics: chosen.names }
+  var saved = earlier else Saved { topics: [] }
+  if options.topics is some(list) {
+    chosen = Topics.parse(list) catch e { fail Failure { message: "--topics: {e.message}" } }
+    saved.topics = chosen.names
+  } else if earlier is none {
+    fail Failure { message: "the first run needs --topics" }
   }
+
+  if options.column is some(name) { saved.column = name }
+  saved
 }
 
 fn open_project(take source: Sheet, saved: Saved) -> Project {
@@ -150,8 +154,8 @@ fn open_project(take source: Sheet, saved: Saved) -> Project {
   }
 }
 
-// Opens the folder's work, and saves it with any new topics.
-fn resume(take source: Sheet, options: Options) -> App {
+// Opens the folder's work on the text of the file, and saves it with any new topics or column.
+fn resume(text: Str, options: Options) -> App {
   // What's saved over the earlier work has all of its answers.
   claim before save(into, current) {
     last load(from) returned earlier
@@ -165,15 +169,35 @@ fn resume(take source: Sheet, options: Options) -> App {
 
   claim if succeeds and options.topics is none {
     last load returned some(saved)
-      and if project.is_well_formed(saved) { project.describes(saved, result.project) }
+      and if project.is_well_formed(saved) {
+        project.describes(
+          Saved { ..saved, column: options.column else saved.column },
+          result.project,
+        )
+      }
+  }
+
+  // The column that's given, or else the one that was saved, is the one that's read and kept.
+  claim before sheet.from_csv(_, column) {
+    last load returned earlier and column == (options.column else earlier?.column)
+  }
+
+  claim before save(_, current) {
+    last load returned earlier
+      and current.column == (options.column else earlier?.column)
+      and last parse_sheet returned source
+      and current.sheet.value == source
   }
 
   // Work that this program saved is never refused as damaged.
   claim after load(_) returned some(saved) {
-    if options.topics is none and project.is_well_formed(saved) { save called }
+    if options.topics is none and project.is_well_formed(saved) {
+      save called or parse_sheet failed _
+    }
   }
 
-  app = App.new(open_project(source, starting_point(options)))
+  start = starting_point(options)
+  app = App.new(open_project(parse_sheet(options.comments, text, start.column), start))
   save(options.folder.path(), app.project) catch e { fail Failure { message: "can't save {e}" } }
   app
 }
@@ -292,12 +316,20 @@ fn run_on_screen(edit app: App, folder: Path) -> ui.Ending {
 }
 
 fn run(options: Options) -> ui.Ending {
-  source = read_sheet(options.comments, options.column)
-  if source.comments.is_empty() {
-    fail Failure { message: "{options.comments} has no comments" }
+  text = io.read_text(options.comments.path()) catch e {
+    fail Failure { message: "can't read {e}" }
   }
 
+  if options.column is not none and not is_csv(options.comments) {
+    fail Failure { message: "--column is only for a .csv file" }
+  }
+
+  // The saved column is read under the lock, which makes the folder. If there's none yet, the file
+  // is checked first, so that a refusal leaves nothing behind.
   folder = options.folder.path()
+  has_folder = io.exists(folder) catch e { fail Failure { message: "can't use {e}" } }
+  if not has_folder { _ = parse_sheet(options.comments, text, options.column) }
+
   _lock = lock_folder(folder)
   is_export = io.is_same_file(options.comments.path(), export_path(folder)) catch e {
     fail Failure { message: "can't use {e}" }
@@ -307,7 +339,7 @@ fn run(options: Options) -> ui.Ending {
     fail Failure { message: "the export would replace {options.comments}" }
   }
 
-  var app = resume(source, options)
+  var app = resume(text, options)
   run_on_screen(edit app, folder)
 }
 

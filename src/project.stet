@@ -14,6 +14,8 @@ pub type Project {
   pub readonly topics: Topics,
   pub readonly labeling: Labeling,
   pub min_confidence: Percent,
+  // The last --column that was given. It's kept even while the file is a plain list.
+  pub readonly column: Text?,
 }
   claim @labeling.tallies.size == @topics.names.size
 
@@ -33,6 +35,7 @@ pub data Saved {
   topics: List<Text>,
   min_confidence: Percent = usual_confidence,
   answers: List<SavedAnswer> = [],
+  column: Text? = none,
 }
 
 // `topic` is none if the comment was skipped.
@@ -42,9 +45,10 @@ pub Saved is Json { is_saved = true }
 
 pub type Problem = missing_topic(Text) | answered_twice(Text)
 
-// Whether `saved` has just the project's topics, confidence and answers, in the same order.
+// Whether `saved` has just the project's topics, column, confidence and answers, in the same order.
 pub spec fn describes(saved: Saved, project: Project) -> Bool {
   saved.topics == project.topics.names
+    and saved.column == project.column
     and saved.min_confidence == project.min_confidence
     and saved.answers.size == project.labeling.answers.size
     and every at, answer in project.labeling.answers {
@@ -123,7 +127,10 @@ fn number_comments(source: Sheet, answers: [SavedAnswer]) -> Map<Text, Size> {
 }
 
 pub fn Project.open(take source: Sheet, saved: Saved) -> Project {
-  claim if succeeds { result.sheet.value == old source }
+  claim if succeeds {
+    result.sheet.value == old source and result.column == saved.column
+  }
+
   claim if is_well_formed(saved) { succeeds and describes(saved, result) }
 
   // This holds even if the topics have been changed.
@@ -164,6 +171,7 @@ pub fn Project.open(take source: Sheet, saved: Saved) -> Project {
     topics: chosen,
     labeling: work,
     min_confidence: saved.min_confidence,
+    column: saved.column,
   }
 }
 
@@ -184,9 +192,12 @@ pub fn Project.undo(edit self) -> Answer? {
   @labeling.undo()
 }
 
-// Whether the two have the same file, comments and topics.
+// Whether the two have the same file, column, comments and topics.
 pub spec fn is_same_task(a: Project, b: Project) -> Bool {
-  a.sheet == b.sheet and a.topics == b.topics and a.labeling.comments == b.labeling.comments
+  a.sheet == b.sheet
+    and a.column == b.column
+    and a.topics == b.topics
+    and a.labeling.comments == b.labeling.comments
 }
 
 pub fn Project.to_saved(self) -> Saved {
@@ -197,7 +208,7 @@ pub fn Project.to_saved(self) -> Saved {
     topic: if answer.reply is :topic(topic) { @topics.names[topic] } else { none },
   })
 
-  Saved { topics: @topics.names, min_confidence: @min_confidence, answers }
+  Saved { topics: @topics.names, min_confidence: @min_confidence, answers, column: @column }
 }
 
 // Saved work always opens, and as it was saved, however the file of comments has changed.

@@ -489,3 +489,24 @@ test "a first run that's refused for its file makes no folder" with scenarios {
     expect read_file("work") == "free"
   })
 }
+
+test "a blank line is exported as a row only if the CSV has one column" with scenarios {
+  with_comments(() => {
+    lone = "comment\nparcel late\n\ncharged twice\n"
+    rows: List<Text> = ["parcel late,,,", ",,,", "charged twice,,,"]
+    cases: List<(Text, List<Text>)> = [
+      (lone, rows),
+      ("{lone}\n", rows + [",,,"]),
+      (
+        "id,comment\n1,parcel late\n\n2,charged twice\n",
+        ["1,parcel late,,,", "2,charged twice,,,"],
+      ),
+    ]
+    for (text, expected) in cases {
+      write_file("in.csv", text)
+      process = launch(first_run)
+      expect exported_lines(process)[1..] == expected
+      quit(process)
+    }
+  })
+}

@@ -92,3 +92,38 @@ test "a file reads back as it was written, with any separator and any titles" (
   expect sheet.header == header and sheet.rows.map(row => row.cells) == [cells]
   expect sheet.comments == [cells[before.size]]
 }
+
+type Cells = List<Title> where it.size <= 8
+
+// A spreadsheet leaves an empty cell unquoted, which with one column makes a blank line.
+fn saved_cell(text: Str, is_quoted: Bool) -> Text {
+  if text.is_empty() and not is_quoted { "" } else { "\"{text.replace("\"", "\"\"")}\"" }
+}
+
+test "every row that a spreadsheet saves is read in its place, however many are empty" (
+  written: Cells,
+  has_ids: Bool,
+  quotes_empty_cells: Bool,
+  has_last_break: Bool,
+) {
+  ending = each("\n", "\r\n")
+  start = each("", "\u{feff}", "\u{feff}{ending}{ending}")
+  cells = written.map(spelled)
+
+  var lines: List<Text> = [if has_ids { "id,comment" } else { "comment" }]
+  for id, cell in cells {
+    text = saved_cell(cell, quotes_empty_cells)
+
+    // With two columns, a blank line isn't a row.
+    lines.push(if has_ids { "{ending}{id},{text}" } else { text })
+  }
+
+  // A blank last line is only there if it has its line break.
+  end = if has_last_break or lines.last() == "" { ending } else { "" }
+  sheet = from_csv("{start}{lines.join(ending)}{end}", none)
+  expect sheet.rows.map(row => row.cells[sheet.column]) == cells
+}
+
+test "a quoted empty cell isn't a blank line" {
+  expect from_csv("id,comment\n\n\"\"\n", none) fails Problem.uneven_row(3)
+}

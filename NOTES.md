@@ -4,7 +4,6 @@
 - **Should a skipped comment come back?** The spec has no skip, but some comments fit no topic. For now a skipped comment isn't asked about again unless the skip is undone, and it's exported as a guess or a blank. A skipped test comment isn't scored, so the score can look better than the export is. It could be exported blank instead.
 - **Should copies count once or many times?** Rows with the same text are one comment for now. It's asked about once, trains once and counts once in the test results, and each of its rows is exported with the human label. So the score is per different text, and not per row.
 - **Should the export be for a spreadsheet or for a program?** It's safe for a spreadsheet for now, which changes comments such as `@support help` or a list with dashes. If it's then used as the file of comments, those count as new: they're asked about again, and can count twice. It could be written unchanged instead.
-- **Is a blank line in a one-column CSV an empty comment?** For now it isn't a row, so the export is shorter and can't be pasted beside the original.
 - **Should the table scroll sideways?** For now it's cut off past 19 topics in 80 columns, or past 14 once there are ten test labels, which hides the `withheld` column. With that many topics, names that start alike may also be cut to the same text.
 - **Should a labeled comment's side of the draw be saved?** For now it's worked out from its words in each run, so any change to what counts as a word moves some labeled comments between testing and training.
 
@@ -31,7 +30,8 @@
 - There's no guess, even at 0%, until two topics have examples, for a comment with no known word, or for a topic with no example.
 - Confidence is rounded down, after allowing a ten-billionth of a percent for the error in the arithmetic, so odds of exactly 4 to 1 are 80%. It's at most 99%, so choosing 100% withholds every guess. The choice is saved.
 - There are 2 to 32 topics, since each needs a key. A topic that has labels can't be dropped or renamed by `--topics`.
-- Space around a comment is ignored. An empty comment is never asked about, and is exported blank. A blank line in a CSV isn't a row.
+- Space around a comment is ignored. An empty comment is never asked about, and is exported blank.
+- In a one-column CSV, each blank line after the header is a row with an empty comment. The file's last line break starts no row. With more columns, a blank line isn't a row.
 - A CSV's separator is a comma, a semicolon, a tab or a bar. It's the one that gives the header the comments' column, and then the most columns, and the export uses the same one. A row with too many or too few cells is refused.
 - A `--column` is saved with the work, and giving it again replaces it. A CSV that lacks the saved column is refused, even if it has only one, with a message that names the column, and nothing changes. A plain list ignores the saved column and keeps it, but is refused with `--column`.
 - Labels are saved with their comments' text, so the file can be sorted or added to. If a labeled comment leaves the file, its label is kept and still counts, but isn't exported. Undoing that label asks about the comment there and then. After a further undo it has no say in the questions and isn't asked about again, as in a new run.

@@ -104,16 +104,29 @@ fn find_separator(text: Str, wanted: Str) -> csv.Separator {
   }) else panic("there are separators")
 }
 
+// Moves to the next row, and returns false if there's none. A blank line is a row with one empty
+// cell if `keeps_blank_lines`, and is otherwise passed over.
+fn next_row(edit reader: csv.Reader, keeps_blank_lines: Bool) -> Bool {
+  var is_unquoted_and_empty = List<Bool>()
+  while reader.next_with_nulls(edit is_unquoted_and_empty) {
+    if keeps_blank_lines or is_unquoted_and_empty != [true] { return true }
+  }
+
+  false
+}
+
 // Reads a CSV file that starts with a header.
 pub fn from_csv(text: Str, column_name: Str?) -> Sheet {
   separator = find_separator(text, column_name else usual_column)
-  var reader = csv.reader(text, separator)
-  if not reader.next() { fail Problem.no_header }
+  var reader = csv.reader_with_blank_lines(text.trim_prefix("\u{feff}"), separator)
+  if not next_row(edit reader, keeps_blank_lines: false) { fail Problem.no_header }
 
   header = copy reader.row
   column = find_column(header, column_name)
   var records = List<List<Text>>()
-  while reader.next() {
+
+  // A spreadsheet saves an empty cell of a lone column as a blank line.
+  while next_row(edit reader, keeps_blank_lines: header.size == 1) {
     if reader.row.size != header.size { fail Problem.uneven_row(reader.line) }
     records.push(reader.row)
   }

@@ -301,12 +301,19 @@ test "among the sample comments, an order number comes up early only as a test q
   samples = sheet.from_csv(sample_csv, none).comments
   lines = samples + List.filled_by(100, number => "Order {7000001 + number}")
   var app = app_with(lines, Saved { topics: ["billing", "shipping", "account", "product"] })
+  var skips = 0
   for turn in 1..=20 {
     asked = asked_comment(app)
     key = if samples.find(asked.text) is some(at) { "{at % 4 + 1}" } else { " " }
-    if key == " " { expect (turn, asked.is_reserved) == (turn, true) }
     _ = press(edit app, key)
+    if key == " " {
+      skips += 1
+      expect (turn, asked.is_reserved) == (turn, true)
+      expect score_line(app).ends_with(", {skips} skipped")
+    }
   }
+
+  expect skips >= 2
 }
 
 // Skips every question that's left, and returns their comments.
@@ -359,4 +366,22 @@ test "after any undos, the later questions are those of a new run, whatever has 
   app = after_steps(app_with(texts[..7], saved), later + [:first])
   expect remaining_questions(app)
     == remaining_questions(app_with(texts[..7], app.project.to_saved()))
+}
+
+test "a skipped comment is exported blank, until the skip is undone" {
+  var app = two_labeled(five_lines)
+  expect press(edit app, "{"-".repeat(6)} ").contains("Rows to export: 2 human, 1 guessed, 2 blank")
+  expect app.to_csv().lines()[3..5]
+    == ["late fee,shipping,guess,66%", "parcel was charged twice,,,"]
+
+  _ = press(edit app, "u")
+  expect app.to_csv().lines()[4] == "parcel was charged twice,billing,guess,66%"
+}
+
+test "the score's line ends with how many test comments were skipped, whatever else it says" {
+  var app = two_labeled(five_lines[..2] + List.filled_by(3, at => reserved("late {at}").text))
+  expect press(edit app, " ").contains("confidence: no test comment has a label yet, 1 skipped")
+  expect press(edit app, " 1").contains("confidence: no guesses, 1 withheld, 2 skipped")
+  expect press(edit app, "-".repeat(6)).contains("1 of 1 right (100%), 0 withheld, 2 skipped")
+  expect not press(edit app, "uuu1").contains("skipped")
 }

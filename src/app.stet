@@ -36,6 +36,8 @@ pub type App {
   )
   claim @verdicts.size == @project.labeling.comments.size
   claim every at, verdict in @verdicts { verdict == due_verdict(@project, at) }
+  // The export never has a guess for a comment that the person has answered.
+  claim every answer in @project.labeling.answers { @verdicts[answer.comment] is not :guess(_) }
   claim @coverage == export.coverage(@project.sheet.value, @verdicts.value)
 
   // So does the question, which is about a comment that has no answer.

@@ -28,6 +28,11 @@ pub fn verdicts(
     if verdict is :guess(guess) { guess.confidence >= min_confidence }
   }
 
+  // Nothing is guessed that the person has answered.
+  claim every at, verdict in result {
+    if verdict is :guess(_) { labeling.replies[at] is none }
+  }
+
   // A guess is the classifier's own, for that comment's words.
   claim every at, verdict in result {
     if verdict is :guess(guess) {

@@ -1,7 +1,6 @@
 # Notes
 
 ## Open questions
-- **Should a skipped comment come back?** The spec has no skip, but some comments fit no topic. For now a skipped comment isn't asked about again unless the skip is undone, and it's exported as a guess or a blank. A skipped test comment isn't scored, so the score can look better than the export is. It could be exported blank instead.
 - **Should copies count once or many times?** Rows with the same text are one comment for now. It's asked about once, trains once and counts once in the test results, and each of its rows is exported with the human label. So the score is per different text, and not per row.
 - **Should the export be for a spreadsheet or for a program?** It's safe for a spreadsheet for now, which changes comments such as `@support help` or a list with dashes. If it's then used as the file of comments, those count as new: they're asked about again, and can count twice. It could be written unchanged instead.
 - **Should the table scroll sideways?** For now it's cut off past 19 topics in 80 columns, or past 14 once there are ten test labels, which hides the `withheld` column. With that many topics, names that start alike may also be cut to the same text.
@@ -13,7 +12,7 @@
 3. Undoing a label restores every word count exactly.
 4. A guess is always marked as a guess, and never replaces a person's label.
 5. A guess below the chosen confidence is withheld, on the screen and in the export.
-6. The export has every row once, in order, with a human label, a confident guess or a blank.
+6. The export has every row once, in order, with a human label, a confident guess or a blank, and never a guess for a comment that the person has answered.
 7. A label that the screen has accepted is never lost.
 8. A test comment's words have no say in which other comment is asked about.
 9. Undoing a label or a skip leaves no trace in the guesses or in the choice of later questions.
@@ -26,6 +25,7 @@
   - Its useful words are its different words that some other comment also has, and that no skipped comment has. Test comments count for neither.
   - Its doubt is 1 minus the probability of its likeliest topic, or 1 where the classifier has no opinion. It's never quite 0.
   - A tie, also at zero, goes to the greater doubt and then by a fixed shuffle, but a comment with no words at all comes last. A billionth less than the greatest is still a tie, to allow for the error in the arithmetic.
+- A skipped comment isn't asked about again unless the skip is undone. It's exported blank, and its rows count as blank on the screen. Skipped test comments aren't scored, and if there are any, the score's line ends with their number, as in `, 5 skipped`.
 - When either the test comments or the others run out, the rest are asked about in every turn.
 - There's no guess, even at 0%, until two topics have examples, for a comment with no known word, or for a topic with no example.
 - Confidence is rounded down, after allowing a ten-billionth of a percent for the error in the arithmetic, so odds of exactly 4 to 1 are 80%. It's at most 99%, so choosing 100% withholds every guess. The choice is saved.

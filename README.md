@@ -16,7 +16,7 @@ Each answer is saved in the folder at once. To carry on later, leave out the top
 | Key | What it does |
 |-|-|
 | `1` to `9`, `0`, then letters | Labels the comment. Beside each topic is how many comments have trained it |
-| Space | Skips the comment |
+| Space | Skips the comment, which is then exported blank |
 | `u` | Undoes the last answer, as far back as you like, even from an earlier run |
 | `t` | Shows or hides the table of which topics get confused |
 | `+` and `-` | Raise and lower the confidence that a guess needs, which starts at 90% |
@@ -53,10 +53,10 @@ Each proof is about calls that return, so none rules out a panic. `stet prove --
 **Guesses and the test**
 - Every guess, in a question, the test results or the export, is the classifier's for that comment's words, from the current word counts, and reaches the confidence that's chosen now. A test question has none. The classifier's arithmetic, which gives the topic and the confidence, is only tested.
 - There's no guess until two topics have examples, for a comment with no known word, or for a topic with no example. No guess is 100% confident.
-- The test results have each reserved comment that you've labeled exactly once, with your label, and no other comment. The list of confusions agrees with the table, and adds up to the wrong guesses.
+- The test results have each reserved comment that you've labeled exactly once, with your label, and no other comment. Those that you skipped are counted beside them. The list of confusions agrees with the table, and adds up to the wrong guesses.
 
 **The export**
-- It has each row once and in order, with the row's own cells. Then comes your label for that row's text, marked `human`. Failing that, it's the classifier's guess, marked `guess`, with that topic's name and that confidence. It's blank only if the guess is withheld or the comment is empty.
+- It has each row once and in order, with the row's own cells. Then comes your label for that row's text, marked `human`. Failing that, it's the classifier's guess, marked `guess`, with that topic's name and that confidence. It's blank if you skipped the comment, and otherwise only if the guess is withheld or the comment is empty. So a comment that you've answered never gets a guess.
 - Those rows are what the CSV writer is given, and its text is what `e` saves. Reading the CSV into rows, and the writer's quoting and `'` marks, are only tested.
 
 **Saving**

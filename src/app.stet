@@ -47,12 +47,13 @@ pub type App {
   }
   claim if @question is none { @project.labeling.is_finished() }
 
-// What the export owes a comment: the person's label, or else a guess from the project's own word
-// counts that reaches its chosen confidence, or else a blank.
+// What the export owes a comment: the person's label, or a blank for their skip, or else a guess
+// from the project's own word counts that reaches its chosen confidence, or else a blank.
 spec fn due_verdict(project: Project, comment: Int) -> Verdict {
   work = project.labeling
   if comment < 0 or comment >= work.comments.size { return :blank }
   if work.replies[comment] is some(:topic(topic)) { return :human(topic) }
+  if work.replies[comment] == :skipped { return :blank }
   guess = Classifier.new(work.tallies).guess(work.comments[comment].words, project.min_confidence)
   if guess is some(confident) { :guess(confident) } else { :blank }
 }

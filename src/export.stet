@@ -40,9 +40,9 @@ pub fn verdicts(
     }
   }
 
-  // Nothing is left blank that the classifier would guess.
+  // Nothing is left blank that the classifier would guess, unless it was skipped.
   claim every at, verdict in result {
-    if verdict is :blank {
+    if verdict is :blank and labeling.replies[at] != :skipped {
       classifier.guess(labeling.comments[at].words, min_confidence) is none
     }
   }
@@ -51,6 +51,8 @@ pub fn verdicts(
   for at, comment in labeling.comments {
     if labeling.replies[at] is some(:topic(topic)) {
       found.push(:human(topic))
+    } else if labeling.replies[at] == :skipped {
+      found.push(:blank)
     } else if classifier.guess(comment.words, min_confidence) is some(guess) {
       found.push(:guess(guess))
     } else {

@@ -3,7 +3,7 @@ import ./labeling { Answer }
 
 const topics: List<Text> = ["shipping", "billing"]
 
-fn verdicts_at(min_confidence: Percent) -> List<Verdict> {
+fn verdicts_at(min_confidence: Percent, skips: [Size] = []) -> List<Verdict> {
   var work = Labeling.new(
     [
       trainable("late parcel"),
@@ -16,7 +16,7 @@ fn verdicts_at(min_confidence: Percent) -> List<Verdict> {
     2,
   )
   for comment, topic in [0, 1, 1] { work.record(Answer { comment, reply: :topic(topic) }) }
-  work.record(Answer { comment: 3, reply: :skipped })
+  for comment in skips { work.record(Answer { comment, reply: :skipped }) }
   verdicts(work, Classifier.new(work.tallies), min_confidence)
 }
 
@@ -29,6 +29,10 @@ test "the rest are guesses or blanks, by the chosen confidence" {
   expect verdicts_at(66)[3..] == [sure, :guess(Guess { topic: 1, confidence: 66 }), :blank]
   expect verdicts_at(67)[3..] == [sure, :blank, :blank]
   expect verdicts_at(89)[3..] == [:blank, :blank, :blank]
+}
+
+test "a skipped comment is blank, on either side of the draw, however sure the classifier is" {
+  expect verdicts_at(0, skips: [3, 4])[3..] == [:blank, :blank, :blank]
 }
 
 test "every row is exported in order, with its own cells and its marks" {

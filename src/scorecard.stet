@@ -5,7 +5,8 @@ import ./labeling { Labeling }
 // One test comment. `guess` is none if it was withheld.
 pub data Trial { comment: Size, label: Size, guess: Size? }
 
-pub type Scorecard { pub readonly trials: List<Trial> }
+// `skipped` is how many test comments were given no topic, and so aren't trials.
+pub type Scorecard { pub readonly trials: List<Trial>, pub readonly skipped: Size = 0 }
 
 pub fn measure(labeling: Labeling, classifier: Classifier, min_confidence: Percent) -> Scorecard {
   // The trials are the reserved comments that have a label, with the label that the person gave.
@@ -37,16 +38,23 @@ pub fn measure(labeling: Labeling, classifier: Classifier, min_confidence: Perce
     answer.reply is :topic(_) and labeling.comments[answer.comment].is_reserved
   })
 
-  var trials = List<Trial>()
+  // Every other test comment that has an answer is counted as skipped.
+  claim result.trials.size + result.skipped
+    == labeling.answers.count(answer => labeling.comments[answer.comment].is_reserved)
+
+  var trials = List<Trial>(), skipped: Size = 0
   for answer in labeling.answers {
     answered = labeling.comments[answer.comment]
-    if answer.reply is :topic(label) and answered.is_reserved {
+    if not answered.is_reserved { continue }
+    if answer.reply is :topic(label) {
       guess = classifier.guess(answered.words, min_confidence)
       trials.push(Trial { comment: answer.comment, label, guess: guess?.topic })
+    } else {
+      skipped += 1
     }
   }
 
-  Scorecard { trials }
+  Scorecard { trials, skipped }
 }
 
 // One cell of the table of confusions.

@@ -30,7 +30,7 @@ test "only the labeled test comments are scored, each in its own cell" {
   expect card.trials.map(trial => trial.comment) == [2, 3, 4]
   expect card.count(shipping, shipping) == 1 and card.count(shipping, billing) == 0
   expect card.count(billing, shipping) == 1 and card.count(billing, none) == 1
-  expect (card.right(), card.guessed(), card.withheld()) == (1, 2, 1)
+  expect (card.right(), card.guessed(), card.withheld(), card.skipped) == (1, 2, 1, 1)
 }
 
 test "a withheld guess is neither right nor wrong" {

@@ -3,6 +3,7 @@ import unicode
 import extra/term_ui as ui
 import extra/tui { Run, Style }
 import ./app { App, Change, Question }
+import ./scorecard { Scorecard }
 import ./topics
 
 const faint = Style { dim: true }
@@ -194,14 +195,17 @@ fn cell(count: Int, width: Int, color: tui.Color) -> Run {
   Run { text: "{count}".pad_start(width), style: Style { color } }
 }
 
-fn score_line(app: App) -> Text {
-  card = app.scorecard
-  start = "Test at {app.project.min_confidence}% confidence:"
-  if card.trials.is_empty() { return "{start} no test comment has a label yet" }
-  if card.guessed() == 0 { return "{start} no guesses, {card.withheld()} withheld" }
+fn score(card: Scorecard) -> Text {
+  if card.trials.is_empty() { return "no test comment has a label yet" }
+  if card.guessed() == 0 { return "no guesses, {card.withheld()} withheld" }
 
   share = card.right() * 100 / card.guessed()
-  "{start} {card.right()} of {card.guessed()} right ({share}%), {card.withheld()} withheld"
+  "{card.right()} of {card.guessed()} right ({share}%), {card.withheld()} withheld"
+}
+
+fn score_line(app: App) -> Text {
+  line = "Test at {app.project.min_confidence}% confidence: {score(app.scorecard)}"
+  if app.scorecard.skipped == 0 { line } else { "{line}, {app.scorecard.skipped} skipped" }
 }
 
 fn coverage_line(app: App) -> Text {

@@ -302,7 +302,7 @@ test "among the sample comments, an order number comes up early only as a test q
   lines = samples + List.filled_by(100, number => "Order {7000001 + number}")
   var app = app_with(lines, Saved { topics: ["billing", "shipping", "account", "product"] })
   var skips = 0
-  for turn in 1..=20 {
+  for turn in 1..=30 {
     asked = asked_comment(app)
     key = if samples.find(asked.text) is some(at) { "{at % 4 + 1}" } else { " " }
     _ = press(edit app, key)

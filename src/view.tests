@@ -385,3 +385,47 @@ test "the score's line ends with how many test comments were skipped, whatever e
   expect press(edit app, "-".repeat(6)).contains("1 of 1 right (100%), 0 withheld, 2 skipped")
   expect not press(edit app, "uuu1").contains("skipped")
 }
+
+// An app with this many test comments, which have been given the topics in turn.
+fn tested_app(names: List<Text>, labels: Size) -> App {
+  lines = List.filled_by(labels, at => reserved("test {at}").text)
+  answers =
+    List.filled_by(labels, at => SavedAnswer { comment: lines[at], topic: names[at % names.size] })
+  app_with(lines, Saved { topics: names, answers })
+}
+
+fn headings(screen: Str) -> List<Text> {
+  line = screen.lines().first_where(each => each.contains("guess:")) else panic("the table is open")
+  unwrapped(line).split(' ').map(word => copy word)[1..]
+}
+
+const left = "\x1b[D"
+const right = "\x1b[C"
+
+test "Left and Right move a table of 32 topics, and its keys and names stay put" {
+  var app = tested_app(List.filled_by(32, number => "topic {number}"), 12)
+  first = press(edit app, "t")
+  expect first.contains("Left and Right move") and not headings(first).has("withheld")
+
+  var seen = headings(first)
+  for _ in 0..40 {
+    screen = press(edit app, right)
+    expect screen.contains("│ 1 topic 0 ") and screen.contains("│ b topic 11 ")
+    for heading in headings(screen) { seen.push_unique(heading) }
+  }
+
+  expect seen == List.filled_by(32, topic => "{topics.key(topic)}") + ["withheld"]
+
+  // The presses that had nowhere to go don't have to be taken back, and + leaves the table put.
+  last = headings(press(edit app, ""))
+  expect headings(press(edit app, "+-")) == last and headings(press(edit app, left)) != last
+  expect press(edit app, left.repeat(40)) == first
+}
+
+test "a table of four topics doesn't move, or say that it does" {
+  var app = tested_app(["billing", "shipping", "account", "product"], 12)
+  screen = press(edit app, "t")
+  expect screen.contains("│     guess:   1   2   3   4  withheld ")
+  expect screen.contains("│ 2 shipping   .   .   .   .         3 ")
+  expect not screen.contains("Left") and press(edit app, right) == screen
+}

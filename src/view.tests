@@ -429,3 +429,62 @@ test "a table of four topics doesn't move, or say that it does" {
   expect screen.contains("│ 2 shipping   .   .   .   .         3 ")
   expect not screen.contains("Left") and press(edit app, right) == screen
 }
+
+type TableColumns = Int where 40 <= it <= 160
+type Outcomes = List<(u8, u8)> where it.size <= 14
+
+// An app with a test comment for each label and guess. A guess past the last topic is withheld.
+fn confused_app(names: List<Text>, trials: [(Int, Int)]) -> App {
+  var answers = List.filled_by(names.size, topic => {
+    SavedAnswer { comment: trainable("w{topic}").text, topic: names[topic] }
+  })
+
+  for at, (label, guess) in trials {
+    answers.push(SavedAnswer { comment: reserved("w{guess} test{at}").text, topic: names[label] })
+  }
+
+  app_with(answers.map(given => given.comment), Saved { topics: names, min_confidence: 0, answers })
+}
+
+// What a row of the table has under a heading, given that both are aligned on the right.
+fn cell_under(header: Str, heading: Str, row: Str) -> Text {
+  end = header.cut_text(" {heading} ").0.char_count() + 1 + heading.size
+  row.char_list()[end - 3..end].map(char => "{char}").join("").trim()
+}
+
+test "on any screen, each count can be brought into sight, under its heading and beside its name" (
+  count: TopicCount,
+  name_size: NameSize,
+  columns: TableColumns,
+  outcomes: Outcomes,
+) {
+  trials = outcomes.map(((label, guess)) => (Int(label) % count, Int(guess) % (count + 1)))
+  var app = confused_app(similar_names(count, name_size), trials)
+  all_headings = List.filled_by(count, topic => "{topics.key(topic)}") + ["withheld"]
+
+  var seen = List<Text>(), screen = press(edit app, "t", (columns, 44))
+  for _ in 0..=count {
+    shown = headings(screen)
+    expect screen.contains("Left and Right") == (shown != all_headings)
+
+    lines = screen.lines()
+    for label in 0..count {
+      expect lines[2 + label].starts_with("│ {topics.key(label)} xxx")
+    }
+
+    for heading in shown {
+      seen.push_unique(heading)
+      guess = all_headings.find(heading) else panic("{heading} is no heading")
+      for label in 0..count {
+        due = trials.count(trial => trial == (label, guess))
+        expect cell_under(lines[1], heading, lines[2 + label])
+          == if due == 0 { "." } else { "{due}" }
+      }
+    }
+
+    if shown.has("withheld") { break }
+    screen = press(edit app, right, (columns, 44))
+  }
+
+  expect seen == all_headings
+}

@@ -3,7 +3,6 @@
 ## Open questions
 - **Should copies count once or many times?** Rows with the same text are one comment for now. It's asked about once, trains once and counts once in the test results, and each of its rows is exported with the human label. So the score is per different text, and not per row.
 - **Should the export be for a spreadsheet or for a program?** It's safe for a spreadsheet for now, which changes comments such as `@support help` or a list with dashes. If it's then used as the file of comments, those count as new: they're asked about again, and can count twice. It could be written unchanged instead.
-- **Should the table scroll sideways?** For now it's cut off past 19 topics in 80 columns, or past 14 once there are ten test labels, which hides the `withheld` column. With that many topics, names that start alike may also be cut to the same text.
 - **Should a labeled comment's side of the draw be saved?** For now it's worked out from its words in each run, so any change to what counts as a word moves some labeled comments between testing and training.
 
 ## Rules that must always hold
@@ -38,4 +37,5 @@
 - A key whose change can't be saved is ignored, with a warning. If the disk fails after the file has been replaced, and the old one can't be put back, the warning says that the key may count in the next run. Only one run can use a folder at a time.
 - `export.csv` changes only when `e` is pressed, and never if it's the same file as the comments or `labels.json`, as through a link. A cell that a spreadsheet would run as a formula gets a `'` in front, and so does such text after a comma, semicolon, tab or line break inside a cell. If the file already has a column called `topic`, `source` or `confidence`, the added ones are numbered, as in `topic_2`.
 - It exits with 0 after `q`, 130 after Ctrl-C, 2 for a command line that it can't read, and 1 if it can't start for another reason.
-- A topic's name is cut short only to fit the screen, and never in a guess or the list of confusions. If the table is wider than the terminal even with names of five letters it's cut off, and the list below it still has every confusion. A terminal smaller than 80 by 24 may not show every topic.
+- A topic's name is cut short only to fit the screen, and never in a guess or the list of confusions. A terminal smaller than 80 by 24 may not show every topic.
+- If the table is wider than the terminal even with names of five letters, it says that Left and Right move it. They move the counts and their headings a column at a time, while each row's key and name stay put. The names then have up to half of the room. The table always opens at its first column.

@@ -21,7 +21,8 @@ Each answer is saved in the folder at once. To carry on later, leave out the top
 | `t` | Shows or hides the table of which topics get confused |
 | `+` and `-` | Raise and lower the confidence that a guess needs, which starts at 90% |
 | `e` | Writes `export.csv` in the folder |
-| Arrows, Page Up, Page Down | Scroll a long comment or table |
+| Up, Down, Page Up, Page Down | Scroll a long comment or table |
+| Left, Right | Move a wide table's counts sideways |
 | `q` | Quits |
 
 The export repeats every row and adds three columns:

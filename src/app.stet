@@ -27,6 +27,8 @@ pub type App {
   pub readonly coverage: Coverage,
   pub notice: Notice,
   pub is_table_open: Bool = false,
+  // How many of the table's columns of counts have been moved out of sight to the left.
+  pub table_shift: Size = 0,
 }
   // The score and the export come from the project's own labels and its own chosen confidence.
   claim @scorecard == scorecard.measure(
@@ -134,7 +136,7 @@ fn App.with_confidence(self, min_confidence: Percent) -> App {
   var project = copy @project
   project.min_confidence = min_confidence
   next = App.of(project, @question?.comment, "")
-  App { ..next, is_table_open: @is_table_open }
+  App { ..next, is_table_open: @is_table_open, table_shift: @table_shift }
 }
 
 // Returns the app as it is after a change, or none if the change has nothing to act on.

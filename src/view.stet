@@ -10,6 +10,7 @@ const faint = Style { dim: true }
 const key_style = Style { color: :cyan, bold: true }
 const min_name_columns = 5
 const min_topic_rows = 3
+const withheld_heading = "  withheld"
 
 // What a key can ask for that needs the disk.
 pub type Request = change(Change) | export
@@ -21,7 +22,7 @@ pub fn show(edit app: App) -> Request? {
 
   ui.with_size((columns, rows) => {
     if app.is_table_open {
-      table_panel(app, columns)
+      table_panel(edit app, columns)
     } else {
       if app.question is some(question) { question_panel(app, question) } else { finished_panel() }
       topics_panel(app, columns, rows)
@@ -72,6 +73,7 @@ fn handle_keys(edit app: App) -> Request? {
   if ui.is_pressed(:char('u'), help: "undo") { request = :change(:undo) }
   if ui.is_pressed(:char('t'), help: if app.is_table_open { "back" } else { "table" }) {
     app.is_table_open = not app.is_table_open
+    app.table_shift = 0
   }
 
   if ui.is_pressed(:escape) { app.is_table_open = false }
@@ -142,29 +144,40 @@ fn topics_panel(app: App, columns: Size, rows: Size) {
   })
 }
 
-// The rows are the person's labels and the columns are the guesses, so mistakes are off the
-// diagonal.
-fn table_panel(app: App, columns: Size) {
+// The table shows the topics in `shift..end`, and also the withheld column once `shift` is
+// `max_shift`.
+type TableLayout { name_width: Int, cell_width: Int, shift: Size, end: Size, max_shift: Size }
+
+fn table_layout(app: App, columns: Size) -> TableLayout {
   names = app.project.topics.names
 
   // No count is larger than the number of trials.
   cell_width = "{app.scorecard.trials.size}".size + 2
 
-  // The border, the padding, the key, the last column and a scroll bar take 17 columns.
-  name_width = name_columns(names, columns - names.size * cell_width - 17)
+  // The border, the padding, the key, the last column and a scroll bar take 17 columns. The names
+  // give way to the counts if that makes the table fit, and otherwise have up to half of the room.
+  room = columns - 17
+  spare = room - names.size * cell_width
+  name_width = name_columns(names, if spare >= min_name_columns { spare } else { room / 2 })
 
-  var header: List<Run> = [Run { text: "guess:".pad_start(name_width + 2), style: faint }]
-  for topic in 0..names.size {
-    header.push(Run { text: "{topics.key(topic)}".pad_start(cell_width), style: key_style })
-  }
+  counts_room = max(room - name_width, 0)
+  max_shift = max(names.size - counts_room / cell_width, 0)
+  shift = min(app.table_shift, max_shift)
+  end = min(shift + (counts_room + withheld_heading.size) / cell_width, names.size)
+  TableLayout { name_width, cell_width, shift, end, max_shift }
+}
 
-  header.push(Run { text: "  withheld", style: faint })
+// The rows are the person's labels and the columns are the guesses, so mistakes are off the
+// diagonal.
+fn table_panel(edit app: App, columns: Size) {
+  claim identical(app.project, old app.project)
+
+  layout = table_layout(app, columns)
+  names = app.project.topics.names
   ui.panel("Test comments, by your label and its guess", height: :fill, padding: (1, 0), () => {
-    ui.styled_text(header, wraps: false)
+    ui.styled_text(table_header(layout), wraps: false)
     ui.scroll("table", () => {
-      for label in 0..names.size {
-        ui.styled_text(table_row(app, label, name_width, cell_width), wraps: false)
-      }
+      for label in 0..names.size { ui.styled_text(table_row(app, label, layout), wraps: false) }
 
       ui.label("")
       for mix_up in app.scorecard.mix_ups() {
@@ -172,21 +185,41 @@ fn table_panel(app: App, columns: Size) {
         ui.text("{names[mix_up.label]} was guessed as {names[mix_up.guess]} {times}")
       }
     })
+
+    if layout.max_shift > 0 { ui.label("Left and Right move the table.", style: key_style) }
   })
+
+  // These keys are read here, since how far they go depends on the screen's width.
+  if layout.shift > 0 and ui.is_pressed(:left) { app.table_shift = layout.shift - 1 }
+  if layout.shift < layout.max_shift and ui.is_pressed(:right) {
+    app.table_shift = layout.shift + 1
+  }
 }
 
-fn table_row(app: App, label: Size, name_width: Int, cell_width: Int) -> List<Run> {
-  names = app.project.topics.names
-  var runs: List<Run> = [
-    Run { text: "{topics.key(label)} ", style: key_style },
-    Run { text: unicode.fit(names[label], name_width) },
-  ]
-  for guess in 0..names.size {
-    color: tui.Color = if guess == label { :green } else { :red }
-    runs.push(cell(app.scorecard.count(label, guess), cell_width, color))
+fn table_header(layout: TableLayout) -> List<Run> {
+  var runs: List<Run> = [Run { text: "guess:".pad_start(layout.name_width + 2), style: faint }]
+  for topic in layout.shift..layout.end {
+    runs.push(Run { text: "{topics.key(topic)}".pad_start(layout.cell_width), style: key_style })
   }
 
-  runs.push(cell(app.scorecard.count(label, none), "  withheld".size, :usual))
+  if layout.shift == layout.max_shift { runs.push(Run { text: withheld_heading, style: faint }) }
+  runs
+}
+
+fn table_row(app: App, label: Size, layout: TableLayout) -> List<Run> {
+  var runs: List<Run> = [
+    Run { text: "{topics.key(label)} ", style: key_style },
+    Run { text: unicode.fit(app.project.topics.names[label], layout.name_width) },
+  ]
+  for guess in layout.shift..layout.end {
+    color: tui.Color = if guess == label { :green } else { :red }
+    runs.push(cell(app.scorecard.count(label, guess), layout.cell_width, color))
+  }
+
+  if layout.shift == layout.max_shift {
+    runs.push(cell(app.scorecard.count(label, none), withheld_heading.size, :usual))
+  }
+
   runs
 }
 

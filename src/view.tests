@@ -436,11 +436,11 @@ type Outcomes = List<(u8, u8)> where it.size <= 14
 // An app with a test comment for each label and guess. A guess past the last topic is withheld.
 fn confused_app(names: List<Text>, trials: [(Int, Int)]) -> App {
   var answers = List.filled_by(names.size, topic => {
-    SavedAnswer { comment: trainable("w{topic}").text, topic: names[topic] }
+    SavedAnswer { comment: trainable("w{topic}x").text, topic: names[topic] }
   })
 
   for at, (label, guess) in trials {
-    answers.push(SavedAnswer { comment: reserved("w{guess} test{at}").text, topic: names[label] })
+    answers.push(SavedAnswer { comment: reserved("w{guess}x test{at}").text, topic: names[label] })
   }
 
   app_with(answers.map(given => given.comment), Saved { topics: names, min_confidence: 0, answers })
@@ -487,4 +487,13 @@ test "on any screen, each count can be brought into sight, under its heading and
   }
 
   expect seen == all_headings
+}
+
+test "the scroll bar hides no count, even where the columns fill the table exactly" {
+  for columns in 80..84 {
+    var app = confused_app(similar_names(32, 9), [(0, 32)])
+    screen = press(edit app, "t{right.repeat(32)}", (columns, 24))
+    expect screen.contains("┃")
+      and cell_under(screen.lines()[1], "withheld", screen.lines()[2]) == "1"
+  }
 }

@@ -1,9 +1,7 @@
 # Notes
 
 ## Open questions
-- **Should copies count once or many times?** Rows with the same text are one comment for now. It's asked about once, trains once and counts once in the test results, and each of its rows is exported with the human label. So the score is per different text, and not per row.
-- **Should the export be for a spreadsheet or for a program?** It's safe for a spreadsheet for now, which changes comments such as `@support help` or a list with dashes. If it's then used as the file of comments, those count as new: they're asked about again, and can count twice. It could be written unchanged instead.
-- **Should a labeled comment's side of the draw be saved?** For now it's worked out from its words in each run, so any change to what counts as a word moves some labeled comments between testing and training.
+None.
 
 ## Rules that must always hold
 1. A comment that's reserved for testing never trains the classifier, and nor does a copy of it.
@@ -15,10 +13,12 @@
 7. A label that the screen has accepted is never lost.
 8. A test comment's words have no say in which other comment is asked about.
 9. Undoing a label or a skip leaves no trace in the guesses or in the choice of later questions.
+10. Neither the draw nor what counts as a word may change, since a comment's side of the draw isn't saved.
 
 ## Other rules
 - A word is a run of letters and digits, in any case and without apostrophes (' and ’). An emoji isn't a word. Text that has no spaces, such as Chinese, is learned poorly.
 - A hash of a comment's words decides whether it's reserved, so that's the same in every run and every folder. Comments with the same words, in any order, are on the same side.
+- Rows with the same text are one comment. It's asked about once, trains once and counts once in the test results, and each of its rows is exported with the same marks.
 - A test question shows no guess, so as not to sway the label.
 - A question that isn't a test is called "doubtful". It's about the waiting comment with the greatest doubt times its number of useful words, counting 20 at most.
   - Its useful words are its different words that some other comment also has, and that no skipped comment has. Test comments count for neither.

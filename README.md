@@ -32,7 +32,7 @@ The export repeats every row and adds three columns:
     1002,My parcel is a week late and the tracking hasn't moved.,shipping,guess,96%
     1036,"Thanks, all sorted now!",,,
 
-A `'` is put before text that a spreadsheet could run as a formula, such as `@support` or a line that starts with a dash.
+A `'` is put before text that a spreadsheet could run as a formula, such as `@support` or a line that starts with a dash. So always carry on from the original file, and not from an export, where those would count as new comments.
 
 Naive Bayes is often surer than it should be, so 90% confidence doesn't promise that 90% are right. Choose the confidence by the line that says how many guesses on the test comments were right. The table counts only the guesses that reach that confidence, so lower it to 0% to see every confusion.
 
@@ -76,6 +76,7 @@ Each proof is about calls that return, so none rules out a panic. `stet prove --
 - The classifier's arithmetic, against exact fractions on small counts. A script also labels 300 of 5,000 comments in the built program, and compares the export with a separate naive Bayes.
 - The whole choice of a doubtful question, against exact fractions, and that test comments don't change it.
 - That the draw reserves about one comment in five, and that the same counts give the same guesses and later questions after an undo or a restart.
+- That neither the draw nor what counts as a word changes from one version to the next.
 - Splitting words, reading the CSV, quoting the export and naming its added columns.
-- Drawing the screen, including the word "Guess" before a guess and the numbers in the table and the lines below it. Also the event loop, and that each key but `u` does its job.
+- Drawing the screen, including the word "Guess" before a guess and the numbers in the table and the lines below it, and moving a wide table. Also the event loop, and that each key but `u` does its job.
 - What the disk holds after a kill, a power cut, a full disk or a failure at any step of a save, that the warning about a failed save is true, and that two runs can't share a folder.

@@ -1,5 +1,6 @@
 // A comment, and the draw that decides whether it's reserved for testing.
 import sha256
+import unicode
 import ./words
 
 // One comment in this many is reserved.
@@ -70,4 +71,25 @@ test "an emoji doesn't change which side a comment is on" {
     expect Comment.new("order {number} came").is_reserved
       == Comment.new("order {number} came ❤\u{fe0f}").is_reserved
   }
+}
+
+// A comment's side isn't saved, so a change to either of these would move people's labeled comments
+// between testing and training. If one fails, even after an upgrade of Stet, mend the code.
+test "the draw never changes" {
+  sides = List.filled_by(40, number => {
+    if Comment.new("Zoë's order #{number} is late, LATE").is_reserved { "r" } else { "." }
+  })
+
+  expect sides.join("") == "............r..rrr....r..r..rrr.....r..."
+}
+
+test "what counts as a word never changes, for any character" {
+  var found = ""
+  for code in 0..=0x10ffff {
+    char = Char.of(u32(code)) else continue
+    if unicode.category(char) is :unassigned | :private_use { continue }
+    found.add("{words.split("{char}a{char}b").join(" ")}\n")
+  }
+
+  expect draw("words", found) == 4070683436
 }

@@ -74,7 +74,7 @@ Each proof is about calls that return, so none rules out a panic. `stet prove --
 
 ## What's only tested
 - The classifier's arithmetic, against exact fractions on small counts. A script also labels 300 of 5,000 comments in the built program, and compares the export with a separate naive Bayes.
-- The whole choice of a doubtful question, against exact fractions, and that test comments don't change it.
+- The whole choice of a doubtful question, against exact fractions, and that test comments don't change it. A script also mixes 300 order numbers into 4,700 comments, and counts the questions that they take.
 - That the draw reserves about one comment in five, and that the same counts give the same guesses and later questions after an undo or a restart.
 - That neither the draw nor what counts as a word changes from one version to the next.
 - Splitting words, reading the CSV, quoting the export and naming its added columns.

@@ -60,6 +60,13 @@ class Program:
             self.draw(os.read(self.keyboard, 1 << 16))
         return self.screen()
 
+    def settle(self, keys, expected):
+        """Waits for all of the next question. Flipping to the table and back draws it again."""
+        self.press(keys, expected)
+        # These are on the last row, which is drawn last, and each is written over the other.
+        self.press("t", "t back")
+        return self.press("t", "space skip")
+
     def quit(self):
         os.write(self.keyboard, b"q")
         try:

@@ -80,22 +80,15 @@ def export(program):
         return list(csv.DictReader(file))
 
 
-def settle(program, keys, expected):
-    """Waits for the whole of the next question. Flipping to the table and back draws it again."""
-    program.press(keys, expected)
-    program.press("t", "by your label")
-    return program.press("t", "t table")
-
-
 program = Program("comments.csv", "work", "--topics", ",".join(NAMES))
-screen = settle(program, "", "Question 1:")
+screen = program.settle("", "Question 1:")
 trained, tested = [], []
 start = time.monotonic()
 for turn in range(1, LABELS + 1):
     number, is_reserved = question(screen)
     assert is_reserved == is_drawn(number) == (turn % 5 == 0)
     (tested if is_reserved else trained).append(number)
-    screen = settle(program, str(NAMES.index(truth[number]) + 1), f"Question {turn + 1}:")
+    screen = program.settle(str(NAMES.index(truth[number]) + 1), f"Question {turn + 1}:")
 print(f"{(time.monotonic() - start) / LABELS * 1000:.0f} ms for each label")
 assert len(set(trained + tested)) == LABELS
 
@@ -138,6 +131,6 @@ assert export(program) != exported
 program.quit()
 program = Program("comments.csv", "work")
 program.press("", f"Question {LABELS + 21}:")
-assert question(settle(program, "u" * 20, f"Question {LABELS + 1}:")) == question(screen)
+assert question(program.settle("u" * 20, f"Question {LABELS + 1}:")) == question(screen)
 assert export(program) == exported
 program.quit()

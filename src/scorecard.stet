@@ -43,7 +43,14 @@ pub fn measure(labeling: Labeling, classifier: Classifier, min_confidence: Perce
     == labeling.answers.count(answer => labeling.comments[answer.comment].is_reserved)
 
   var trials = List<Trial>(), skipped: Size = 0
-  for answer in labeling.answers {
+  for done, answer in labeling.answers {
+    // Without this, proving that no comment is counted twice needs a long search.
+    invariant every trial in trials {
+      every later in done..labeling.answers.size {
+        labeling.answers[later].comment != trial.comment
+      }
+    }
+
     answered = labeling.comments[answer.comment]
     if not answered.is_reserved { continue }
     if answer.reply is :topic(label) {

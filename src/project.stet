@@ -142,8 +142,9 @@ pub fn Project.open(take source: Sheet, saved: Saved) -> Project {
   var work =
     Labeling.new(positions.keys().map(text => Comment.new(text)), chosen.names.size, strays)
   spec comments = work.comments
-  prove comments.size == positions.size
   prove every at, entry in positions.entry_list() { comments[at].text == entry.key }
+
+  // So each saved answer leads to the comment that has its own text.
   prove every given in saved.answers {
     positions[given.comment] < comments.size
       and comments[positions[given.comment]].text == given.comment

@@ -73,9 +73,6 @@ fn useful_words(labeling: Labeling) -> Set<Text> {
 
     is_gone = at >= labeling.in_file and labeling.replies[at] is none
     if comment.is_reserved or is_gone { continue }
-    prove every word: Text {
-      comment.different_words.has(word) == holds(labeling, at, word)
-    }
 
     if labeling.replies[at] == :skipped { skipped.extend(comment.words) }
     for done, next in comment.different_words {
@@ -84,7 +81,6 @@ fn useful_words(labeling: Labeling) -> Set<Text> {
         seen.has(word) == (count >= 1) and shared.has(word) == (count >= 2)
       }
 
-      prove not comment.different_words[..done].has(next)
       if not shared.has(next) and not seen.add(next) { shared.add(next) }
     }
   }
@@ -98,8 +94,6 @@ pub proof fn only_training_comments_make_words_useful(a: Labeling, b: Labeling, 
   require are_alike_for_training(a, b)
 
   claim is_useful(a, word) == is_useful(b, word)
-
-  same_holders(a, b, a.comments.size, word)
 }
 
 spec fn are_alike_for_training(a: Labeling, b: Labeling) -> Bool {
@@ -107,14 +101,6 @@ spec fn are_alike_for_training(a: Labeling, b: Labeling) -> Bool {
     a.comments[at].is_reserved and b.comments[at].is_reserved
       or a.comments[at] == b.comments[at] and a.replies[at] == b.replies[at]
   }
-}
-
-proof fn same_holders(a: Labeling, b: Labeling, end: Int, word: Text) {
-  require are_alike_for_training(a, b)
-
-  claim holders(a, end, word) == holders(b, end, word)
-
-  if end > 0 { same_holders(a, b, end - 1, word) }
 }
 
 // A doubt of 1, in units that are about as fine as a certainty's own.

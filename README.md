@@ -48,7 +48,7 @@ Each proof is about calls that return, so none rules out a panic. `stet prove --
 **Questions**
 - A question is always about a comment that has no answer, and the questions end only when every comment in the file has one.
 - At the start and after each answer, every fifth question is a reserved comment and the others aren't, until one kind runs out. The reserved ones come in a fixed order that the classifier has no say in. Shuffling them is only tested.
-- Any other question has the greatest doubt times useful words, to within a billionth, and no comment that's worth as much is less certain. It's never a comment with no useful word while one that has some is waiting. Working out the certainty and the doubt, and the rest of the order for ties, are only tested.
+- Each of the others has the greatest doubt times useful words (20 at most, as NOTES.md defines them), to within a billionth, and no comment that's worth as much is less certain. It's never a comment with no useful word while one that has some is waiting. Working out the certainty and the doubt, and the rest of the order for ties, are only tested.
 - Which words are useful doesn't depend on a test comment's words or its answer, or on an answer that's been undone.
 
 **Guesses and the test**

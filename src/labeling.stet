@@ -5,60 +5,74 @@ import ./tally { Tally, occurrences }
 // A topic is a position in `tallies`.
 pub type Reply = topic(Size) | skipped
 
-// `comment` is a position in `comments`.
-pub data Answer { comment: Size, reply: Reply }
+// `comment` is a position in `comments`. A picked answer was given from the list, and not to a
+// question.
+pub data Answer { comment: Size, reply: Reply, is_picked: Bool = false }
 
 pub type Labeling {
   pub readonly comments: Frozen<List<Comment>>,
   // The file has the first so many. The rest were answered in an earlier run, and have since left
   // it.
   pub readonly in_file: Size,
-  // In the order that they were given.
+  // In the order that they were given. One that's been replaced stays, for an undo to bring back.
   pub readonly answers: List<Answer>,
-  // The same answers, with a place for each comment.
+  // Each comment's present answer.
   pub readonly replies: List<Reply?>,
   pub readonly tallies: List<Tally>,
 }
   claim @in_file <= @comments.size and @replies.size == @comments.size
   claim every answer in @answers {
-    answer.comment < @replies.size and @replies[answer.comment] == answer.reply
+    answer.comment < @replies.size and if answer.reply is :topic(topic) { topic < @tallies.size }
   }
-  claim every at in 0..@replies.size {
-    @replies[at] is none or @answers.any(answer => answer.comment == at)
-  }
+  claim every at in 0..@replies.size { @replies[at] == latest_reply(@answers, at) }
+  // Only a pick replaces an answer.
   claim every later in 0..@answers.size {
-    every earlier in 0..later { @answers[earlier].comment != @answers[later].comment }
-  }
-  claim every reply in @replies {
-    if reply is some(:topic(topic)) { topic < @tallies.size }
-  }
-
-  // The tallies count the labeled comments that aren't reserved for testing, and nothing else.
-  claim every topic in 0..@tallies.size {
-    @tallies[topic].examples == @answers.count(answer => trains(@comments, answer, topic))
-  }
-  claim every topic in 0..@tallies.size {
-    every word: Text {
-      @tallies[topic].count(word) == @answers.sum(answer => taught(@comments, answer, topic, word))
+    every earlier in 0..later {
+      @answers[later].is_picked or @answers[earlier].comment != @answers[later].comment
     }
   }
 
-spec fn trains(comments: [Comment], answer: Answer, topic: Int) -> Bool {
-  answer.reply is :topic(chosen)
-    and chosen == topic
-    and answer.comment < comments.size
-    and not comments[answer.comment].is_reserved
+  // The tallies count the present labels of the comments that aren't reserved for testing, and
+  // nothing else.
+  claim are_counted(@tallies, @comments, @replies)
+
+pub spec fn latest_reply(answers: [Answer], comment: Int) -> Reply? {
+  claim (result is none) == every answer in answers { answer.comment != comment }
+  claim if result is some(reply) {
+    any answer in answers { answer.comment == comment and answer.reply == reply }
+  }
+
+  last = try answers.last()
+  if last.comment == comment {
+    last.reply
+  } else {
+    latest_reply(answers[..answers.size - 1], comment)
+  }
 }
 
-// How much an answer adds to a topic's count of a word.
-spec fn taught(comments: [Comment], answer: Answer, topic: Int, word: Text) -> Int {
+spec fn are_counted(tallies: [Tally], comments: [Comment], replies: [Reply?]) -> Bool {
+  every topic in 0..tallies.size {
+    tallies[topic].examples
+        == range_list(0, comments.size).sum(at => Int(trains(comments, replies, at, topic)))
+      and every word: Text {
+        tallies[topic].count(word)
+          == range_list(0, comments.size).sum(at => taught(comments, replies, at, topic, word))
+      }
+  }
+}
+
+spec fn trains(comments: [Comment], replies: [Reply?], at: Int, topic: Int) -> Bool {
+  0 <= at < min(comments.size, replies.size)
+    and replies[at] is some(:topic(chosen))
+    and chosen == topic
+    and not comments[at].is_reserved
+}
+
+// How much a comment adds to a topic's count of a word.
+spec fn taught(comments: [Comment], replies: [Reply?], at: Int, topic: Int, word: Text) -> Int {
   claim result >= 0
 
-  if trains(comments, answer, topic) {
-    occurrences(comments[answer.comment].words, word)
-  } else {
-    0
-  }
+  if trains(comments, replies, at, topic) { occurrences(comments[at].words, word) } else { 0 }
 }
 
 // The last `strays` comments have left the file.
@@ -82,10 +96,40 @@ pub spec fn Labeling.is_finished(self) -> Bool {
   every at in 0..@in_file { @replies[at] is not none }
 }
 
-// Whether this is a first answer to one of the comments, with one of the topics.
+// Picks don't count, so they don't move the turns that are for testing.
+pub fn Labeling.question_number(self) -> Int { @answers.count(answer => not answer.is_picked) + 1 }
+
+// Whether this is a pick or a first answer, to one of the comments and with one of the topics.
 pub fn Labeling.accepts(self, answer: Answer) -> Bool {
   if answer.reply is :topic(topic) and topic >= @tallies.size { return false }
-  answer.comment < @replies.size and @replies[answer.comment] is none
+  answer.comment < @replies.size and (answer.is_picked or @replies[answer.comment] is none)
+}
+
+// Replaces a comment's present answer, and moves its words between the tallies to match.
+fn set_reply(
+  edit replies: List<Reply?>,
+  edit tallies: List<Tally>,
+  comments: [Comment],
+  at: Size,
+  reply: Reply?,
+) {
+  proved require at < replies.size and replies.size == comments.size
+  proved require are_counted(tallies, comments, replies)
+
+  claim replies.size == old replies.size and tallies.size == old tallies.size
+  claim every other in 0..replies.size {
+    replies[other] == if other == at { reply } else { (old replies)[other] }
+  }
+
+  claim are_counted(tallies, comments, replies)
+  claim if comments[at].is_reserved { identical(tallies, old tallies) }
+
+  if not comments[at].is_reserved {
+    if replies[at] is some(:topic(topic)) { tallies[topic].forget(comments[at].words) }
+    if reply is some(:topic(topic)) { tallies[topic].learn(comments[at].words) }
+  }
+
+  replies[at] = reply
 }
 
 pub fn Labeling.record(edit self, answer: Answer) {
@@ -96,11 +140,7 @@ pub fn Labeling.record(edit self, answer: Answer) {
   claim if @comments[answer.comment].is_reserved { identical(@tallies, old @tallies) }
 
   @answers.push(answer)
-  @replies[answer.comment] = answer.reply
-  answered = @comments[answer.comment]
-  if answer.reply is :topic(topic) and not answered.is_reserved {
-    @tallies[topic].learn(answered.words)
-  }
+  set_reply(edit @replies, edit @tallies, @comments.value, answer.comment, answer.reply)
 }
 
 // Takes back the latest answer and returns it, or returns none if there are no answers.
@@ -111,20 +151,16 @@ pub fn Labeling.undo(edit self) -> Answer? {
   claim @comments == old @comments and @tallies.size == old @tallies.size
 
   answer = try @answers.pop()
-  @replies[answer.comment] = none
-  answered = @comments[answer.comment]
-  if answer.reply is :topic(topic) and not answered.is_reserved {
-    @tallies[topic].forget(answered.words)
-  }
-
+  earlier = @answers.last_where(each => each.comment == answer.comment)?.reply
+  set_reply(edit @replies, edit @tallies, @comments.value, answer.comment, earlier)
   answer
 }
 
 // The counts depend only on the answers that stand. So any number of undos restores them exactly,
-// down to which words are known at all.
+// and so does changing a label back, down to which words are known at all.
 pub proof fn same_answers_give_same_counts(a: Labeling, b: Labeling) {
   require a.comments == b.comments and a.tallies.size == b.tallies.size
-  require a.answers == b.answers
+  require a.answers == b.answers or a.replies == b.replies
 
   claim have_same_counts(a, b)
 }

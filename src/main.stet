@@ -144,8 +144,10 @@ fn starting_point(options: Options) -> Saved {
 fn open_project(take source: Sheet, saved: Saved) -> Project {
   Project.open(source, saved) catch e {
     message: LogLine = match e {
-      project.Problem(:missing_topic(name)) =>
+      project.Problem(:missing_topic(name)) if saved.has_label(name) =>
         "{name} has labels, so it has to be one of the topics"
+      project.Problem(:missing_topic(name)) =>
+        "an undo could bring back {name}, so it has to be one of the topics"
       project.Problem(:answered_twice(text)) => "labels.json has two answers for {text}"
       topics.Problem(problem) => "labels.json is damaged: {problem.message}"
     }

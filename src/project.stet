@@ -38,10 +38,20 @@ pub data Saved {
   column: Text? = none,
 }
 
-// `topic` is none if the comment was skipped.
-pub data SavedAnswer { comment: Text, topic: Text? }
+// `topic` is none if the comment was skipped. `picked` is left out of a question's answer, so work
+// with no picks is saved just as it was before there was a list.
+pub data SavedAnswer { comment: Text, topic: Text?, picked: Bool? = none }
+
+fn SavedAnswer.is_picked(self) -> Bool { @picked == true }
 
 pub Saved is Json { is_saved = true }
+
+// Whether a comment has this label now, as opposed to one that's been replaced.
+pub fn Saved.has_label(self, topic: Str) -> Bool {
+  var present = Map<Text, Text?>()
+  for given in @answers { present[given.comment] = given.topic }
+  present.any((_, label) => label == topic)
+}
 
 pub type Problem = missing_topic(Text) | answered_twice(Text)
 
@@ -53,6 +63,7 @@ pub spec fn describes(saved: Saved, project: Project) -> Bool {
     and saved.answers.size == project.labeling.answers.size
     and every at, answer in project.labeling.answers {
       saved.answers[at].comment == project.labeling.comments[answer.comment].text
+        and saved.answers[at].is_picked() == answer.is_picked
         and match answer.reply {
           :topic(topic) => saved.answers[at].topic == project.topics.names[topic]
           :skipped => saved.answers[at].topic is none
@@ -68,7 +79,8 @@ pub spec fn is_well_formed(saved: Saved) -> Bool {
     })
     and every later in 0..saved.answers.size {
       every earlier in 0..later {
-        saved.answers[earlier].comment != saved.answers[later].comment
+        saved.answers[later].is_picked()
+          or saved.answers[earlier].comment != saved.answers[later].comment
       }
     }
 }
@@ -82,6 +94,7 @@ spec fn is_read_from(
 ) -> Bool {
   answer.comment < comments.size
     and comments[answer.comment].text == given.comment
+    and answer.is_picked == given.is_picked()
     and match answer.reply {
       :topic(topic) => topic < names.size
         and given.topic is some(name)
@@ -162,7 +175,7 @@ pub fn Project.open(take source: Sheet, saved: Saved) -> Project {
       reply = :topic(chosen.find(name) else fail Problem.missing_topic(name))
     }
 
-    answer = Answer { comment: positions[given.comment], reply }
+    answer = Answer { comment: positions[given.comment], reply, is_picked: given.is_picked() }
     if not work.accepts(answer) { fail Problem.answered_twice(given.comment) }
     work.record(answer)
   }
@@ -207,6 +220,7 @@ pub fn Project.to_saved(self) -> Saved {
   answers = @labeling.answers.map(answer => SavedAnswer {
     comment: @labeling.comments[answer.comment].text,
     topic: if answer.reply is :topic(topic) { @topics.names[topic] } else { none },
+    picked: if answer.is_picked { true } else { none },
   })
 
   Saved { topics: @topics.names, min_confidence: @min_confidence, answers, column: @column }
@@ -221,7 +235,7 @@ pub proof fn saved_work_opens_as_it_was(project: Project, source: Sheet) {
   }
 }
 
-// How many answers are for comments that the file no longer has.
+// How many present answers are for comments that the file no longer has.
 pub fn Project.stray_answers(self) -> Int {
-  @labeling.answers.count(answer => answer.comment >= @sheet.comments.size)
+  @labeling.replies[@labeling.in_file..].count(reply => reply is not none)
 }

@@ -43,3 +43,28 @@ test "two answers for one comment are refused" {
   saved.answers.push(SavedAnswer { comment: "hello", topic: "billing" })
   expect opened("hello", saved) fails Problem.answered_twice("hello")
 }
+
+fn changed_work(names: List<Text> = two_topics) -> Saved {
+  var saved = saved_work(names)
+  saved.answers.push(SavedAnswer { comment: "refund please", topic: "shipping", picked: true })
+  saved
+}
+
+test "a change is saved beside the answer that it replaced, which a later run can bring back" {
+  var project = opened("late parcel\nhello", changed_work())
+  expect json.decode_saved<Saved>(json.encode(project.to_saved())) == changed_work()
+  expect project.labeling.replies[2] == :topic(0) and project.stray_answers() == 1
+
+  expect project.undo()?.is_picked == true
+  expect project.labeling == opened("late parcel\nhello").labeling
+}
+
+test "a topic that an undo could bring back can't be dropped" {
+  expect changed_work().has_label("shipping") and not changed_work().has_label("billing")
+  expect opened("hello", changed_work(["shipping", "app"])) fails Problem.missing_topic("billing")
+}
+
+test "work from before there were picks is saved again as it was" {
+  before = `{"topics":["a","b"],"min_confidence":90,"answers":[{"comment":"hi","topic":"a"}]}`
+  expect json.encode(opened("hi", json.decode_saved<Saved>(before)).to_saved()) == before
+}

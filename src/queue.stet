@@ -209,7 +209,7 @@ pub fn next_question(labeling: Labeling, classifier: Classifier) -> Size? {
   claim (result is none) == labeling.is_finished()
 
   // It's of the kind whose turn it is, if any of that kind is left.
-  spec is_test_turn = labeling.answers.size % 5 == 4
+  spec is_test_turn = labeling.answers.count(answer => not answer.is_picked) % 5 == 4
   claim every other in 0..labeling.comments.size {
     if is_waiting(labeling, other, is_test_turn) {
       result is some(at) and is_waiting(labeling, at, is_test_turn)
@@ -238,7 +238,7 @@ pub fn next_question(labeling: Labeling, classifier: Classifier) -> Size? {
     }
   }
 
-  if (labeling.answers.size + 1) % test_share == 0 {
+  if labeling.question_number() % test_share == 0 {
     next_for_testing(labeling) else most_doubtful(labeling, classifier)
   } else {
     most_doubtful(labeling, classifier) else next_for_testing(labeling)

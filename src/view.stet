@@ -90,7 +90,7 @@ fn handle_keys(edit app: App) -> Request? {
 fn question_panel(app: App, question: Question) {
   asked = app.project.labeling.comments[question.comment]
   kind = if asked.is_reserved { "reserved for testing" } else { "doubtful" }
-  title = "Question {app.project.labeling.answers.size + 1}: {kind}"
+  title = "Question {app.project.labeling.question_number()}: {kind}"
   border = Style { color: if asked.is_reserved { :magenta } else { :usual } }
   ui.panel(title, height: :fill, padding: (1, 0), border_style: border, () => {
     // The name makes each comment start at its top.

@@ -25,7 +25,7 @@ fn unanswered(labeling: Labeling, is_reserved: Bool) -> List<Size> {
 }
 
 // The classifier has no say here. If it did, the test would be of the hard comments and not of all.
-fn next_for_testing(labeling: Labeling) -> Size? {
+pub fn next_for_testing(labeling: Labeling) -> Size? {
   unanswered(labeling, is_reserved: true).min_by(at => labeling.comments[at].lot)
 }
 

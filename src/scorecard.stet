@@ -1,24 +1,58 @@
 // Measures the classifier on the labeled comments that it was never trained on.
 import ./classifier { Classifier, Percent }
 import ./labeling { Labeling }
+import ./queue
 
 // One test comment. `guess` is none if it was withheld.
 pub data Trial { comment: Size, label: Size, guess: Size? }
 
-// `skipped` is how many test comments were given no topic, and so aren't trials.
+// `skipped` is how many of the sample's comments were given no topic, and so aren't trials.
 pub type Scorecard { pub readonly trials: List<Trial>, pub readonly skipped: Size = 0 }
 
+// Whether it's a test comment that belongs to the random sample: either it was answered as a
+// question, or no test comment that the queue would ask about first is still unanswered.
+spec fn is_sampled(labeling: Labeling, at: Int) -> Bool {
+  if at < 0 or at >= labeling.comments.size or not labeling.comments[at].is_reserved {
+    return false
+  }
+
+  labeling.answers.any(answer => answer.comment == at and not answer.is_picked)
+    or every other in 0..labeling.in_file {
+      if labeling.comments[other].is_reserved and labeling.replies[other] is none {
+        labeling.comments[at].lot < labeling.comments[other].lot
+          or labeling.comments[at].lot == labeling.comments[other].lot and at < other
+      }
+    }
+}
+
+// Returns whether each comment is in the sample. People don't pick at random, so a test comment
+// that was picked has to wait for its turn.
+fn sample(labeling: Labeling) -> List<Bool> {
+  claim result.size == labeling.comments.size
+  claim every at, is_in in result { is_in == is_sampled(labeling, at) }
+
+  asked =
+    Set.of(labeling.answers.filter(answer => not answer.is_picked).map(answer => answer.comment))
+  next = queue.next_for_testing(labeling)
+  List.filled_by(labeling.comments.size, at => {
+    comment = labeling.comments[at]
+    is_early = next is some(due) and (comment.lot, at) >= (labeling.comments[due].lot, due)
+    comment.is_reserved and (asked.has(at) or not is_early)
+  })
+}
+
 pub fn measure(labeling: Labeling, classifier: Classifier, min_confidence: Percent) -> Scorecard {
-  // The trials are the reserved comments that have a label, with the label that the person gave.
+  // The trials are the sample's comments that have a label, with the label that they have now.
   claim every trial in result.trials {
     trial.comment < labeling.comments.size
       and labeling.comments[trial.comment].is_reserved
+      and is_sampled(labeling, trial.comment)
       and labeling.replies[trial.comment] == :topic(trial.label)
   }
 
   // Each of them is counted exactly once.
-  claim every at, comment in labeling.comments {
-    if comment.is_reserved and labeling.replies[at] is some(:topic(_)) {
+  claim every at in 0..labeling.comments.size {
+    if is_sampled(labeling, at) and labeling.replies[at] is some(:topic(_)) {
       result.trials.any(trial => trial.comment == at)
     }
   }
@@ -34,28 +68,32 @@ pub fn measure(labeling: Labeling, classifier: Classifier, min_confidence: Perce
     trial.guess == classifier.guess(labeling.comments[trial.comment].words, min_confidence)?.topic
   }
 
-  claim result.trials.size == labeling.answers.count(answer => {
-    answer.reply is :topic(_) and labeling.comments[answer.comment].is_reserved
-  })
-
-  // Every other test comment that has an answer is counted as skipped.
-  claim result.trials.size + result.skipped
-    == labeling.answers.count(answer => labeling.comments[answer.comment].is_reserved)
-
-  var trials = List<Trial>(), skipped: Size = 0
-  for done, answer in labeling.answers {
-    // Without this, proving that no comment is counted twice needs a long search.
-    invariant every trial in trials {
-      every later in done..labeling.answers.size {
-        labeling.answers[later].comment != trial.comment
+  // Nothing that the person only picked is scored while a test comment ahead of it is waiting.
+  claim every trial in result.trials {
+    if labeling.answers.all(answer => answer.comment != trial.comment or answer.is_picked) {
+      every at, ahead in labeling.comments[..labeling.in_file] {
+        if ahead.is_reserved and ahead.lot < labeling.comments[trial.comment].lot {
+          labeling.replies[at] is not none
+        }
       }
     }
+  }
 
-    answered = labeling.comments[answer.comment]
-    if not answered.is_reserved { continue }
-    if answer.reply is :topic(label) {
-      guess = classifier.guess(answered.words, min_confidence)
-      trials.push(Trial { comment: answer.comment, label, guess: guess?.topic })
+  claim result.trials.size == range_list(0, labeling.comments.size).count(at => {
+    is_sampled(labeling, at) and labeling.replies[at] is some(:topic(_))
+  })
+
+  claim result.skipped == range_list(0, labeling.comments.size).count(at => {
+    is_sampled(labeling, at) and labeling.replies[at] == :skipped
+  })
+
+  var trials = List<Trial>(), skipped: Size = 0
+  for at, is_in in sample(labeling) {
+    if not is_in { continue }
+    reply = labeling.replies[at] else continue
+    if reply is :topic(label) {
+      guess = classifier.guess(labeling.comments[at].words, min_confidence)
+      trials.push(Trial { comment: at, label, guess: guess?.topic })
     } else {
       skipped += 1
     }

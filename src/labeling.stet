@@ -96,6 +96,12 @@ pub spec fn Labeling.is_finished(self) -> Bool {
   every at in 0..@in_file { @replies[at] is not none }
 }
 
+// Whether the comment has left the file and its answer has been undone, so a new run wouldn't have
+// it.
+pub fn Labeling.is_gone(self, comment: Size) -> Bool {
+  comment >= @in_file and @replies[comment] is none
+}
+
 // Picks don't count, so they don't move the turns that are for testing.
 pub fn Labeling.question_number(self) -> Int { @answers.count(answer => not answer.is_picked) + 1 }
 

@@ -71,8 +71,7 @@ fn useful_words(labeling: Labeling) -> Set<Text> {
     invariant every word: Text { shared.has(word) == (holders(labeling, at, word) >= 2) }
     invariant every word: Text { skipped.has(word) == is_skipped(labeling, at, word) }
 
-    is_gone = at >= labeling.in_file and labeling.replies[at] is none
-    if comment.is_reserved or is_gone { continue }
+    if comment.is_reserved or labeling.is_gone(at) { continue }
 
     if labeling.replies[at] == :skipped { skipped.extend(comment.words) }
     for done, next in comment.different_words {

@@ -3,6 +3,7 @@ import unicode
 import ./classifier { Classifier, Guess, Percent }
 import ./export { Coverage, Verdict }
 import ./labeling { Answer, Reply, have_same_counts }
+import ./listing { Filter, Line }
 import ./project { Project, is_same_task }
 import ./queue
 import ./scorecard { Scorecard }
@@ -17,6 +18,9 @@ pub type Notice = info(Text) | warning(Text)
 // `comment` is a position in the labeling's comments.
 pub data Question { comment: Size, guess: Guess? }
 
+// The lines are kept, so that moving through them doesn't search again.
+pub data Listing { filter: Filter, lines: Frozen<List<Line>> }
+
 // A change makes a new App, so that what's worked out from the project is never out of date.
 pub type App {
   pub readonly project: Project,
@@ -29,6 +33,11 @@ pub type App {
   pub is_table_open: Bool = false,
   // How many of the table's columns of counts have been moved out of sight to the left.
   pub table_shift: Size = 0,
+  // None unless the list is open.
+  pub readonly list: Listing? = none,
+  pub selected_line: Size = 0,
+  // Whether keys go into the list's search.
+  pub is_typing: Bool = false,
 }
   // The score and the export come from the project's own labels and its own chosen confidence.
   claim @scorecard == scorecard.measure(
@@ -48,6 +57,11 @@ pub type App {
       and asked == ask(@project, Classifier.new(@project.labeling.tallies), asked.comment)
   }
   claim if @question is none { @project.labeling.is_finished() }
+
+  // The list is never out of date.
+  claim if @list is some(shown) {
+    shown.lines.value == listing.find(@project.labeling, @verdicts.value, shown.filter)
+  }
 
 // What the export owes a comment: the person's label, or a blank for their skip, or else a guess
 // from the project's own word counts that reaches its chosen confidence, or else a blank.
@@ -119,6 +133,34 @@ pub fn App.new(take project: Project) -> App {
   App.of(project, none, notice)
 }
 
+// Shows the comments that match, from the first.
+pub fn App.open_list(edit self, filter: Filter) {
+  claim identical(@project, old @project) and @question == old @question
+
+  @list = Listing {
+    filter,
+    lines: Frozen.of(listing.find(@project.labeling, @verdicts.value, filter)),
+  }
+
+  @selected_line = 0
+  @is_table_open = false
+}
+
+pub fn App.close_list(edit self) {
+  claim identical(@project, old @project) and @question == old @question
+
+  @list = none
+}
+
+// Opens the list that `earlier` had open, if any, at the same position.
+fn App.keep_list_of(edit self, earlier: App) {
+  claim identical(@project, old @project) and @question == old @question
+
+  shown = earlier.list else return
+  @open_list(shown.filter)
+  @selected_line = earlier.selected_line
+}
+
 fn describe(project: Project, answer: Answer) -> Text {
   text = project.labeling.comments[answer.comment].text.words().list().join(" ")
   match answer.reply {
@@ -135,7 +177,8 @@ fn App.with_confidence(self, min_confidence: Percent) -> App {
 
   var project = copy @project
   project.min_confidence = min_confidence
-  next = App.of(project, @question?.comment, "")
+  var next = App.of(project, @question?.comment, "")
+  next.keep_list_of(self)
   App { ..next, is_table_open: @is_table_open, table_shift: @table_shift }
 }
 

@@ -3,11 +3,13 @@ import unicode
 import extra/term_ui as ui
 import extra/tui { Run, Style }
 import ./app { App, Change, Question }
+import ./list_view
+import ./listing { Filter }
 import ./scorecard { Scorecard }
 import ./topics
 
-const faint = Style { dim: true }
-const key_style = Style { color: :cyan, bold: true }
+pub const faint = Style { dim: true }
+pub const key_style = Style { color: :cyan, bold: true }
 const min_name_columns = 5
 const min_topic_rows = 3
 const withheld_heading = "  withheld"
@@ -23,6 +25,8 @@ pub fn show(edit app: App) -> Request? {
   ui.with_size((columns, rows) => {
     if app.is_table_open {
       table_panel(edit app, columns)
+    } else if app.list is some(shown) {
+      list_view.panel(edit app, shown, columns)
     } else {
       if app.question is some(question) { question_panel(app, question) } else { finished_panel() }
       topics_panel(app, columns, rows)
@@ -31,6 +35,7 @@ pub fn show(edit app: App) -> Request? {
     ui.text(score_line(app))
     ui.text(coverage_line(app))
     notice_line(app)
+    if app.list is not none { list_view.key_help(app.is_typing) }
     ui.key_help()
   })
 
@@ -46,7 +51,10 @@ fn handle_keys(edit app: App) -> Request? {
   // A key only asks for a change, which main makes once it's saved.
   claim identical(app.project, old app.project)
 
-  claim if is_only_key(:char('u')) { result == :change(:undo) }
+  spec is_searching = old app.is_typing and (old app.list) is not none
+  claim if is_searching { result is none and ui.quit never called }
+
+  claim if is_only_key(:char('u')) and not is_searching { result == :change(:undo) }
   claim if result == :change(:undo) { ui.is_pressed(:char('u'), _, _) returned true }
 
   // A label is given only by its topic's key, and only while the comment is on the screen.
@@ -56,13 +64,18 @@ fn handle_keys(edit app: App) -> Request? {
   }
 
   claim if result is some(:change(:answer(_))) {
-    app.question is not none and not old app.is_table_open
+    app.question is not none and not old app.is_table_open and (old app.list) is none
+  }
+
+  if app.is_typing and app.list is some(shown) {
+    list_view.handle_typing(edit app, shown.filter)
+    return none
   }
 
   var request: Request? = none
 
   // Nobody should label a comment that they can't see.
-  if app.question is not none and not app.is_table_open {
+  if app.question is not none and not app.is_table_open and app.list is none {
     for topic in 0..app.project.topics.names.size {
       if ui.is_pressed(:char(topics.key(topic))) { request = :change(:answer(:topic(topic))) }
     }
@@ -71,12 +84,7 @@ fn handle_keys(edit app: App) -> Request? {
   }
 
   if ui.is_pressed(:char('u'), help: "undo") { request = :change(:undo) }
-  if ui.is_pressed(:char('t'), help: if app.is_table_open { "back" } else { "table" }) {
-    app.is_table_open = not app.is_table_open
-    app.table_shift = 0
-  }
-
-  if ui.is_pressed(:escape) { app.is_table_open = false }
+  handle_navigation(edit app)
   if ui.is_pressed(:char('+'), help: "stricter") or ui.is_pressed(:char('=')) {
     request = :change(:raise_confidence)
   }
@@ -85,6 +93,29 @@ fn handle_keys(edit app: App) -> Request? {
   if ui.is_pressed(:char('e'), help: "export") { request = :export }
   if ui.is_pressed(:char('q'), help: "quit") { ui.quit() }
   request
+}
+
+// The keys that only change what's on the screen.
+fn handle_navigation(edit app: App) {
+  claim identical(app.project, old app.project) and app.question == old app.question
+
+  var filter = Filter {}
+  if app.list is some(shown) {
+    filter = Filter { ..shown.filter, search: "" }
+    list_view.handle_keys(edit app, shown)
+  } else {
+    if ui.is_pressed(:char('t'), help: if app.is_table_open { "back" } else { "table" }) {
+      app.is_table_open = not app.is_table_open
+      app.table_shift = 0
+    }
+
+    if ui.is_pressed(:escape) { app.is_table_open = false }
+  }
+
+  if ui.is_pressed(:char('/'), help: "search") {
+    app.open_list(filter)
+    app.is_typing = true
+  }
 }
 
 fn question_panel(app: App, question: Question) {
@@ -113,7 +144,7 @@ fn finished_panel() {
 }
 
 // How wide to draw the names: in full, or as much of them as there's room for.
-fn name_columns(names: [Text], room: Int) -> Int {
+pub fn name_columns(names: [Text], room: Int) -> Int {
   widest = names.map(name => unicode.display_width(name)).max() else panic("there are topics")
   max(min(widest, room), min_name_columns)
 }

@@ -21,6 +21,8 @@ pub data Question { comment: Size, guess: Guess? }
 // The lines are kept, so that moving through them doesn't search again.
 pub data Listing { filter: Filter, lines: Frozen<List<Line>> }
 
+pub type Screen = questions | table | list | picked
+
 // A change makes a new App, so that what's worked out from the project is never out of date.
 pub type App {
   pub readonly project: Project,
@@ -38,6 +40,8 @@ pub type App {
   pub selected_line: Size = 0,
   // Whether keys go into the list's search.
   pub is_typing: Bool = false,
+  // The comment that Enter or an undo has opened, in front of the list or the question.
+  pub readonly picked: Question? = none,
 }
   // The score and the export come from the project's own labels and its own chosen confidence.
   claim @scorecard == scorecard.measure(
@@ -57,6 +61,13 @@ pub type App {
       and asked == ask(@project, Classifier.new(@project.labeling.tallies), asked.comment)
   }
   claim if @question is none { @project.labeling.is_finished() }
+
+  // So does a picked comment, which has no guess if it's a test.
+  claim if @picked is some(open) {
+    open.comment < @project.labeling.comments.size
+      and open == ask(@project, Classifier.new(@project.labeling.tallies), open.comment)
+      and if @project.labeling.comments[open.comment].is_reserved { open.guess is none }
+  }
 
   // The list is never out of date.
   claim if @list is some(shown) {
@@ -105,6 +116,7 @@ fn App.of(take project: Project, comment: Size?, take notice: Text) -> App {
   proved require if comment is some(at) { is_unanswered(project, at) }
 
   claim identical(result.project, old project)
+  claim result.picked is none and result.screen() == :questions
   claim if comment is some(at) { result.question?.comment == at } else { result.asks_in_turn() }
 
   classifier = Classifier.new(project.labeling.tallies)
@@ -133,6 +145,12 @@ pub fn App.new(take project: Project) -> App {
   App.of(project, none, notice)
 }
 
+pub fn App.screen(self) -> Screen {
+  if @is_table_open { return :table }
+  if @picked is not none { return :picked }
+  if @list is not none { :list } else { :questions }
+}
+
 // Shows the comments that match, from the first.
 pub fn App.open_list(edit self, filter: Filter) {
   claim identical(@project, old @project) and @question == old @question
@@ -144,12 +162,31 @@ pub fn App.open_list(edit self, filter: Filter) {
 
   @selected_line = 0
   @is_table_open = false
+  @picked = none
 }
 
 pub fn App.close_list(edit self) {
   claim identical(@project, old @project) and @question == old @question
 
   @list = none
+}
+
+pub fn App.pick(edit self, comment: Size) {
+  claim identical(@project, old @project) and @question == old @question
+  claim @picked?.comment == comment
+
+  @picked = ask(@project, Classifier.new(@project.labeling.tallies), comment)
+}
+
+pub fn App.close_picked(edit self) {
+  claim identical(@project, old @project) and @question == old @question
+
+  @picked = none
+}
+
+// Whether the picked comment has this answer already.
+pub fn App.is_repeat(self, reply: Reply) -> Bool {
+  @picked is some(open) and @project.labeling.replies[open.comment] == reply
 }
 
 // Opens the list that `earlier` had open, if any, at the same position.
@@ -174,11 +211,13 @@ fn App.with_confidence(self, min_confidence: Percent) -> App {
     and is_same_task(result.project, @project)
   claim result.project.min_confidence == min_confidence
   claim result.question?.comment == @question?.comment
+    and result.picked?.comment == @picked?.comment
 
   var project = copy @project
   project.min_confidence = min_confidence
   var next = App.of(project, @question?.comment, "")
   next.keep_list_of(self)
+  if @picked is some(open) { next.pick(open.comment) }
   App { ..next, is_table_open: @is_table_open, table_shift: @table_shift }
 }
 
@@ -186,24 +225,35 @@ fn App.with_confidence(self, min_confidence: Percent) -> App {
 pub fn App.after(self, change: Change) -> App? {
   claim if result is some(next) { is_same_task(next.project, @project) }
 
-  // An answer goes to the comment that's being asked about, and the queue chooses the next.
+  // An answer goes to the comment that's been picked, or else the one that's being asked about, and
+  // the queue chooses the next question.
   claim if change is :answer(reply) {
-    (result is none) == (@question is none)
-      and if result is some(next) and @question is some(asked) {
+    (result is none) == (@picked is none and @question is none)
+      and if result is some(next) and (@picked else @question) is some(open) {
         next.project.labeling.answers
-            == @project.labeling.answers + [Answer { comment: asked.comment, reply }]
+            == @project.labeling.answers
+              + [Answer { comment: open.comment, reply, is_picked: @picked is not none }]
           and next.project.min_confidence == @project.min_confidence
           and next.asks_in_turn()
       }
   }
 
-  // An undo takes back the latest answer and no other, and asks about its comment again.
+  claim if change is :answer(_) and result is some(next) {
+    next.project.labeling.question_number()
+      == @project.labeling.question_number() + Int(@picked is none)
+  }
+
+  // An undo takes back the latest answer and no other, and opens its comment as it was opened then.
   claim if change is :undo {
     (result is none) == @project.labeling.answers.is_empty()
       and if result is some(next) and @project.labeling.answers.last() is some(undone) {
         next.project.labeling.answers + [undone] == @project.labeling.answers
           and next.project.min_confidence == @project.min_confidence
-          and next.question?.comment == undone.comment
+          and if undone.is_picked {
+            next.picked?.comment == undone.comment and next.asks_in_turn()
+          } else {
+            next.question?.comment == undone.comment and next.screen() == :questions
+          }
       }
   }
 
@@ -227,18 +277,28 @@ pub fn App.after(self, change: Change) -> App? {
   claim if change is :raise_confidence | :lower_confidence and result is some(next) {
     identical(next.project.labeling, @project.labeling)
       and next.question?.comment == @question?.comment
+      and next.picked?.comment == @picked?.comment
   }
 
   var project = copy @project
   match change {
     :answer(reply) => {
-      answer = Answer { comment: (try @question).comment, reply }
+      open = try (@picked else @question)
+      answer = Answer { comment: open.comment, reply, is_picked: @picked is not none }
       project.record(answer)
-      App.of(project, none, "Saved {describe(project, answer)}")
+      var next = App.of(project, none, "Saved {describe(project, answer)}")
+      next.keep_list_of(self)
+      next
     }
     :undo => {
       undone = try project.undo()
-      App.of(project, undone.comment, "Undid {describe(project, undone)}")
+      notice = "Undid {describe(project, undone)}"
+      if not undone.is_picked { return App.of(project, undone.comment, notice) }
+
+      var next = App.of(project, none, notice)
+      next.keep_list_of(self)
+      next.pick(undone.comment)
+      next
     }
     :raise_confidence =>
       @with_confidence(try confidence_steps.first_where(step => step > project.min_confidence))
@@ -247,12 +307,14 @@ pub fn App.after(self, change: Change) -> App? {
   }
 }
 
-// Any answer can be undone, which brings back its comment and every word count.
+// Any answer can be undone, which brings back its comment, any earlier answer and every word count.
 pub proof fn undo_restores_the_counts(app: App, reply: Reply) {
   claim if app.after(:answer(reply)) returns some(answered)
       and answered.after(:undo) returns undone {
     undone is some(back)
-      and back.question?.comment == app.question?.comment
+      and back.picked?.comment == app.picked?.comment
+      and (app.picked is not none or back.question?.comment == app.question?.comment)
+      and back.project.labeling.replies == app.project.labeling.replies
       and back.project.labeling.answers == app.project.labeling.answers
       and have_same_counts(back.project.labeling, app.project.labeling)
   }

@@ -106,6 +106,10 @@ pub fn handle_typing(edit app: App, filter: Filter) {
 pub fn handle_keys(edit app: App, shown: Listing) {
   claim identical(app.project, old app.project)
 
+  if shown.lines.get(app.selected_line) is some(line) and ui.is_pressed(:enter) {
+    app.pick(line.comment)
+  }
+
   filter = shown.filter
   if ui.is_pressed(:tab) {
     app.open_list(Filter { ..filter, view: View.all[(Int(filter.view) + 1) % View.all.size] })
@@ -119,8 +123,6 @@ pub fn handle_keys(edit app: App, shown: Listing) {
   if ui.is_pressed(:left) {
     app.open_list(Filter { ..filter, topic: cycled(filter.topic, -1, count) })
   }
-
-  if ui.is_pressed(:escape, help: "back") { app.close_list() }
 }
 
 // Any topic, which is none, comes before the first and after the last.
@@ -129,16 +131,16 @@ fn cycled(topic: Size?, step: Int, count: Size) -> Size? {
   Size.of((place + step).floor_mod(count + 1) - 1)
 }
 
-// The keys that `ui.key_help` doesn't know of, or has no room for.
 pub fn key_help(is_typing: Bool) {
-  keys: List<(Text, Text)> = if is_typing {
-    [("enter", "done"), ("backspace", "erase"), ("escape", "clear")]
+  if is_typing {
+    view.key_row([("enter", "done"), ("backspace", "erase"), ("escape", "clear")])
   } else {
-    [("up/down/pgup/pgdn", "select"), ("tab", "view"), ("left/right", "topic")]
+    view.key_row([
+      ("up/down/pgup/pgdn", "select"),
+      ("enter", "open"),
+      ("tab", "view"),
+      ("left/right", "topic"),
+      ("escape", "back"),
+    ])
   }
-
-  ui.styled_text(keys.flat_map(((key, help)) => [
-    Run { text: key, style: key_style },
-    Run { text: " {help}  ", style: faint },
-  ]))
 }

@@ -180,3 +180,223 @@ test "however long a topic's name is, a guess is marked, and leaves room for the
   expect line.starts_with("> guess x") and line.contains(" 66% fee late again agai")
   if name_size + 44 <= columns { expect line.contains(" {name} ") }
 }
+
+fn Desk.open_comment(self) -> Text { squeezed(@screen.lines()[1]) }
+
+// Finds a comment by its text, from a question or from a list of all, and opens it.
+fn Desk.pick(edit self, text: Str) {
+  @press("/{text}\r\r")
+  expect @shows("Picked") and @open_comment() == text
+}
+
+// What the export adds to a line of the file, counting from 1.
+fn Desk.marks(self, line: Size) -> Text {
+  cells = @app.to_csv().lines()[line].split(',').map(cell => copy cell)
+  cells.last_items(3).join(",")
+}
+
+fn Desk.restart(edit self, text: Str = eight_lines) {
+  self = Desk(text, @app.project.to_saved())
+  @press("")
+}
+
+test "every key of the list and of a picked comment is shown at 80 by 24" {
+  usual = ["u undo", "/ search", "+ stricter", "- looser", "e export", "q quit"]
+  var desk = Desk()
+  desk.press("")
+  expect usual.all(key => desk.shows(key))
+  desk.press("/\r")
+  expect usual.all(key => desk.shows(key)) and desk.shows("escape back")
+  expect desk.shows("up/down/pgup/pgdn select enter open tab view left/right topic")
+  desk.press("\r")
+  expect usual.all(key => desk.shows(key))
+    and desk.shows("escape back")
+    and desk.shows("space skip")
+}
+
+test "a slip is mended from the list, and the question's number stays" {
+  var desk = Desk()
+  desk.press("1")
+  expect desk.shows("Question 4") and desk.shows("Refunded twice, charged twice")
+  desk.pick("late fee")
+  expect desk.shows("Guess: shipping")
+  desk.press("2")
+  desk.pick("parcel was charged twice")
+  expect desk.shows("Your answer: shipping") and not desk.shows("Guess")
+  desk.press("2/\r\t")
+  expect desk.lines() == [
+    "> billing parcel was charged twice",
+    "billing late fee",
+    "billing card charged twice",
+    "shipping parcel is late",
+  ]
+
+  desk.press(escape)
+  expect desk.shows("Question 4") and desk.shows("Refunded twice, charged twice")
+  expect desk.shows("Guess: billing (93%)") and desk.shows("1 shipping (1) 2 billing (3)")
+  expect desk.marks(4) == "billing,human,"
+}
+
+test "a later run undoes a change, a pick and a question in turn, but not a repeat" {
+  var desk = Desk()
+  desk.pick("late fee")
+  desk.press("1")
+  expect desk.marks(4) == "billing,guess,69%"
+  desk.press("\r2")
+  expect desk.marks(4) == "billing,guess,63%"
+  desk.press("\r2")
+  expect desk.lines() == ["> billing late fee"] and desk.requests == 2
+
+  desk.restart()
+  desk.press("u")
+  expect desk.shows("Picked") and desk.shows("Your answer: shipping")
+  expect desk.open_comment() == "late fee" and desk.marks(4) == "billing,guess,69%"
+  desk.press("u")
+  expect desk.shows("Picked") and desk.shows("Guess: shipping (66%)")
+  expect desk.marks(4) == "billing,guess,66%"
+  desk.press("u")
+  expect desk.shows("Question 2") and desk.open_comment() == "card charged twice"
+}
+
+test "a guess can be skipped, and a skip can be labeled" {
+  var desk = Desk()
+  desk.press("/\r\t\t\t\r ")
+  expect desk.lines().size == 2
+    and desk.selected() == "> guess billing 66% parcel was charged twice"
+  expect desk.marks(3) == ",,"
+  desk.press("\t\t\t")
+  expect desk.lines() == ["> skipped late fee"]
+  desk.press("\r")
+  expect desk.shows("Your answer: skipped")
+  desk.press("2")
+  expect desk.shows("View: skipped")
+    and desk.lines().is_empty()
+    and desk.marks(3) == "billing,human,"
+  desk.press(escape)
+  expect desk.shows("Question 3: doubtful") and desk.shows("parcel was charged twice")
+}
+
+test "leaving a picked comment keeps the selection's position, or takes the last line" {
+  var desk = Desk()
+  desk.press("/twice\r\t\t\t{down}")
+  before = desk.lines()
+  desk.press("\r{escape}")
+  expect desk.lines() == before and desk.requests == 0
+  desk.press("\r ")
+  expect desk.lines() == ["> guess billing 66% parcel was charged twice"]
+}
+
+test "a comment that an undo opened goes back to the list only if that was open" {
+  var desk = Desk()
+  desk.pick("late fee")
+  desk.press("1u{escape}")
+  expect desk.lines() == ["> guess shipping 66% late fee"]
+  desk.press("\r1{escape}u")
+  desk.press(each(escape, "2"))
+  expect desk.shows("Question 3")
+}
+
+test "a comment stays picked through + and - and the table, which takes no answer" {
+  var desk = Desk()
+  desk.pick("late fee")
+  desk.press("+++")
+  expect desk.shows("Picked") and desk.shows("No guess reaches 70%")
+  desk.press("t1-{each("t", escape)}")
+  expect desk.shows("Picked") and desk.shows("Guess: shipping (66%)")
+}
+
+test "a picked test comment shows no guess, trains nothing and is scored in its turn" {
+  unscored = "no test comment has a label yet"
+  var desk = Desk()
+  desk.pick("charged again")
+  expect desk.shows("Picked: reserved for testing") and not desk.shows("Guess")
+  desk.press("2")
+  expect desk.lines() == ["> test billing charged again"]
+  expect desk.marks(8) == "billing,human," and desk.shows(unscored)
+
+  desk.restart()
+  expect desk.shows("1 shipping (1) 2 billing (1)") and desk.shows(unscored)
+  desk.pick("parcel never came")
+  desk.press("1")
+  expect desk.shows("2 of 2 right")
+  desk.press("u")
+  expect desk.shows(unscored) and not desk.shows("Guess")
+}
+
+test "a picked skip counts in its turn, and a question's answer counts as it's changed" {
+  var desk = Desk()
+  desk.pick("charged again")
+  desk.press(" {escape}")
+  expect not desk.shows("1 skipped")
+  desk.press("  ")
+  expect desk.shows("Question 5: reserved") and desk.shows("parcel never came")
+  desk.press("1")
+  expect desk.shows("1 of 1 right (100%), 0 withheld, 1 skipped")
+  desk.pick("parcel never came")
+  desk.press("2")
+  expect desk.shows("0 of 1 right (0%), 0 withheld, 1 skipped")
+}
+
+test "Escape keeps the question that an undo brought back, unless an answer has changed" {
+  var desk = Desk(eight_lines.replace("card charged twice\n", ""))
+  desk.press("/\r")
+  expect desk.lines().last() == "billing card charged twice"
+  desk.press("u/\r+-\r1\r{escape}")
+  expect desk.lines().size == 7
+  desk.press(escape)
+  expect desk.open_comment() == "card charged twice"
+
+  desk.pick("late fee")
+  desk.press("2{escape}")
+  expect desk.shows("Question 2") and desk.open_comment() == "Refunded twice, charged twice"
+}
+
+test "the question's own comment isn't asked about once it's been answered from the list" {
+  var desk = Desk()
+  desk.pick("parcel was charged twice")
+  desk.press("2{escape}")
+  expect desk.shows("Question 3") and desk.open_comment() == "late fee"
+}
+
+table Move    | keys: Str {
+  search      | "/\r"
+  search_word | "/char\r"
+  next_view   | "\t"
+  next_topic  | right
+  next_line   | down
+  last_line   | page_down
+  open        | "\r"
+  first       | "\r1"
+  second      | "\r2"
+  skip        | "\r "
+  back        | escape
+  undo        | "u"
+  stricter    | "+"
+  flip        | "t"
+}
+
+type Moves = List<Move> where it.size <= 24
+
+test "after any keys on any screen, the counts, the score and the list are those of a new run" (
+  moves: Moves,
+  columns: u8,
+  rows: u8,
+) {
+  text = eight_lines.replace("parcel is late\n", "")
+  var desk = Desk(text, size: (Int(columns), Int(rows) / 4))
+  desk.press("/\r")
+  for move in moves {
+    before = desk.app.project.to_saved()
+    desk.press(move.keys)
+    (app, saved) = (desk.app, desk.app.project.to_saved())
+    if move is not :first | :second | :skip | :undo { expect saved.answers == before.answers }
+
+    var fresh = Desk(text, saved).app
+    expect app.project.labeling.tallies == fresh.project.labeling.tallies
+    expect app.scorecard == fresh.scorecard and app.to_csv() == fresh.to_csv()
+    if app.list is some(shown) {
+      fresh.open_list(shown.filter)
+      expect app.list == fresh.list
+    }
+  }
+}

@@ -2,6 +2,7 @@
 import file_details
 import system { FakeDisk }
 import extra/tui
+import ./fixtures { eight_lines, two_answers }
 import ./project { SavedAnswer }
 import server/scenarios {
   HostProcess, becomes_true, main_host, read_file, start_command, write_file,
@@ -101,6 +102,7 @@ test "a comment can't send commands to the terminal" with scenarios {
     write_file("in.txt", "hello \x1b]0;title\x07 there")
     process = launch("in.txt work --topics a,b", "hello")
     press(process, "1", "Saved a: hello")
+    press(process, "/", "List: 1 comment")
     expect not process.terminal_output().contains("\x1b]0;")
   })
 }
@@ -508,5 +510,58 @@ test "a blank line is exported as a row only if the CSV has one column" with sce
       expect exported_lines(process)[1..] == expected
       quit(process)
     }
+  })
+}
+
+// Starts a run on the eight lines, two of which were answered before there was a list.
+fn launch_on_eight_lines(options: Str) -> HostProcess {
+  quit(launch(first_run))
+  write_file("in.txt", eight_lines)
+  write_file("work/labels.json", json.encode(two_answers()))
+  launch("in.txt work {options}", "Question 3")
+}
+
+test "--topics can't drop a topic until no undo could bring it back" with scenarios {
+  with_comments(() => {
+    first = launch_on_eight_lines("--topics shipping,billing,fees")
+    press(first, "/late fee\r\r3\r2", "Saved billing: late fee")
+    quit(first)
+
+    before = read_file("work/labels.json")
+    expect refusal("in.txt work --topics shipping,billing")
+      == "doubtful: an undo could bring back fees, so it has to be one of the topics"
+    expect read_file("work/labels.json") == before
+
+    second = launch("in.txt work")
+    press(second, "uu", "Undid fees: late fee")
+    quit(second)
+    quit(launch("in.txt work --topics shipping,billing", "Question 3"))
+  })
+}
+
+test "a change that can't be saved leaves its comment picked, with the answer that it had"
+    with scenarios {
+  with_comments(() => {
+    process = launch_on_eight_lines("--topics shipping,billing")
+    main_host().edit_disk(disk => disk.free_bytes = 0)
+    press(process, "/\r\r2", "That key was ignored")
+    expect screen(process).contains("Your answer: shipping")
+
+    main_host().edit_disk(disk => disk.free_bytes = 1 << 20)
+    press(process, "2", "List: 8 comments")
+    process.signal(:kill)
+    _ = process.wait_for_exit(5s)
+    expect saved_topics() == ["shipping", "billing", "billing"]
+  })
+}
+
+test "q in a search doesn't quit, but Ctrl-C does" with scenarios {
+  with_comments(() => {
+    process = launch(first_run)
+    before = read_file("work/labels.json")
+    press(process, "/que 1", "Search: que 1")
+    process.type_text("\x03")
+    expect process.wait_for_exit(5s) == 130
+    expect read_file("work/labels.json") == before and read_file("work/export.csv") is none
   })
 }

@@ -25,17 +25,21 @@ pub fn show(edit app: App) -> Request? {
   ui.with_size((columns, rows) => {
     if app.is_table_open {
       table_panel(edit app, columns)
+    } else if app.picked is some(open) {
+      comment_panel(app, open)
+      topics_panel(app, columns, rows)
     } else if app.list is some(shown) {
       list_view.panel(edit app, shown, columns)
     } else {
-      if app.question is some(question) { question_panel(app, question) } else { finished_panel() }
+      if app.question is some(question) { comment_panel(app, question) } else { finished_panel() }
       topics_panel(app, columns, rows)
     }
 
     ui.text(score_line(app))
     ui.text(coverage_line(app))
     notice_line(app)
-    if app.list is not none { list_view.key_help(app.is_typing) }
+    if app.screen() is :list { list_view.key_help(app.is_typing) }
+    if app.screen() is :picked { key_row([("escape", "back")]) }
     ui.key_help()
   })
 
@@ -64,8 +68,10 @@ fn handle_keys(edit app: App) -> Request? {
   }
 
   claim if result is some(:change(:answer(_))) {
-    app.question is not none and not old app.is_table_open and (old app.list) is none
+    (old app).screen() == :picked or (old app).screen() == :questions and app.question is not none
   }
+
+  claim if result is some(:change(:answer(reply))) { not (old app).is_repeat(reply) }
 
   if app.is_typing and app.list is some(shown) {
     list_view.handle_typing(edit app, shown.filter)
@@ -75,12 +81,16 @@ fn handle_keys(edit app: App) -> Request? {
   var request: Request? = none
 
   // Nobody should label a comment that they can't see.
-  if app.question is not none and not app.is_table_open and app.list is none {
+  if app.screen() is :picked or app.screen() is :questions and app.question is not none {
     for topic in 0..app.project.topics.names.size {
       if ui.is_pressed(:char(topics.key(topic))) { request = :change(:answer(:topic(topic))) }
     }
 
     if ui.is_pressed(:char(' '), help: "skip") { request = :change(:answer(:skipped)) }
+    if request is some(:change(:answer(reply))) and app.is_repeat(reply) {
+      app.close_picked()
+      return none
+    }
   }
 
   if ui.is_pressed(:char('u'), help: "undo") { request = :change(:undo) }
@@ -99,17 +109,26 @@ fn handle_keys(edit app: App) -> Request? {
 fn handle_navigation(edit app: App) {
   claim identical(app.project, old app.project) and app.question == old app.question
 
-  var filter = Filter {}
-  if app.list is some(shown) {
-    filter = Filter { ..shown.filter, search: "" }
-    list_view.handle_keys(edit app, shown)
+  filter = if app.list is some(shown) and not app.is_table_open {
+    Filter { ..shown.filter, search: "" }
   } else {
-    if ui.is_pressed(:char('t'), help: if app.is_table_open { "back" } else { "table" }) {
-      app.is_table_open = not app.is_table_open
-      app.table_shift = 0
-    }
+    Filter {}
+  }
 
-    if ui.is_pressed(:escape) { app.is_table_open = false }
+  if app.screen() is :list and app.list is some(shown) {
+    list_view.handle_keys(edit app, shown)
+  } else if ui.is_pressed(:char('t'), help: if app.is_table_open { "back" } else { "table" }) {
+    app.is_table_open = not app.is_table_open
+    app.table_shift = 0
+  }
+
+  if ui.is_pressed(:escape) {
+    match app.screen() {
+      :table => app.is_table_open = false
+      :picked => app.close_picked()
+      :list => app.close_list()
+      :questions => {}
+    }
   }
 
   if ui.is_pressed(:char('/'), help: "search") {
@@ -118,15 +137,26 @@ fn handle_navigation(edit app: App) {
   }
 }
 
-fn question_panel(app: App, question: Question) {
+fn comment_title(app: App, is_reserved: Bool) -> Text {
+  if app.picked is not none {
+    return if is_reserved { "Picked: reserved for testing" } else { "Picked" }
+  }
+
+  kind = if is_reserved { "reserved for testing" } else { "doubtful" }
+  "Question {app.project.labeling.question_number()}: {kind}"
+}
+
+fn comment_panel(app: App, question: Question) {
   asked = app.project.labeling.comments[question.comment]
-  kind = if asked.is_reserved { "reserved for testing" } else { "doubtful" }
-  title = "Question {app.project.labeling.question_number()}: {kind}"
+  title = comment_title(app, asked.is_reserved)
   border = Style { color: if asked.is_reserved { :magenta } else { :usual } }
   ui.panel(title, height: :fill, padding: (1, 0), border_style: border, () => {
     // The name makes each comment start at its top.
     ui.scroll("comment {question.comment}", () => ui.text(asked.text, style: Style { bold: true }))
-    if asked.is_reserved {
+    if app.project.labeling.replies[question.comment] is some(reply) {
+      given = if reply is :topic(topic) { app.project.topics.names[topic] } else { "skipped" }
+      ui.text("Your answer: {given}", style: Style { color: :green })
+    } else if asked.is_reserved {
       ui.label("Your label measures the classifier, and never trains it.", style: faint)
     } else if question.guess is some(guess) {
       name = app.project.topics.names[guess.topic]
@@ -283,4 +313,12 @@ fn notice_line(app: App) {
     :info(text) => ui.label(text, style: Style { color: :green })
     :warning(text) => ui.text(text, style: Style { color: :red, bold: true })
   }
+}
+
+// For the keys that don't fit on `ui.key_help`'s one row.
+pub fn key_row(keys: [(Str, Str)]) {
+  ui.styled_text(keys.flat_map(((key, help)) => [
+    Run { text: key, style: key_style },
+    Run { text: " {help}  ", style: faint },
+  ]))
 }

@@ -50,6 +50,17 @@ pub spec fn latest_reply(answers: [Answer], comment: Int) -> Reply? {
   }
 }
 
+proof fn latest_is_the_last(answers: [Answer], comment: Int) {
+  claim every at, answer in answers {
+    if answer.comment == comment
+        and every later in at + 1..answers.size { answers[later].comment != comment } {
+      latest_reply(answers, comment) == answer.reply
+    }
+  }
+
+  if not answers.is_empty() { latest_is_the_last(answers[..answers.size - 1], comment) }
+}
+
 spec fn are_counted(tallies: [Tally], comments: [Comment], replies: [Reply?]) -> Bool {
   every topic in 0..tallies.size {
     tallies[topic].examples
@@ -130,12 +141,38 @@ fn set_reply(
   claim are_counted(tallies, comments, replies)
   claim if comments[at].is_reserved { identical(tallies, old tallies) }
 
+  spec before = replies
   if not comments[at].is_reserved {
     if replies[at] is some(:topic(topic)) { tallies[topic].forget(comments[at].words) }
     if reply is some(:topic(topic)) { tallies[topic].learn(comments[at].words) }
   }
 
   replies[at] = reply
+  prove every topic in 0..tallies.size {
+    tallies[topic].examples
+      == range_list(0, comments.size).sum(each => Int(trains(comments, replies, each, topic)))
+  } by {
+    sum_differs_at(
+      range_list(0, comments.size),
+      at,
+      each => Int(trains(comments, before, each, topic)),
+      each => Int(trains(comments, replies, each, topic)),
+    )
+  }
+
+  prove every topic in 0..tallies.size {
+    every word: Text {
+      tallies[topic].count(word)
+        == range_list(0, comments.size).sum(each => taught(comments, replies, each, topic, word))
+    }
+  } by {
+    sum_differs_at(
+      range_list(0, comments.size),
+      at,
+      each => taught(comments, before, each, topic, word),
+      each => taught(comments, replies, each, topic, word),
+    )
+  }
 }
 
 pub fn Labeling.record(edit self, answer: Answer) {
@@ -158,6 +195,8 @@ pub fn Labeling.undo(edit self) -> Answer? {
 
   answer = try @answers.pop()
   earlier = @answers.last_where(each => each.comment == answer.comment)?.reply
+  proof latest_is_the_last(@answers, answer.comment)
+  prove earlier == latest_reply(@answers, answer.comment)
   set_reply(edit @replies, edit @tallies, @comments.value, answer.comment, earlier)
   answer
 }

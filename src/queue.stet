@@ -26,7 +26,14 @@ fn unanswered(labeling: Labeling, is_reserved: Bool) -> List<Size> {
 
 // The classifier has no say here. If it did, the test would be of the hard comments and not of all.
 pub fn next_for_testing(labeling: Labeling) -> Size? {
-  unanswered(labeling, is_reserved: true).min_by(at => labeling.comments[at].lot)
+  claim if result is some(at) { is_waiting(labeling, at, true) }
+  claim every other, rival in labeling.comments {
+    if is_waiting(labeling, other, true) {
+      result is some(at) and (labeling.comments[at].lot, at) <= (rival.lot, other)
+    }
+  }
+
+  unanswered(labeling, is_reserved: true).min_by(at => (labeling.comments[at].lot, at))
 }
 
 // Whether the comment has the word, and a say in whether that's useful. A test comment has none,
@@ -237,6 +244,7 @@ pub fn next_question(labeling: Labeling, classifier: Classifier) -> Size? {
     }
   }
 
+  prove is_test_turn == (labeling.question_number() % test_share == 0)
   if labeling.question_number() % test_share == 0 {
     next_for_testing(labeling) else most_doubtful(labeling, classifier)
   } else {

@@ -89,7 +89,7 @@ fn handle_keys(edit app: App) -> Request? {
     if ui.is_pressed(:char(' '), help: "skip") { request = :change(:answer(:skipped)) }
     if request is some(:change(:answer(reply))) and app.is_repeat(reply) {
       app.close_picked()
-      return none
+      request = none
     }
   }
 

@@ -17,13 +17,32 @@ Each answer is saved in the folder at once. To carry on later, leave out the top
 |-|-|
 | `1` to `9`, `0`, then letters | Labels the comment. Beside each topic is how many comments have trained it |
 | Space | Skips the comment, which is then exported blank |
-| `u` | Undoes the last answer, as far back as you like, even from an earlier run |
+| `/` | Opens the list of comments, and starts a search |
+| `u` | Undoes the last answer or change, as far back as you like, even from an earlier run |
 | `t` | Shows or hides the table of which topics get confused |
 | `+` and `-` | Raise and lower the confidence that a guess needs, which starts at 90% |
 | `e` | Writes `export.csv` in the folder |
 | Up, Down, Page Up, Page Down | Scroll a long comment or table |
 | Left, Right | Move a wide table's counts sideways |
 | `q` | Quits |
+
+### Finding and mending a comment
+
+Press `/`, type the start of some words, and press Enter. Backspace erases, and Escape empties the search. Each line of the list has a comment's label, `skipped` or its guess. A test comment is marked `test`, and shows no guess.
+
+| Key | What it does in the list |
+|-|-|
+| Up, Down, Page Up, Page Down | Select a line |
+| Enter | Opens it as `Picked`. A topic's key or Space replaces its answer, and Escape leaves it as it is |
+| Tab | Shows `all`, `labeled` or `skipped` (latest first), or `guessed` (least confident first) |
+| Right, Left | Keep one topic's labels and guesses, or any topic's |
+| `/` | Starts a new search, in the same view and topic |
+| Escape | Returns to the questions |
+| `u`, `+`, `-`, `e`, `q` | Work as usual |
+
+A picked answer trains and is exported like any other, but doesn't advance the question's number. To keep the score a random sample, a test comment that you first answer from the list is scored only while all those before it in the fixed order have an answer.
+
+### The export
 
 The export repeats every row and adds three columns:
 
@@ -40,34 +59,38 @@ Naive Bayes is often surer than it should be, so 90% confidence doesn't promise 
 Each proof is about calls that return, so none rules out a panic. `stet prove --list-claims` prints the claims themselves.
 
 **Training and undo**
-- The word counts are exactly those of the labeled comments that aren't reserved for testing. So a reserved comment never trains the classifier.
+- The word counts are exactly those of your present labels on comments that aren't reserved for testing, after any changes, undos and restarts. So a reserved comment never trains the classifier.
 - Comments with the same words, in any order, are either all reserved or all not, so a copy doesn't train it either. Splitting a text into words is only tested.
-- An answer goes to the comment that's being asked about, and a label comes only from its topic's key, while the table is closed.
-- The `u` key asks for an undo. That takes back the latest answer and no other, restores every word count exactly, and asks about that comment again.
+- An answer goes to the comment that's picked, or else the one that's being asked about. A label comes only from its topic's key, and never in the table or the list. Repeating the present answer records nothing.
+- Unless you're typing a search, the `u` key asks for an undo. That takes back the latest answer or change and no other, and restores any earlier answer and every word count exactly. It opens that comment again, as picked or as a question, whichever it was.
 
 **Questions**
 - A question is always about a comment that has no answer, and the questions end only when every comment in the file has one.
-- At the start and after each answer, every fifth question is a reserved comment and the others aren't, until one kind runs out. The reserved ones come in a fixed order that the classifier has no say in. Shuffling them is only tested.
+- At the start and after each answer, every fifth question is a reserved comment and the others aren't, until one kind runs out. Picks and changes don't count as questions. The reserved ones come in a fixed order that the classifier has no say in. Shuffling them is only tested.
 - Each of the others has the greatest doubt times useful words (20 at most, as NOTES.md defines them), to within a billionth, and no comment that's worth as much is less certain. It's never a comment with no useful word while one that has some is waiting. Working out the certainty and the doubt, and the rest of the order for ties, are only tested.
 - Which words are useful doesn't depend on a test comment's words or its answer, or on an answer that's been undone.
 
 **Guesses and the test**
-- Every guess, in a question, the test results or the export, is the classifier's for that comment's words, from the current word counts, and reaches the confidence that's chosen now. A test question has none. The classifier's arithmetic, which gives the topic and the confidence, is only tested.
+- Every guess, in a question, a picked comment, the list, the test results or the export, is the classifier's for that comment's words, from the current word counts, and reaches the confidence that's chosen now. A test comment has none as a question, when it's picked or in the list. The classifier's arithmetic, which gives the topic and the confidence, is only tested.
 - There's no guess until two topics have examples, for a comment with no known word, or for a topic with no example. No guess is 100% confident.
-- The test results have each reserved comment that you've labeled exactly once, with your label, and no other comment. Those that you skipped are counted beside them. The list of confusions agrees with the table, and adds up to the wrong guesses.
+- A reserved comment is in the sample if you answered it as a question, or if none in the file that's before it in the fixed order is unanswered. The test results have each of the sample's labeled comments exactly once, with its present label, and no other comment. Those that you skipped are counted beside them. The list of confusions agrees with the table, and adds up to the wrong guesses.
+
+**The list**
+- Each line has its comment's present answer, and the list is never out of date. Which comments it has, and their order, are only tested.
+- Searching and looking change no answer. While you type a search, no key answers, undoes, changes the confidence or exports. When the typing starts and ends is only tested.
 
 **The export**
 - It has each row once and in order, with the row's own cells. Then comes your label for that row's text, marked `human`. Failing that, it's the classifier's guess, marked `guess`, with that topic's name and that confidence. It's blank if you skipped the comment, and otherwise only if the guess is withheld or the comment is empty. So a comment that you've answered never gets a guess.
 - Those rows are what the CSV writer is given, and its text is what `e` saves. Reading the CSV into rows, and the writer's quoting and `'` marks, are only tested.
 
 **Saving**
-- A key changes the work on the screen only once the changed work has been saved, as JSON that has every answer in order, the topics, the column and the confidence. That a finished save survives a power cut is only tested.
-- Work that this program saved is never refused as damaged, and opens with the same answers, topics and confidence, however the file of comments has changed. With a new `--topics`, it's either refused or keeps every answer, on the same comment and topic.
+- A key changes the work on the screen only once the changed work has been saved, as JSON that has every answer and change in order, which of them were picked, the topics, the column and the confidence. That a finished save survives a power cut is only tested.
+- Work that this program saved is never refused as damaged, and opens with the same answers, topics and confidence, however the file of comments has changed. With a new `--topics`, it's either refused or keeps every answer, even one that's been replaced, on the same comment and topic.
 - The CSV reader is given the `--column` of this run, or else the saved one, and that's the one that's saved. Nothing is saved if the reader refuses the file. Finding that column in the header is only tested.
 - Only a missing `labels.json` is taken for a new start. No code changes a file except to make and lock the folder, save the labels and write the export.
 
 ## What's checked as it runs
-- An answer is recorded only if its comment has none yet and its topic exists.
+- An answer is recorded only if its topic exists, and it's picked or its comment has none yet.
 - `labels.json` is refused, and left alone, if it can't be read as saved work.
 - The export is refused if it would replace `labels.json`, and a run won't start if the export would replace the comments.
 - The program can read only what its command line names, and change only the folder.
@@ -77,6 +100,7 @@ Each proof is about calls that return, so none rules out a panic. `stet prove --
 - The whole choice of a doubtful question, against exact fractions, and that test comments don't change it. A script also mixes 300 order numbers into 4,700 comments, and counts the questions that they take.
 - That the draw reserves about one comment in five, and that the same counts give the same guesses and later questions after an undo or a restart.
 - That neither the draw nor what counts as a word changes from one version to the next.
+- Which comments a search, a view and a topic find, their order, and where the selection goes. A script also times typing and moving among 5,000 comments.
 - Splitting words, reading the CSV, quoting the export and naming its added columns.
 - Drawing the screen, including the word "Guess" before a guess and the numbers in the table and the lines below it, and moving a wide table. Also the event loop, and that each key but `u` does its job.
 - What the disk holds after a kill, a power cut, a full disk or a failure at any step of a save, that the warning about a failed save is true, and that two runs can't share a folder.

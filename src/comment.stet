@@ -16,7 +16,7 @@ pub type Comment {
 }
   claim @words == words.split(@text)
   claim @different_words.all_distinct(word => word)
-  claim every word: Text { @different_words.has(word) == @words.has(word) }
+  claim have_same_words(@different_words, @words)
   claim @is_reserved == is_drawn_for_testing(@words)
 
 // Drawing by a hash gives the same answer in every run, however the file is sorted or added to.
@@ -30,6 +30,16 @@ fn is_drawn_for_testing(found: [Text]) -> Bool {
   draw("reserve", found.sorted().join(" ")) % test_share == 0
 }
 
+spec fn have_same_words(a: [Text], b: [Text]) -> Bool {
+  every word: Text { a.has(word) == b.has(word) }
+}
+
+fn without_repeats(found: [Text]) -> List<Text> {
+  claim result.all_distinct(word => word) and have_same_words(result, found)
+
+  Set.of(found).keys()
+}
+
 pub fn Comment.new(text: Str) -> Comment {
   claim result.text == text
 
@@ -37,7 +47,7 @@ pub fn Comment.new(text: Str) -> Comment {
   Comment {
     text,
     is_reserved: is_drawn_for_testing(found),
-    different_words: Set.of(found).keys(),
+    different_words: without_repeats(found),
     words: found,
     lot: draw("order", text),
   }

@@ -71,7 +71,10 @@ fn handle_keys(edit app: App) -> Request? {
     (old app).screen() == :picked or (old app).screen() == :questions and app.question is not none
   }
 
-  claim if result is some(:change(:answer(reply))) { not (old app).is_repeat(reply) }
+  // Repeating the present answer records nothing.
+  claim if result is some(:change(:answer(reply))) and (old app.picked) is some(open) {
+    app.project.labeling.replies[open.comment] != reply
+  }
 
   if app.is_typing and app.list is some(shown) {
     list_view.handle_typing(edit app, shown.filter)

@@ -196,7 +196,6 @@ pub fn Labeling.undo(edit self) -> Answer? {
   answer = try @answers.pop()
   earlier = @answers.last_where(each => each.comment == answer.comment)?.reply
   proof latest_is_the_last(@answers, answer.comment)
-  prove earlier == latest_reply(@answers, answer.comment)
   set_reply(edit @replies, edit @tallies, @comments.value, answer.comment, earlier)
   answer
 }

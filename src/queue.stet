@@ -75,6 +75,8 @@ fn useful_words(labeling: Labeling) -> Set<Text> {
   var seen = Set<Text>(), shared = Set<Text>(), skipped = Set<Text>()
   for at, comment in labeling.comments {
     invariant every word: Text { seen.has(word) == (holders(labeling, at, word) >= 1) }
+
+    // A word is shared once a second comment has it.
     invariant every word: Text { shared.has(word) == (holders(labeling, at, word) >= 2) }
     invariant every word: Text { skipped.has(word) == is_skipped(labeling, at, word) }
 

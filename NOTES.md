@@ -17,6 +17,8 @@ None.
 11. The word counts are exactly those of the present labels on comments that aren't reserved, after any changes, undos and restarts.
 12. Picking a test comment never gets it scored ahead of its turn, and neither the list nor a picked comment shows a test comment's guess.
 13. Searching and looking change no answer.
+14. Each topic's total agrees with an export made at that moment, and together with `blank` they add up to the file's rows.
+15. Looking at the totals changes no answer and writes no file.
 
 ## Other rules
 - A word is a run of letters and digits, in any case and without apostrophes (' and ’). An emoji isn't a word. Text that has no spaces, such as Chinese, is learned poorly.
@@ -55,3 +57,9 @@ None.
 - Only answers to questions advance the question's number, and so decide which turns are tests.
 - A test comment that was first answered from the list counts in the score, the table or the skipped only while no test comment in the file that's before it in the fixed order is unanswered. So adding comments to the file can take it out again. One that was answered as a question always counts, with its present answer.
 - `u` takes back the latest answer or change. If that was made from the list, its comment opens as picked, and leaving it returns to the list if that was open, and otherwise to the questions. Undoing a question's answer closes the list and asks that question again.
+
+### The totals
+- In the table, Tab switches between the confusions and `Rows by topic`. `t` always opens the confusions. Each page starts at its top, and the confusions stay where Left and Right put them. Those two keys do nothing on the totals, and the rest work as on the confusions.
+- Each topic has a line, with its rows in the export and their share of all the file's rows, rounded down. The most rows come first, and ties are in the topics' order. The rows with no topic are always the last line, `blank`, even if a topic has that name too.
+- The totals include the export's guesses, even those for test comments. To keep rule 4, a line that has any ends with their number, as in `shipping 1,742 (34%)  1,650 of them guessed`.
+- A name is cut only to leave room for the numbers and that mark, and never below five columns. On a screen too narrow even for that, the line wraps.

@@ -64,7 +64,7 @@ pub fn verdicts(
 }
 
 // A row whose comment is empty is left blank.
-fn verdict_for(row: sheet.Row, verdicts: [Verdict]) -> Verdict {
+pub fn verdict_for(row: sheet.Row, verdicts: [Verdict]) -> Verdict {
   if row.comment is some(at) { verdicts[at] } else { :blank }
 }
 

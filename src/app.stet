@@ -7,6 +7,7 @@ import ./listing { Filter, Line }
 import ./project { Project, is_same_task }
 import ./queue
 import ./scorecard { Scorecard }
+import ./totals { Total }
 
 const confidence_steps: [Percent] = [0, 50, 60, 70, 80, 85, 90, 95, 98, 99, 100]
 
@@ -22,6 +23,7 @@ pub data Question { comment: Size, guess: Guess? }
 pub data Listing { filter: Filter, lines: Frozen<List<Line>> }
 
 pub type Screen = questions | table | list | picked
+pub type TablePage = confusions | totals
 
 // A change makes a new App, so that what's worked out from the project is never out of date.
 pub type App {
@@ -31,8 +33,10 @@ pub type App {
   pub readonly scorecard: Scorecard,
   verdicts: Frozen<List<Verdict>>,
   pub readonly coverage: Coverage,
+  pub readonly totals: List<Total>,
   pub notice: Notice,
-  pub is_table_open: Bool = false,
+  // None unless the table is open.
+  pub table_page: TablePage? = none,
   // How many of the table's columns of counts have been moved out of sight to the left.
   pub table_shift: Size = 0,
   // None unless the list is open.
@@ -54,6 +58,7 @@ pub type App {
   // The export never has a guess for a comment that the person has answered.
   claim every answer in @project.labeling.answers { @verdicts[answer.comment] is not :guess(_) }
   claim @coverage == export.coverage(@project.sheet.value, @verdicts.value)
+  claim @totals == totals.count(@project.sheet.value, @verdicts.value, @project.topics.names.size)
 
   // So does the question, which is about a comment that has no answer.
   claim if @question is some(asked) {
@@ -126,6 +131,7 @@ fn App.of(take project: Project, comment: Size?, take notice: Text) -> App {
     question: next.map(at => ask(project, classifier, at)),
     scorecard: scorecard.measure(project.labeling, classifier, project.min_confidence),
     coverage: export.coverage(project.sheet.value, verdicts),
+    totals: totals.count(project.sheet.value, verdicts, project.topics.names.size),
     verdicts: Frozen.of(verdicts),
     project,
     notice: :info(notice),
@@ -146,7 +152,7 @@ pub fn App.new(take project: Project) -> App {
 }
 
 pub fn App.screen(self) -> Screen {
-  if @is_table_open { return :table }
+  if @table_page is not none { return :table }
   if @picked is not none { return :picked }
   if @list is not none { :list } else { :questions }
 }
@@ -161,7 +167,7 @@ pub fn App.open_list(edit self, filter: Filter) {
   }
 
   @selected_line = 0
-  @is_table_open = false
+  @table_page = none
   @picked = none
 }
 
@@ -218,7 +224,7 @@ fn App.with_confidence(self, min_confidence: Percent) -> App {
   var next = App.of(project, @question?.comment, "")
   next.keep_list_of(self)
   if @picked is some(open) { next.pick(open.comment) }
-  App { ..next, is_table_open: @is_table_open, table_shift: @table_shift }
+  App { ..next, table_page: @table_page, table_shift: @table_shift }
 }
 
 // Returns the app as it is after a change, or none if the change has nothing to act on.

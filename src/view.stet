@@ -2,11 +2,12 @@
 import unicode
 import extra/term_ui as ui
 import extra/tui { Run, Style }
-import ./app { App, Change, Question }
+import ./app { App, Change, Question, TablePage }
 import ./list_view
 import ./listing { Filter }
 import ./scorecard { Scorecard }
 import ./topics
+import ./totals_view
 
 pub const faint = Style { dim: true }
 pub const key_style = Style { color: :cyan, bold: true }
@@ -23,8 +24,10 @@ pub fn show(edit app: App) -> Request? {
   claim last handle_keys returned request and result == request
 
   ui.with_size((columns, rows) => {
-    if app.is_table_open {
+    if app.table_page == :confusions {
       table_panel(edit app, columns)
+    } else if app.table_page == :totals {
+      totals_view.panel(app, columns)
     } else if app.picked is some(open) {
       comment_panel(app, open)
       topics_panel(app, columns, rows)
@@ -112,7 +115,7 @@ fn handle_keys(edit app: App) -> Request? {
 fn handle_navigation(edit app: App) {
   claim identical(app.project, old app.project) and app.question == old app.question
 
-  filter = if app.list is some(shown) and not app.is_table_open {
+  filter = if app.list is some(shown) and app.table_page is none {
     Filter { ..shown.filter, search: "" }
   } else {
     Filter {}
@@ -120,14 +123,18 @@ fn handle_navigation(edit app: App) {
 
   if app.screen() is :list and app.list is some(shown) {
     list_view.handle_keys(edit app, shown)
-  } else if ui.is_pressed(:char('t'), help: if app.is_table_open { "back" } else { "table" }) {
-    app.is_table_open = not app.is_table_open
+  } else if app.table_page is some(page) {
+    other: TablePage = if page is :totals { :confusions } else { :totals }
+    if ui.is_pressed(:char('t'), help: "back") { app.table_page = none }
+    if ui.is_pressed(:tab, help: other.name) { app.table_page = other }
+  } else if ui.is_pressed(:char('t'), help: "table") {
+    app.table_page = :confusions
     app.table_shift = 0
   }
 
   if ui.is_pressed(:escape) {
     match app.screen() {
-      :table => app.is_table_open = false
+      :table => app.table_page = none
       :picked => app.close_picked()
       :list => app.close_list()
       :questions => {}

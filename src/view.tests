@@ -497,3 +497,87 @@ test "the scroll bar hides no count, even where the columns fill the table exact
       and cell_under(screen.lines()[1], "withheld", screen.lines()[2]) == "1"
   }
 }
+
+// The rows of the totals page that have something on them.
+fn total_rows(screen: Str) -> List<Text> {
+  expect screen.contains("Rows by topic")
+  rows = screen.lines().filter(row => row.starts_with("│") and not unwrapped(row).is_empty())
+  rows.map(row => copy row)
+}
+
+fn total_lines(screen: Str) -> List<Text> { total_rows(screen).map(row => unwrapped(row)) }
+
+test "Tab switches the table's pages, and the key help names it there in 80 columns" {
+  var app = orders(9)
+  question = press(edit app, "")
+  expect press(edit app, "\t") == question and not question.contains("tab ")
+
+  rest = "/ search  + stricter  - looser  e export  q quit"
+  confusions = press(edit app, "t")
+  expect confusions.contains("u undo  t back  tab totals  {rest}")
+  expect press(edit app, "\t").contains("u undo  t back  tab confusions  {rest}")
+  expect press(edit app, "\t") == confusions
+  expect press(edit app, "\t{each("t", "\x1b")}") == question and press(edit app, "t") == confusions
+}
+
+test "a total says how many of its rows are guesses, and follows + and -" {
+  var app = trained_app(each(trainable("late late late"), reserved("late late late")).text, 85)
+  screen = press(edit app, "t\t")
+  expect total_lines(screen)
+    == ["shipping 2 (66%) 1 of them guessed", "billing 1 (33%)", "blank 0 (0%)"]
+  expect total_lines(press(edit app, "+"))
+    == ["shipping 1 (33%)", "billing 1 (33%)", "blank 1 (33%)"]
+  expect press(edit app, "-") == screen
+}
+
+test "u, / and t leave the totals as they leave the confusions, even over a picked comment" {
+  (start, key) = (each("1", "1/\r\r"), each("u", "/", "t", "\x1b"))
+  expect screen_of(orders(9), "{start}t\t{key}") == screen_of(orders(9), "{start}t{key}")
+}
+
+test "Left and Right on the totals move neither page" {
+  var app = tested_app(similar_names(32, 9), 12)
+  moved = press(edit app, "t{right}")
+  screen = press(edit app, "\t")
+  expect press(edit app, each(left, right)) == screen and press(edit app, "\t") == moved
+}
+
+const up = "\x1b[A"
+const down = "\x1b[B"
+const page_up = "\x1b[5~"
+const page_down = "\x1b[6~"
+
+test "the totals of 32 topics line up, and scroll" {
+  names = List.filled_by(32, topic => "t{topic + 1}")
+  var app = app_with(List.filled(1200, "parcel is late"), Saved { topics: names })
+  expect press(edit app, "z").contains("Finished")
+
+  top = press(edit app, "t{page_down}\t")
+  expect total_rows(top)[0].starts_with("│ t32   1,200 (100%) ")
+  expect total_rows(top)[1].starts_with("│ t1        0   (0%) ")
+  expect total_lines(press(edit app, page_down)).last_items(2) == ["t31 0 (0%)", "blank 0 (0%)"]
+  expect press(edit app, "{page_down}{page_up}") == top
+  expect total_lines(press(edit app, "{down}{down}{up}"))[0] == "t1 0 (0%)"
+}
+
+test "a total's name is cut only to fit the screen, and its numbers and its mark never are" (
+  count: TopicCount,
+  name_size: NameSize,
+  columns: TableColumns,
+) {
+  names = similar_names(count, name_size)
+  var app = app_guessing_first(names, trainable("late late").text)
+  rows = total_rows(press(edit app, "t\t", (columns, 24)))
+  numbers = " 2 (66%)  1 of them guessed"
+  expect rows[0].contains(numbers) and rows[1].contains(" 1 (33%)")
+  expect Set.of(rows.map(row => row.cut('%').0.char_count())).size == 1
+
+  // The border, the padding and a scroll bar take 5 columns.
+  expect rows[0].contains(names[0]) == (name_size + numbers.size + 5 <= columns)
+}
+
+test "the totals line up beside names of wide letters, and a topic can be called blank" {
+  app = app_with(["late"], Saved { topics: ["配送問題", "blank"] })
+  rows = total_rows(screen_of(app, "2t\t")).map(row => copy row.replace("│", "").trim())
+  expect rows == ["blank    1 (100%)", "配送問題 0   (0%)", "blank    0   (0%)"]
+}

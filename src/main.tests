@@ -4,6 +4,7 @@ import system { FakeDisk }
 import extra/tui
 import ./fixtures { eight_lines, two_answers }
 import ./project { SavedAnswer }
+import ./screens { total_lines }
 import server/scenarios {
   HostProcess, becomes_true, main_host, read_file, start_command, write_file,
 }
@@ -563,5 +564,88 @@ test "q in a search doesn't quit, but Ctrl-C does" with scenarios {
     process.type_text("\x03")
     expect process.wait_for_exit(5s) == 130
     expect read_file("work/labels.json") == before and read_file("work/export.csv") is none
+  })
+}
+
+const lines_to_total = """
+  parcel is late
+  card charged twice
+  late fee
+  parcel is late
+
+  7000002
+  parcel never came
+  charged again
+  """
+
+fn launch_to_total() -> HostProcess {
+  write_file("in.txt", lines_to_total)
+  launch("in.txt work --topics shipping,billing,account")
+}
+
+// Gives an answer from the list, and returns to the questions.
+fn answer_from_list(process: HostProcess, text: Str, key: Str) {
+  press(process, "/{text}\r\r", "Picked")
+  press(process, key, "List:")
+  press(process, "\x1b", "Question 1")
+}
+
+// Opens the totals, reads them and goes back.
+fn look_at_totals(process: HostProcess) -> List<Text> {
+  press(process, "t\t", "Rows by topic")
+  lines = total_lines(screen(process))
+  press(process, "t", "t table")
+  lines
+}
+
+test "looking at the totals takes no answer and writes no file" with scenarios {
+  with_comments(() => {
+    process = launch_to_total()
+    (question, saved) = (screen(process), read_file("work/labels.json"))
+    press(process, "t\t", "Rows by topic")
+    totals = screen(process)
+    expect total_lines(totals)
+      == ["shipping 0 (0%)", "billing 0 (0%)", "account 0 (0%)", "blank 8 (100%)"]
+
+    press(process, "1 \t", "by your label and its guess")
+    press(process, "\t", totals)
+    press(process, "t", question)
+    press(process, "t", "by your label and its guess")
+    quit(process)
+    expect read_file("work/labels.json") == saved and read_file("work/export.csv") is none
+  })
+}
+
+test "the totals follow labels, a skip, an undo and a comment that leaves the file" with scenarios {
+  with_comments(() => {
+    process = launch_to_total()
+    answer_from_list(process, "card charged twice", "2")
+    expect look_at_totals(process)
+      == ["billing 1 (12%)", "shipping 0 (0%)", "account 0 (0%)", "blank 7 (87%)"]
+    answer_from_list(process, "parcel is late", "1")
+    expect look_at_totals(process)
+      == ["shipping 2 (25%)", "billing 1 (12%)", "account 0 (0%)", "blank 5 (62%)"]
+
+    answer_from_list(process, "charged again", "2")
+    answer_from_list(process, "7000002", " ")
+    tied = look_at_totals(process)
+    expect tied == ["shipping 2 (25%)", "billing 2 (25%)", "account 0 (0%)", "blank 4 (50%)"]
+    expect screen(process).contains("1 shipping (1)") and screen(process).contains("2 billing  (1)")
+
+    press(process, "t\t", "Rows by topic")
+    expect exported_lines(process)[1..].map(line => copy line.split(',').list()[1])
+      == ["shipping", "billing", "", "shipping", "", "", "", "billing"]
+    expect total_lines(screen(process)) == tied
+
+    answer_from_list(process, "late fee", "2")
+    expect look_at_totals(process)
+      == ["billing 3 (37%)", "shipping 2 (25%)", "account 0 (0%)", "blank 3 (37%)"]
+    press(process, "u", "Undid billing: late fee")
+    expect look_at_totals(process) == tied
+    quit(process)
+
+    write_file("in.txt", lines_to_total.replace("parcel is late\n", ""))
+    expect look_at_totals(launch("in.txt work"))
+      == ["billing 2 (33%)", "shipping 0 (0%)", "account 0 (0%)", "blank 4 (66%)"]
   })
 }

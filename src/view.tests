@@ -1,8 +1,10 @@
 // A Session runs the view with no terminal.
+import csv
 import ./classifier
 import ./comment { Comment }
 import ./fixtures { reserved, trainable }
 import ./project { Project, Saved, SavedAnswer }
+import ./screens { total_lines, total_rows, unwrapped }
 import ./sheet
 
 fn app_with(lines: [Text], saved: Saved = Saved { topics: ["shipping", "billing"] }) -> App {
@@ -184,11 +186,6 @@ fn app_guessing_first(names: List<Text>, last: Str) -> App {
     SavedAnswer { comment: refund, topic: names[1] },
   ]
   app_with([late, refund, last], Saved { topics: names, min_confidence: 0, answers })
-}
-
-// The words on the screen, whichever rows they've been wrapped onto.
-fn unwrapped(screen: Str) -> Text {
-  screen.replace("│", " ").replace("┃", " ").words().list().join(" ")
 }
 
 test "a name is cut before a number is, and a guess and a confusion are never cut" (
@@ -498,15 +495,6 @@ test "the scroll bar hides no count, even where the columns fill the table exact
   }
 }
 
-// The rows of the totals page that have something on them.
-fn total_rows(screen: Str) -> List<Text> {
-  expect screen.contains("Rows by topic")
-  rows = screen.lines().filter(row => row.starts_with("│") and not unwrapped(row).is_empty())
-  rows.map(row => copy row)
-}
-
-fn total_lines(screen: Str) -> List<Text> { total_rows(screen).map(row => unwrapped(row)) }
-
 test "Tab switches the table's pages, and the key help names it there in 80 columns" {
   var app = orders(9)
   question = press(edit app, "")
@@ -580,4 +568,38 @@ test "the totals line up beside names of wide letters, and a topic can be called
   app = app_with(["late"], Saved { topics: ["配送問題", "blank"] })
   rows = total_rows(screen_of(app, "2t\t")).map(row => copy row.replace("│", "").trim())
   expect rows == ["blank    1 (100%)", "配送問題 0   (0%)", "blank    0   (0%)"]
+}
+
+test "after any keys, the totals on the screen are those of the export's topic column" (
+  keys: Keys,
+) {
+  names: List<Text> = ["a", "b", "c"]
+  vocabulary = ["late", "parcel", "refund", "fee", ""]
+  var lines = List.filled_by(40, at => "{vocabulary[at % 5]} {vocabulary[at / 8]}")
+  var app = app_with(lines, Saved { topics: names, min_confidence: 50 })
+  for key in keys {
+    match key {
+      :first | :second | :third => { _ = press(edit app, "{Int(key) + 1}") }
+      :skip => { _ = press(edit app, " ") }
+      :undo => { _ = press(edit app, "u") }
+      :stricter => { _ = press(edit app, "+") }
+      :looser => { _ = press(edit app, "-") }
+      :restart => {
+        lines.truncate(lines.size - lines.size / 4)
+        app = app_with(lines, app.project.to_saved())
+      }
+    }
+
+    exported = csv.rows(app.to_csv(), ',')[1..]
+    order = names.sorted_by(name => (-exported.count(cells => cells[1] == name), name[..]))
+    due = (order + [""]).map(name => {
+      own = exported.filter(cells => cells[1] == name)
+      guessed = own.count(cells => cells[2] == "guess")
+      start =
+        "{if name == "" { "blank" } else { name }} {own.size} ({own.size * 100 / lines.size}%)"
+      if guessed == 0 { start } else { "{start} {guessed} of them guessed" }
+    })
+
+    expect total_lines(screen_of(app, "t\t")) == due
+  }
 }

@@ -125,6 +125,17 @@ guesses = [row["topic"] == truth[int(row["id"])] for row in exported if row["sou
 print(f"{sum(guesses)} of {len(guesses)} guesses are right")
 assert len(guesses) > 5 * LABELS and sum(guesses) > 0.9 * len(guesses)
 
+# The totals are what a spreadsheet would count in that export.
+totals = Counter(row["topic"] for row in exported)
+guess_totals = Counter(row["topic"] for row in exported if row["source"] == "guess")
+shown = program.press("t\t", "tab confusions").splitlines()[1:]
+for name, line in zip(sorted(NAMES, key=lambda name: -totals[name]) + [""], shown):
+    due = f"{name or 'blank'} {totals[name]:,} ({totals[name] * 100 // COMMENTS}%)"
+    if name:
+        due += f" {guess_totals[name]:,} of them guessed"
+    assert line.strip("│").split() == due.split(), (line, due)
+program.press("t", "space skip")
+
 # Twenty wrong labels, a restart and twenty undos leave the same question and the same export.
 program.press("1" * 20, f"Question {LABELS + 21}:")
 assert export(program) != exported

@@ -58,7 +58,7 @@ pub type App {
   // The export never has a guess for a comment that the person has answered.
   claim every answer in @project.labeling.answers { @verdicts[answer.comment] is not :guess(_) }
   claim @coverage == export.coverage(@project.sheet.value, @verdicts.value)
-  claim @totals == totals.count(@project.sheet.value, @verdicts.value, @project.topics.names.size)
+  claim totals.are_due(@totals, @project.sheet.value, @verdicts.value, @project.topics.names.size)
 
   // So does the question, which is about a comment that has no answer.
   claim if @question is some(asked) {
@@ -352,6 +352,21 @@ pub fn App.exported_rows(self) -> List<List<Text>> {
   }
 
   export.rows(@project.sheet.value, @verdicts.value, @project.topics.names)
+}
+
+// The totals are what a spreadsheet would count in the export's topic and source columns.
+pub proof fn totals_agree_with_the_export(app: App, total: Total) {
+  require app.totals.has(total)
+
+  spec source = app.project.sheet.value
+  spec names = app.project.topics.names
+  claim if app.exported_rows() returns exported {
+    totals.is_found_in(total, exported[1..], source.header.size, names)
+  }
+
+  if app.exported_rows() returns exported {
+    totals.names_count_as_topics_do(total, source, app.verdicts.value, exported[1..], names)
+  }
 }
 
 pub fn App.to_csv(self) -> Text {

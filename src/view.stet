@@ -64,6 +64,9 @@ fn handle_keys(edit app: App) -> Request? {
   claim if is_only_key(:char('u')) and not is_searching { result == :change(:undo) }
   claim if result == :change(:undo) { ui.is_pressed(:char('u'), _, _) returned true }
 
+  // Opening the table, turning its page and leaving it ask for nothing that writes a file.
+  claim if is_only_key(:char('t')) or is_only_key(:tab) or is_only_key(:escape) { result is none }
+
   // A label is given only by its topic's key, and only while the comment is on the screen.
   claim if result is some(:change(:answer(:topic(topic)))) {
     topic < app.project.topics.names.size

@@ -20,6 +20,7 @@ Each answer is saved in the folder at once. To carry on later, leave out the top
 | `/` | Opens the list of comments, and starts a search |
 | `u` | Undoes the last answer or change, as far back as you like, even from an earlier run |
 | `t` | Shows or hides the table of which topics get confused |
+| Tab | In the table, switches between the confusions and how many rows each topic has |
 | `+` and `-` | Raise and lower the confidence that a guess needs, which starts at 90% |
 | `e` | Writes `export.csv` in the folder |
 | Up, Down, Page Up, Page Down | Scroll a long comment or table |
@@ -41,6 +42,17 @@ Press `/`, type the start of some words, and press Enter. Backspace erases, and 
 | `u`, `+`, `-`, `e`, `q` | Work as usual |
 
 A picked answer trains and is exported like any other, but doesn't advance the question's number. To keep the score a random sample, a test comment that you first answer from the list is scored only while all those before it in the fixed order have an answer.
+
+### Rows by topic
+
+Press `t` and then Tab to see what you'd get by exporting now and counting the topic column:
+
+    shipping 1,742 (34%)  1,650 of them guessed
+    billing  1,208 (24%)  1,130 of them guessed
+    account      3  (0%)
+    blank    2,047 (40%)
+
+Each copy of a comment counts. A share is of all the file's rows, and is rounded down. The totals include the guesses that reach your confidence, so `+` and `-` change them.
 
 ### The export
 
@@ -83,6 +95,11 @@ Each proof is about calls that return, so none rules out a panic. `stet prove --
 - It has each row once and in order, with the row's own cells. Then comes your label for that row's text, marked `human`. Failing that, it's the classifier's guess, marked `guess`, with that topic's name and that confidence. It's blank if you skipped the comment, and otherwise only if the guess is withheld or the comment is empty. So a comment that you've answered never gets a guess.
 - Those rows are what the CSV writer is given, and its text is what `e` saves. Reading the CSV into rows, and the writer's quoting and `'` marks, are only tested.
 
+**The totals**
+- There's a total for each topic, with the most rows first and ties in the topics' order, and then one for the blank rows. They add up to the file's rows.
+- Each is the number of rows that an export made at that moment would give that topic's name, or leave blank. Its number of guesses is how many of those would be marked `guess`. The shares and the drawing are only tested.
+- `t`, Tab and Escape change no answer and write no file, and no key labels or skips a comment while the totals are open.
+
 **Saving**
 - A key changes the work on the screen only once the changed work has been saved, as JSON that has every answer and change in order, which of them were picked, the topics, the column and the confidence. That a finished save survives a power cut is only tested.
 - Work that this program saved is never refused as damaged, and opens with the same answers, topics and confidence, however the file of comments has changed. With a new `--topics`, it's either refused or keeps every answer, even one that's been replaced, on the same comment and topic.
@@ -102,5 +119,5 @@ Each proof is about calls that return, so none rules out a panic. `stet prove --
 - That neither the draw nor what counts as a word changes from one version to the next.
 - Which comments a search, a view and a topic find, their order, and where the selection goes. A script also times typing and moving among 5,000 comments.
 - Splitting words, reading the CSV, quoting the export and naming its added columns.
-- Drawing the screen, including the word "Guess" before a guess and the numbers in the table and the lines below it, and moving a wide table. Also the event loop, and that each key but `u` does its job.
+- Drawing the screen, including the word "Guess" before a guess and the numbers in the table and the lines below it, the totals' lines and shares, and moving a wide table. Also the event loop, and that each key but `u` does its job.
 - What the disk holds after a kill, a power cut, a full disk or a failure at any step of a save, that the warning about a failed save is true, and that two runs can't share a folder.

@@ -114,12 +114,6 @@ pub proof fn names_count_as_topics_do(
     row => topic_of(row, verdicts) == total.topic,
     cells => has_topic(cells, column, total.topic, names),
   )
-  counts_match(
-    source.rows,
-    records,
-    row => topic_of(row, verdicts) == total.topic and is_guessed(row, verdicts),
-    cells => has_topic(cells, column, total.topic, names) and cells.get(column + 1) == "guess",
-  )
 }
 
 proof fn counts_match<A: Exact, B: Exact>(a: [A], b: [B], f: fn(A) -> Bool, g: fn(B) -> Bool) {

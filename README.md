@@ -68,24 +68,33 @@ A `'` is put before text that a spreadsheet could run as a formula, such as `@su
 Naive Bayes is often surer than it should be, so 90% confidence doesn't promise that 90% are right. Choose the confidence by the line that says how many guesses on the test comments were right. The table counts only the guesses that reach that confidence, so lower it to 0% to see every confusion.
 
 ## What's proved
-Each proof is about calls that return, so none rules out a panic. `stet prove --list-claims` prints the claims themselves.
+These limits apply to all of the rules below:
+- They're about the file as it was when the run started, and assume that nothing else changes the folder during the run.
+- Splitting a text into words is only tested. So is the classifier's arithmetic, which gives each guess its topic and confidence, and each comment its doubt.
+- Drawing the screen is only tested. So is that each key does its job, except for `u`.
+- No proof rules out a crash.
+
+A test comment is one that's reserved for testing. `stet prove --list-claims` prints the claims themselves.
 
 **Training and undo**
-- The word counts are exactly those of your present labels on comments that aren't reserved for testing, after any changes, undos and restarts. So a reserved comment never trains the classifier.
-- Comments with the same words, in any order, are either all reserved or all not, so a copy doesn't train it either. Splitting a text into words is only tested.
+- The word counts are exactly those of your present labels on comments that aren't test comments, after any changes, undos and restarts. So a test comment never trains the classifier.
+- Comments with the same words, in any order, are either all test comments or all not, so a copy doesn't train it either.
 - An answer goes to the comment that's picked, or else the one that's being asked about. A label comes only from its topic's key, and never in the table or the list. Repeating the present answer records nothing.
-- Unless you're typing a search, the `u` key asks for an undo. That takes back the latest answer or change and no other, and restores any earlier answer and every word count exactly. It opens that comment again, as picked or as a question, whichever it was.
+- Unless you're typing a search, `u` takes back the latest answer or change and no other, as long as that can be saved. It restores any earlier answer and every word count exactly. It opens that comment again, as picked or as a question, whichever it was.
 
 **Questions**
 - A question is always about a comment that has no answer, and the questions end only when every comment in the file has one.
-- At the start and after each answer, every fifth question is a reserved comment and the others aren't, until one kind runs out. Picks and changes don't count as questions. The reserved ones come in a fixed order that the classifier has no say in. Shuffling them is only tested.
-- Each of the others has the greatest doubt times useful words (20 at most, as NOTES.md defines them), to within a billionth, and no comment that's worth as much is less certain. It's never a comment with no useful word while one that has some is waiting. Working out the certainty and the doubt, and the rest of the order for ties, are only tested.
+- At the start and after each answer, every fifth question is about a test comment and the others are about doubtful ones, until one kind runs out. Picks and changes don't count as questions. Test comments come in a fixed order that the classifier has no say in. Shuffling them is only tested.
+- Of the waiting comments that aren't test comments, a doubtful question is about the one that's worth most, to within a billionth. A comment's worth is its doubt times its number of useful words, counting 20 at most. NOTES.md defines both. A tie goes to the one that the classifier is less sure of, and the order of any further tie is only tested.
+- A doubtful question is never spent on a comment with no useful word while one that has some is waiting.
 - Which words are useful doesn't depend on a test comment's words or its answer, or on an answer that's been undone.
 
 **Guesses and the test**
-- Every guess, in a question, a picked comment, the list, the test results or the export, is the classifier's for that comment's words, from the current word counts, and reaches the confidence that's chosen now. A test comment has none as a question, when it's picked or in the list. The classifier's arithmetic, which gives the topic and the confidence, is only tested.
+- Every guess, in a question, a picked comment, the list, the test results or the export, is the classifier's for that comment's words, from the current word counts, and reaches the confidence that's chosen now. A test comment has no guess in a question, when it's picked or in the list.
 - There's no guess until two topics have examples, for a comment with no known word, or for a topic with no example. No guess is 100% confident.
-- A reserved comment is in the sample if you answered it as a question, or if none in the file that's before it in the fixed order is unanswered. The test results have each of the sample's labeled comments exactly once, with its present label, and no other comment. Those that you skipped are counted beside them. The list of confusions agrees with the table, and adds up to the wrong guesses.
+- A test comment counts if you answered it as a question. If you only answered it from the list, it counts while all the file's test comments that come before it in the fixed order have an answer.
+- The test results have just the comments that count and have a label. Each is there once, with its present label. Those that you skipped are counted beside them.
+- The list of confusions agrees with the table, and adds up to the wrong guesses.
 
 **The list**
 - Each line has its comment's present answer, and the list is never out of date. Which comments it has, and their order, are only tested.
@@ -97,19 +106,20 @@ Each proof is about calls that return, so none rules out a panic. `stet prove --
 
 **The totals**
 - There's a total for each topic, with the most rows first and ties in the topics' order, and then one for the blank rows. They add up to the file's rows.
-- Each is the number of rows that an export made at that moment would give that topic's name, or leave blank. Its number of guesses is how many of those would be marked `guess`. The shares and the drawing are only tested.
-- `t`, Tab and Escape change no answer and write no file, and no key labels or skips a comment while the totals are open.
+- Each is the number of rows that an export made at that moment would give that topic's name, or leave blank. Its number of guesses is how many of those would be marked `guess`. The shares are only tested.
+- `t`, Tab and Escape change no answer and write no file, and a topic's key or Space gives no answer while the totals are open. `u` still undoes there.
 
 **Saving**
 - A key changes the work on the screen only once the changed work has been saved, as JSON that has every answer and change in order, which of them were picked, the topics, the column and the confidence. That a finished save survives a power cut is only tested.
-- Work that this program saved is never refused as damaged, and opens with the same answers, topics and confidence, however the file of comments has changed. With a new `--topics`, it's either refused or keeps every answer, even one that's been replaced, on the same comment and topic.
+- Work that this program saved is never refused as damaged, and opens with the same answers, topics and confidence, however the file of comments has changed, as long as that can be read. An answer goes with its comment's exact text, so a comment that's been edited is a new one, with no answer.
+- With a new `--topics`, the saved work is either refused or keeps every answer, even one that's been replaced, on the same comment and topic.
 - The CSV reader is given the `--column` of this run, or else the saved one, and that's the one that's saved. Nothing is saved if the reader refuses the file. Finding that column in the header is only tested.
 - Only a missing `labels.json` is taken for a new start. No code changes a file except to make and lock the folder, save the labels and write the export.
 
 ## What's checked as it runs
 - An answer is recorded only if its topic exists, and it's picked or its comment has none yet.
 - `labels.json` is refused, and left alone, if it can't be read as saved work.
-- The export is refused if it would replace `labels.json`, and a run won't start if the export would replace the comments.
+- The export is refused if it would replace `labels.json`, and a run won't start if the export would replace the comments. That second check is made only at the start, so it misses a link that's made later.
 - The program can read only what its command line names, and change only the folder.
 
 ## What's only tested
@@ -120,4 +130,4 @@ Each proof is about calls that return, so none rules out a panic. `stet prove --
 - Which comments a search, a view and a topic find, their order, and where the selection goes. A script also times typing and moving among 5,000 comments.
 - Splitting words, reading the CSV, quoting the export and naming its added columns.
 - Drawing the screen, including the word "Guess" before a guess and the numbers in the table and the lines below it, the totals' lines and shares, and moving a wide table. Also the event loop, and that each key but `u` does its job.
-- What the disk holds after a kill, a power cut, a full disk or a failure at any step of a save, that the warning about a failed save is true, and that two runs can't share a folder.
+- What the disk holds after a kill, a power cut, a full disk or a failure at any step of a save, that the warning about a failed save is true, and that two runs can't share a folder. They can if the folder is replaced during a run, and labels are then lost (see REVIEWS.md).

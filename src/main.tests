@@ -1,6 +1,7 @@
 // These tests run the real main on a simulated machine, with a terminal.
 import file_details
 import system { FakeDisk }
+import tasks
 import extra/tui
 import ./fixtures { eight_lines, two_answers }
 import ./project { SavedAnswer }
@@ -647,5 +648,46 @@ test "the totals follow labels, a skip, an undo and a comment that leaves the fi
     write_file("in.txt", lines_to_total.replace("parcel is late\n", ""))
     expect look_at_totals(launch("in.txt work"))
       == ["billing 2 (33%)", "shipping 0 (0%)", "account 0 (0%)", "blank 4 (66%)"]
+  })
+}
+
+const the_three = "parcel is late\ncard charged twice\nlate fee\n"
+
+fn launch_on_the_three() -> HostProcess {
+  write_file("in.txt", the_three)
+  launch("in.txt work --topics shipping,billing,account", "late fee")
+}
+
+fn saved_answers() -> List<(Text, Text?)> {
+  text = read_file("work/labels.json") else return []
+  json.decode_saved<Saved>(text).answers.map(answer => (answer.comment, answer.topic))
+}
+
+test "a quick Escape and / start a search, whose letters neither export nor undo" with scenarios {
+  pieces: List<Text> = each(["2", "\x1b/", "refund"], ["2\x1b", "/refund"], ["2\x1b/refund"])
+  with_comments(() => {
+    process = launch_on_the_three()
+    press(process, "/\r\r", "Picked")
+    for keys in pieces {
+      process.type_text(keys)
+      _ = tasks.sleep(20ms)
+    }
+
+    press(process, "", "Search: refund")
+    expect screen(process).contains("List: 0 comments")
+    expect saved_answers() == [("parcel is late", "billing")]
+    expect read_file("work/export.csv") is none
+  })
+}
+
+test "a quick Escape and 2 close the table and label, but in a search Alt-Backspace erases a word"
+    with scenarios {
+  with_comments(() => {
+    process = launch_on_the_three()
+    press(process, "t", "by your label and its guess")
+    press(process, "\x1b2", "Question 2")
+    press(process, "/parcel late\x1b\x7frefund", "Search: parcel refund")
+    expect saved_answers() == [("late fee", "billing")]
+    expect read_file("work/export.csv") is none
   })
 }

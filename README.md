@@ -27,6 +27,8 @@ Each answer is saved in the folder at once. To carry on later, leave out the top
 | Left, Right | Move a wide table's counts sideways |
 | `q` | Quits |
 
+Escape and a key that arrive together do what they do slowly. A terminal sends Alt with a key the same way, so that usually counts as Escape and then the key. While you type a search, it's the other way round: the two are read as Alt, so Alt-Backspace erases a word. Escape and one of `[`, `O`, `]`, `P` or `_` can also start a terminal's own code, which may take in the keys that come straight after them.
+
 ### Finding and mending a comment
 
 Press `/`, type the start of some words, and press Enter. Backspace erases, and Escape empties the search. Each line of the list has a comment's label, `skipped` or its guess. A test comment is marked `test`, and shows no guess.

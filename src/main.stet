@@ -10,6 +10,7 @@ import screen_io { ScreenIo }
 import terminal
 import extra/term_ui as ui
 import ./app { App, Change }
+import ./keyboard { Keyboard }
 import ./project { Project, Saved }
 import ./sheet { Sheet }
 import ./topics { Topics }
@@ -305,9 +306,12 @@ fn show_and_act(edit app: App, folder: Path) {
 // Takes over the terminal, runs the view until it ends, and then puts the terminal back.
 fn run_on_screen(edit app: App, folder: Path) -> ui.Ending {
   (ending, received) = terminal.full_screen(time_to_stop, screen => with ScreenIo = screen.io() {
-    ui.run(edit app, (edit draft, edit provider) => with ui.View = edit provider {
-      show_and_act(edit draft, folder)
-    })
+    with Keyboard = keyboard.Input.new(), ScreenIo = keyboard.Spaced {} {
+      ui.run(edit app, (edit draft, edit provider) => with ui.View = edit provider {
+        show_and_act(edit draft, folder)
+        Keyboard.set_typing(draft.is_typing)
+      })
+    }
   }) catch e {
     fail Failure { message: "can't use the terminal: {e}" }
   }

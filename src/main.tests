@@ -772,3 +772,21 @@ test "any keys do together what they do slowly" (strokes: Strokes) with scenario
 
   with_comments(() => expect_same_at_any_speed("1", keys))
 }
+
+test "Escape counts before a key that does nothing, even one that could start a terminal's code"
+    with scenarios {
+  key = each("[", "O", "]", "P", "_", "^", "X", "\\", "N", "?", "\x01")
+  with_comments(() => {
+    process = launch(first_run)
+    press(process, "t", "by your label and its guess")
+    press(process, "\x1b{key}", "Question 1")
+  })
+}
+
+test "Ctrl-C quits straight after Escape" with scenarios {
+  with_comments(() => {
+    process = launch(first_run)
+    process.type_text("t\x1b\x03")
+    expect process.wait_for_exit(5s) == 130
+  })
+}

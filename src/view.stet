@@ -3,6 +3,7 @@ import unicode
 import extra/term_ui as ui
 import extra/tui { Run, Style }
 import ./app { App, Change, Question, TablePage }
+import ./keyboard
 import ./list_view
 import ./listing { Filter }
 import ./scorecard { Scorecard }
@@ -135,7 +136,7 @@ fn handle_navigation(edit app: App) {
     app.table_shift = 0
   }
 
-  if ui.is_pressed(:escape) {
+  if is_escape_pressed() {
     match app.screen() {
       :table => app.table_page = none
       :picked => app.close_picked()
@@ -148,6 +149,15 @@ fn handle_navigation(edit app: App) {
     app.open_list(filter)
     app.is_typing = true
   }
+}
+
+// The keys that can't be parted from an Escape do nothing themselves.
+fn is_escape_pressed() -> Bool {
+  for char in keyboard.sequence_starts.chars {
+    if ui.is_pressed(:char(char), :alt) { return true }
+  }
+
+  ui.is_pressed(:escape)
 }
 
 fn comment_title(app: App, is_reserved: Bool) -> Text {

@@ -790,3 +790,60 @@ test "Ctrl-C quits straight after Escape" with scenarios {
     expect process.wait_for_exit(5s) == 130
   })
 }
+
+const restart_warning = "Restart"
+
+fn saved_text() -> Text {
+  read_file("work/labels.json") else panic("a run has started")
+}
+
+// Moves the folder away and puts a copy in its place, which no run has locked.
+fn replace_folder(moved_to: Str) {
+  text = saved_text()
+  io.rename("work", "./{moved_to}")
+  write_file("work/labels.json", text)
+}
+
+test "a run whose folder was replaced doesn't save over another run's answers" with scenarios {
+  key = each("3", "u", "+")
+  with_comments(() => {
+    write_file("in.txt", eight_lines.replace("7000002\n", ""))
+    first = launch("in.txt work --topics shipping,billing,account")
+    press(first, "1", "Question 2")
+    replace_folder("old")
+
+    second = launch("in.txt work")
+    press(second, "2222", "Question 6")
+    quit(second)
+    theirs = saved_text()
+
+    press(first, key, restart_warning)
+    type_and_pause(first, "3u+")
+    for text in ["That key was ignored", restart_warning, "Question 2", "at 90% confidence"] {
+      expect screen(first).contains(text)
+    }
+
+    quit(first)
+    expect saved_text() == theirs
+    quit(launch("in.txt work", "Question 6"))
+    expect saved_topics() == ["shipping", "billing", "billing", "billing", "billing"]
+  })
+}
+
+test "a run doesn't save over a backup that's put back, even the one that it started from"
+    with scenarios {
+  with_comments(() => {
+    first = launch_on_the_three()
+    press(first, "12", "Question 3")
+    quit(first)
+    backup = saved_text()
+
+    second = launch("in.txt work")
+    press(second, "u", "Question 2")
+    write_file("work/labels.json", backup)
+    press(second, "3", restart_warning)
+    quit(second)
+    quit(launch("in.txt work", "Question 3"))
+    expect saved_topics() == ["shipping", "billing"]
+  })
+}

@@ -847,3 +847,81 @@ test "a run doesn't save over a backup that's put back, even the one that it sta
     expect saved_topics() == ["shipping", "billing"]
   })
 }
+
+// Starts a run beside any others, on a copy of their folder.
+fn launch_on_a_copy(moved_to: Str) -> HostProcess {
+  replace_folder(moved_to)
+  launch("in.txt work", "Rows to export")
+}
+
+table Action    | key: Str {
+  label         | "1"
+  other_label   | "2"
+  undo          | "u"
+  stricter      | "+"
+  switch_runs   | ""
+  back_up       | ""
+  restore       | ""
+  damage        | ""
+  remove        | ""
+  fill_the_disk | ""
+}
+
+type Actions = List<Action> where it.size <= 10
+
+test "whatever happens to the saved work, a key saves just if it's as that run left it" (
+  actions: Actions,
+) with scenarios {
+  with_comments(() => {
+    write_file("in.txt", List.filled_by(20, number => "order {number}").join("\n"))
+    first = launch("in.txt work --topics shipping,billing")
+    press(first, "1".repeat(10), "Question 11")
+    runs = [first, launch_on_a_copy("old")]
+
+    var backup = saved_text(), current = 0, is_full = false
+    var left: List<Text?> = [backup, backup]
+    for action in actions {
+      match action {
+        :switch_runs => current = 1 - current
+        :back_up => backup = read_file("work/labels.json") else backup
+        :restore => write_file("work/labels.json", backup)
+        :damage => write_file("work/labels.json", "shopping list")
+        :remove => io.remove("work/labels.json")
+        :fill_the_disk => is_full = not is_full
+        :label | :other_label | :undo | :stricter => {
+          if action is :stricter and screen(runs[current]).contains("at 100%") { continue }
+          before = read_file("work/labels.json")
+          if is_full { main_host().edit_disk(disk => disk.free_bytes = 0) }
+          type_and_pause(runs[current], action.key)
+          main_host().edit_disk(disk => disk.free_bytes = 1 << 20)
+
+          (shown, after) = (screen(runs[current]), read_file("work/labels.json"))
+          is_replaced = before != left[current]
+          expect (after == before) == (is_replaced or is_full)
+          expect shown.contains("That key was ignored") == (is_replaced or is_full)
+          expect shown.contains(restart_warning) == is_replaced
+          if not is_replaced { left[current] = after }
+        }
+      }
+    }
+  })
+}
+
+test "of two runs that answer together on a copied folder, one is saved and the other refused"
+    with scenarios {
+  second_key = each("1", "2")
+  with_comments(() => {
+    runs = [launch_on_the_three(), launch_on_a_copy("old")]
+    simulate(only: [], () => {
+      runs[0].type_text("1")
+      runs[1].type_text(second_key)
+      expect becomes_true(1m, () => runs.all(run => {
+        screen(run).contains("Saved") or screen(run).contains(restart_warning)
+      }))
+    })
+
+    expect runs.count(run => screen(run).contains("Saved")) == 1
+    is_second = screen(runs[1]).contains("Saved billing")
+    expect saved_topics() == [if is_second { "billing" } else { "shipping" }]
+  })
+}

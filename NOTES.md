@@ -10,7 +10,7 @@ None.
 4. A guess is always marked as a guess, and never replaces a person's label.
 5. A guess below the chosen confidence is withheld, on the screen and in the export.
 6. The export has every row once, in order, with a human label, a confident guess or a blank, and never a guess for a comment that the person has answered.
-7. A label that the screen has accepted is never lost.
+7. A label that the screen has accepted is lost only if the person undoes it, changes it or replaces the saved work.
 8. A test comment's words have no say in which other comment is asked about.
 9. Undoing a label, a skip or a change leaves no trace in the guesses or in the choice of later questions.
 10. Neither the draw nor what counts as a word may change, since a comment's side of the draw isn't saved.
@@ -39,7 +39,8 @@ None.
 - A CSV's separator is a comma, a semicolon, a tab or a bar. It's the one that gives the header the comments' column, and then the most columns, and the export uses the same one. A row with too many or too few cells is refused.
 - A `--column` is saved with the work, and giving it again replaces it. A CSV that lacks the saved column is refused, even if it has only one, with a message that names the column, and nothing changes. A plain list ignores the saved column and keeps it, but is refused with `--column`.
 - Labels are saved with their comments' text, so the file can be sorted or added to. If a labeled comment leaves the file, its label is kept and still counts, but isn't exported. Undoing that label asks about the comment there and then. After a further undo, or an answer to another comment, it has no say in the questions and isn't asked about again, as in a new run.
-- A key whose change can't be saved is ignored, with a warning. If the disk fails after the file has been replaced, and the old one can't be put back, the warning says that the key may count in the next run. Only one run can use a folder at a time.
+- A key whose change can't be saved is ignored, with a warning. If the disk fails after the file has been replaced, and the old one can't be put back, the warning says that the key may count in the next run. A second run is refused while one has the folder, unless the folder has been replaced since.
+- Saved work that differs by a byte from what the run last read or wrote, or is missing or unreadable, counts as changed. Looking and exporting still work then, and go by the answers on the screen.
 - `export.csv` changes only when `e` is pressed, and never if it's the same file as the comments or `labels.json`, as through a link. A cell that a spreadsheet would run as a formula gets a `'` in front, and so does such text after a comma, semicolon, tab or line break inside a cell. If the file already has a column called `topic`, `source` or `confidence`, the added ones are numbered, as in `topic_2`.
 - It exits with 0 after `q`, 130 after Ctrl-C, 2 for a command line that it can't read, and 1 if it can't start for another reason.
 - A topic's name is cut short only to fit the screen, and never in an open comment's guess or the list of confusions. In the list of comments, it's cut only to leave 20 columns for the text, and the word "guess" and the confidence stay. A terminal smaller than 80 by 24 may not show every topic.

@@ -13,6 +13,8 @@ Each answer is saved in the folder at once. To carry on later, leave out the top
 
     tmp/main sample/comments.csv tmp/work
 
+If the saved work changes during a run, as when you restore a backup, a key that would save is ignored with a warning to restart, and that work is left alone. The check comes just before each save, so a file that another program puts there in that instant can still be lost.
+
 | Key | What it does |
 |-|-|
 | `1` to `9`, `0`, then letters | Labels the comment. Beside each topic is how many comments have trained it |
@@ -71,7 +73,7 @@ Naive Bayes is often surer than it should be, so 90% confidence doesn't promise 
 
 ## What's proved
 These limits apply to all of the rules below:
-- They're about the file as it was when the run started, and assume that nothing else changes the folder during the run.
+- They're about the file as it was when the run started, and about the folder as the program finds it each time that it looks.
 - Splitting a text into words is only tested. So is the classifier's arithmetic, which gives each guess its topic and confidence, and each comment its doubt.
 - Drawing the screen is only tested. So is that each key does its job, except for `u`.
 - No proof rules out a crash.
@@ -113,6 +115,7 @@ A test comment is one that's reserved for testing. `stet prove --list-claims` pr
 
 **Saving**
 - A key changes the work on the screen only once the changed work has been saved, as JSON that has every answer and change in order, which of them were picked, the topics, the column and the confidence. That a finished save survives a power cut is only tested.
+- A save replaces only what this run last read or wrote, or what one of its failed saves may have left. That the key then gets the warning to restart is only tested.
 - Work that this program saved is never refused as damaged, and opens with the same answers, topics and confidence, however the file of comments has changed, as long as that can be read. An answer goes with its comment's exact text, so a comment that's been edited is a new one, with no answer.
 - With a new `--topics`, the saved work is either refused or keeps every answer, even one that's been replaced, on the same comment and topic.
 - The CSV reader is given the `--column` of this run, or else the saved one, and that's the one that's saved. Nothing is saved if the reader refuses the file. Finding that column in the header is only tested.
@@ -131,5 +134,5 @@ A test comment is one that's reserved for testing. `stet prove --list-claims` pr
 - That neither the draw nor what counts as a word changes from one version to the next.
 - Which comments a search, a view and a topic find, their order, and where the selection goes. A script also times typing and moving among 5,000 comments.
 - Splitting words, reading the CSV, quoting the export and naming its added columns.
-- Drawing the screen, including the word "Guess" before a guess and the numbers in the table and the lines below it, the totals' lines and shares, and moving a wide table. Also the event loop, and that each key but `u` does its job.
-- What the disk holds after a kill, a power cut, a full disk or a failure at any step of a save, that the warning about a failed save is true, and that two runs can't share a folder. They can if the folder is replaced during a run, and labels are then lost (see REVIEWS.md).
+- Drawing the screen, including the word "Guess" before a guess and the numbers in the table and the lines below it, the totals' lines and shares, and moving a wide table. Also the event loop, keys that arrive together, and that each key but `u` does its job.
+- What the disk holds after a kill, a power cut, a full disk or a failure at any step of a save, that the warning about a failed save is true, and that a second run is refused. If the folder has been replaced it isn't, and then the two never save over each other.

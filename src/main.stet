@@ -4,6 +4,7 @@
 // keeps the work in FOLDER.
 import cli
 import csv
+import file_changes { Snapshot }
 import io
 import json
 import screen_io { ScreenIo }
@@ -64,7 +65,7 @@ fn parse_csv(file: cli.File, text: Str, column: Str?) -> Sheet {
 fn labels_path(folder: Path) -> Path { "{folder}/labels.json" }
 fn export_path(folder: Path) -> Path { "{folder}/export.csv" }
 
-// Keeps other runs out until the lock is dropped, since each would save over the other's labels.
+// Keeps other runs out until the lock is dropped, or the folder is replaced.
 fn lock_folder(folder: Path) -> io.Lock {
   claim never uses files except [io.make_folders, io.lock]
 
@@ -77,8 +78,23 @@ fn lock_folder(folder: Path) -> io.Lock {
   }
 }
 
+// `own` has what this run last read from the folder's labels.json or wrote to it, where none is a
+// missing file. It has two entries while it isn't known whether a failed save took effect.
+type Store { folder: Path, own: List<Frozen<List<u8>?>> = [] }
+
+fn Store.is_own(self, contents: List<u8>?) -> Bool { @own.any(each => each.value == contents) }
+
+spec fn Store.has_only(self, contents: List<u8>?) -> Bool {
+  @own.size == 1 and @own[0].value == contents
+}
+
 // Returns none if nothing has been saved yet.
-fn load(folder: Path) -> Saved? {
+fn load(edit store: Store) -> Saved? {
+  spec folder = old store.folder
+  claim store.folder == folder
+  claim if succeeds and result is none { store.has_only(none) }
+  claim every io.read(_, _) returned bytes { store.has_only(bytes) }
+
   // Taking an unreadable file for a missing one would save over all of its labels.
   claim if succeeds and result is none { io.read failed io.Error { reason: :missing, .. } }
 
@@ -96,11 +112,13 @@ fn load(folder: Path) -> Saved? {
     }
   }
 
-  bytes = io.read(labels_path(folder)) catch e {
-    if e.reason is :missing { return none }
-    fail Failure { message: "can't read {e}" }
+  bytes = io.read(labels_path(store.folder)) catch e {
+    if e.reason is not :missing { fail Failure { message: "can't read {e}" } }
+    store.own = [Frozen.of(none)]
+    return none
   }
 
+  store.own = [Frozen.of(bytes)]
   json.decode_saved<Saved>(bytes) catch e {
     fail Failure { message: "labels.json is damaged: {e}" }
   }
@@ -113,23 +131,52 @@ spec fn holds(bytes: [u8], current: Project) -> Bool {
   }
 }
 
-fn save(folder: Path, current: Project) {
-  claim never uses files except [io.save]
-  claim io.save.calls.size <= 1
+fn to_json(current: Project) -> List<u8> {
+  claim holds(result, current)
+
+  json.pretty(json.encode(current.to_saved())).into_bytes()
+}
+
+// Fails with `changed`, and leaves the file alone, unless it reads as this run left it.
+fn save(edit store: Store, current: Project) {
+  claim store.folder == old store.folder
+  claim never uses files except [files.read, Snapshot.replace_if_unchanged]
+  claim Snapshot.replace_if_unchanged.calls.size <= 1
   claim if succeeds {
-    any io.save(path, bytes, is_durable) returned _ {
-      path == labels_path(folder) and is_durable and holds(bytes, current)
+    any Snapshot.replace_if_unchanged(_, path, bytes, _) returned _ {
+      path == labels_path(store.folder) and holds(bytes, current) and store.has_only(bytes)
     }
   }
 
-  text = json.pretty(json.encode(current.to_saved()))
-  prove holds(text, current)  // Without this step, the proof needs a long search.
-  io.save(labels_path(folder), text)
+  // Nobody else's work is saved over, whether they restored it or another run saved it.
+  claim before Snapshot.replace_if_unchanged(expected, _, _, _) {
+    (old store).is_own(expected.bytes)
+  }
+
+  claim if fails {
+    every each in store.own {
+      (old store).is_own(each.value)
+        or any Snapshot.replace_if_unchanged(_, _, bytes, _) failed _ { each.value == bytes }
+    }
+  }
+
+  file = labels_path(store.folder)
+  text = to_json(current)
+  found = file_changes.snapshot(file) catch _ { fail io.error(file, :changed) }
+  if not store.is_own(found.bytes) { fail io.error(file, :changed) }
+
+  store.own = [Frozen.of(found.bytes)]
+  found.replace_if_unchanged(file, text) catch e {
+    if e.reason is not :changed { store.own.push(Frozen.of(text)) }
+    fail e
+  }
+
+  store.own = [Frozen.of(text)]
 }
 
 // The saved work, with whatever the command line changes about it.
-fn starting_point(options: Options) -> Saved {
-  earlier = load(options.folder.path())
+fn starting_point(options: Options, edit store: Store) -> Saved {
+  earlier = load(edit store)
   var saved = earlier else Saved { topics: [] }
   if options.topics is some(list) {
     chosen = Topics.parse(list) catch e { fail Failure { message: "--topics: {e.message}" } }
@@ -158,11 +205,11 @@ fn open_project(take source: Sheet, saved: Saved) -> Project {
 }
 
 // Opens the folder's work on the text of the file, and saves it with any new topics or column.
-fn resume(text: Str, options: Options) -> App {
+fn resume(text: Str, options: Options, edit store: Store) -> App {
   // What's saved over the earlier work has all of its answers.
   claim before save(into, current) {
     last load(from) returned earlier
-      and from == into
+      and from.folder == into.folder
       and if earlier is some(saved) { project.is_kept_in(saved, current) }
   }
 
@@ -199,14 +246,14 @@ fn resume(text: Str, options: Options) -> App {
     }
   }
 
-  start = starting_point(options)
+  start = starting_point(options, edit store)
   app = App.new(open_project(parse_sheet(options.comments, text, start.column), start))
-  save(options.folder.path(), app.project) catch e { fail Failure { message: "can't save {e}" } }
+  save(edit store, app.project) catch e { fail Failure { message: "can't save {e}" } }
   app
 }
 
 // A change is shown only once it's on the disk, so there's never anything left to save at the end.
-fn apply(edit app: App, change: Change, folder: Path) {
+fn apply(edit app: App, change: Change, edit store: Store) {
   // The app becomes what `after` gives, if that was saved, and otherwise its work stays the same.
   claim if (old app).after(change) is some(next) and save never failed {
     save returned _ and identical(app, next)
@@ -218,14 +265,16 @@ fn apply(edit app: App, change: Change, folder: Path) {
 
   // What's saved is the changed work, or if that has failed, the work as it was.
   claim before save(into, current) {
-    into == folder
+    into.folder == old store.folder
       and (old app).after(change) is some(next)
       and identical(current, if save failed _ { old app.project } else { next.project })
   }
 
   next = app.after(change) else return
-  save(folder, next.project) catch e {
-    app.notice = if put_back(folder, app.project) {
+  save(edit store, next.project) catch e {
+    app.notice = if e.reason is :changed {
+      :warning("That key was ignored. The saved work changed or can't be read, so restart.")
+    } else if put_back(edit store, app.project) {
       :warning("That key was ignored, since it couldn't be saved: {e}")
     } else {
       :warning("That key couldn't be saved safely, but may count in the next run: {e}")
@@ -238,17 +287,24 @@ fn apply(edit app: App, change: Change, folder: Path) {
 }
 
 // A save can fail after it has replaced the file. Returns whether the file is as it was before.
-fn put_back(folder: Path, earlier: Project) -> Bool {
+fn put_back(edit store: Store, earlier: Project) -> Bool {
   // A file that's been replaced is only back once a save has succeeded. After one that failed, it
   // can read as it did before, and still have the change after a power cut.
-  claim before load(_) { save never called }
-  claim result
-    == (save(folder, earlier) returned _
-      or any load(from) returned found { from == folder and found == earlier.to_saved() })
+  claim before reads_as(_, _) { save never called }
+  claim result == (save(_, earlier) returned _ or reads_as(old store.folder, earlier) returned true)
 
-  is_untouched = (load(folder) catch _ { none }) == earlier.to_saved()
-  save(folder, earlier) catch _ { return is_untouched }
+  is_untouched = reads_as(store.folder, earlier)
+  save(edit store, earlier) catch _ { return is_untouched }
   true
+}
+
+fn reads_as(folder: Path, work: Project) -> Bool {
+  claim result == any io.read(path, _) returned found {
+    path == labels_path(folder) and found == to_json(work)
+  }
+
+  found = io.read(labels_path(folder)) catch _ { return false }
+  found == to_json(work)
 }
 
 fn write_export(edit app: App, folder: Path) {
@@ -283,10 +339,11 @@ fn write_export(edit app: App, folder: Path) {
 }
 
 // One pass of the view, and whatever its key asked for.
-fn show_and_act(edit app: App, folder: Path) {
+fn show_and_act(edit app: App, edit store: Store) {
+  spec folder = old store.folder
   claim view.show.calls.size == 1
   claim before apply(_, change, into) {
-    last view.show returned some(:change(asked)) and change == asked and into == folder
+    last view.show returned some(:change(asked)) and change == asked and into.folder == folder
   }
 
   claim if view.show returned some(:change(_)) { apply.calls.size == 1 }
@@ -294,22 +351,27 @@ fn show_and_act(edit app: App, folder: Path) {
 
   // Whatever the key, the work on the screen changes only to what has just been saved.
   claim identical(app.project, old app.project)
-    or last save(into, current) returned _ and into == folder and identical(current, app.project)
+    or last save(into, current) returned _
+      and into.folder == folder
+      and identical(current, app.project)
 
   match view.show(edit app) {
-    some(:change(change)) => apply(edit app, change, folder)
-    some(:export) => write_export(edit app, folder)
+    some(:change(change)) => apply(edit app, change, edit store)
+    some(:export) => write_export(edit app, store.folder)
     none => {}
   }
 }
 
+// The two are put back together if the view panics.
+type State { app: App, store: Store }
+
 // Takes over the terminal, runs the view until it ends, and then puts the terminal back.
-fn run_on_screen(edit app: App, folder: Path) -> ui.Ending {
+fn run_on_screen(edit state: State) -> ui.Ending {
   (ending, received) = terminal.full_screen(time_to_stop, screen => with ScreenIo = screen.io() {
     with Keyboard = keyboard.Input.new(), ScreenIo = keyboard.Spaced {} {
-      ui.run(edit app, (edit draft, edit provider) => with ui.View = edit provider {
-        show_and_act(edit draft, folder)
-        Keyboard.set_typing(draft.is_typing)
+      ui.run(edit state, (edit draft, edit provider) => with ui.View = edit provider {
+        show_and_act(edit draft.app, edit draft.store)
+        Keyboard.set_typing(draft.app.is_typing)
       })
     }
   }) catch e {
@@ -345,8 +407,10 @@ fn run(options: Options) -> ui.Ending {
     fail Failure { message: "the export would replace {options.comments}" }
   }
 
-  var app = resume(text, options)
-  run_on_screen(edit app, folder)
+  var store = Store { folder }
+  app = resume(text, options, edit store)
+  var state = State { app, store }
+  run_on_screen(edit state)
 }
 
 fn main() -> u8 {

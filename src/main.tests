@@ -333,9 +333,11 @@ test "the export can't replace the labels, whichever is a link to the other"
   }
 
   var app = App.new(Project.open(sheet.from_lines("late"), Saved { topics: ["a", "b"] }))
-  apply(edit app, :answer(:topic(0)), "work")
+  var store = Store { folder: "work" }
+  _ = load(edit store)
+  apply(edit app, :answer(:topic(0)), edit store)
   write_export(edit app, "work")
-  expect load("work")?.answers == [SavedAnswer { comment: "late", topic: "a" }]
+  expect load(edit store)?.answers == [SavedAnswer { comment: "late", topic: "a" }]
   expect app.notice == :warning("Couldn't export: export.csv and labels.json are the same file")
 }
 
@@ -791,7 +793,7 @@ test "Ctrl-C quits straight after Escape" with scenarios {
   })
 }
 
-const restart_warning = "Restart"
+const restart_warning = "so restart"
 
 fn saved_text() -> Text {
   read_file("work/labels.json") else panic("a run has started")
@@ -923,5 +925,17 @@ test "of two runs that answer together on a copied folder, one is saved and the 
     expect runs.count(run => screen(run).contains("Saved")) == 1
     is_second = screen(runs[1]).contains("Saved billing")
     expect saved_topics() == [if is_second { "billing" } else { "shipping" }]
+  })
+}
+
+test "saved work that can't be read is left alone, and the key isn't said to count" with scenarios {
+  with_comments(() => {
+    process = launch(first_run)
+    press(process, "1", "Question 2")
+    main_host().edit_disk(disk => disk.denied = ["work/labels.json"])
+    press(process, "2", restart_warning)
+    main_host().edit_disk(disk => disk.denied = [])
+    expect saved_topics() == ["shipping"]
+    press(process, "2", "Question 3")
   })
 }

@@ -939,3 +939,21 @@ test "saved work that can't be read is left alone, and the key isn't said to cou
     press(process, "2", "Question 3")
   })
 }
+
+test "e refuses a link to the comments that's made during the run, and works once it's gone"
+    with scenarios {
+  with_comments(() => {
+    io.make_folders("work")
+    write_file("work/in.txt", the_three)
+    process = launch("work/in.txt work --topics shipping,billing,account")
+    press(process, "1", "Question 2")
+    file_details.make_symlink("in.txt", "work/export.csv")
+    type_and_pause(process, "e")
+    expect read_file("work/in.txt") == the_three
+    expect screen(process).contains("Couldn't export")
+
+    io.remove("work/export.csv")
+    expect exported_lines(process)[1..]
+      == ["parcel is late,,,", "card charged twice,,,", "late fee,shipping,human,"]
+  })
+}

@@ -957,3 +957,60 @@ test "e refuses a link to the comments that's made during the run, and works onc
       == ["parcel is late,,,", "card charged twice,,,", "late fee,shipping,human,"]
   })
 }
+
+type Alias = link | chain | hard_link | moved | moved_with_link | link_to_moved | link_to_resaved
+
+// Makes the folder's file of this name lead to the comments in work/in.txt, and returns a path that
+// they're at.
+fn make_alias(alias: Alias, name: Str) -> Text {
+  file: Path = "work/{name}"
+  io.remove(file)
+  match alias {
+    :link => file_details.make_symlink("in.txt", file)
+    :chain => {
+      file_details.make_symlink("in.txt", "work/other")
+      file_details.make_symlink("other", file)
+    }
+    :hard_link => file_details.make_hard_link("work/in.txt", file)
+    :moved | :moved_with_link => {
+      io.rename("work/in.txt", file)
+      if alias is :moved_with_link { file_details.make_symlink("./{name}", "work/in.txt") }
+      return "work/{name}"
+    }
+    :link_to_moved => {
+      io.rename("work/in.txt", "work/other")
+      file_details.make_symlink("other", file)
+      return "work/other"
+    }
+    :link_to_resaved => {
+      io.save("work/in.txt", io.read("work/in.txt"))
+      file_details.make_symlink("in.txt", file)
+    }
+  }
+
+  "work/in.txt"
+}
+
+test "no key changes the comments, however and whenever one of the folder's files leads to them"
+    with scenarios {
+  alias = each(Alias.all)
+  name = each("export.csv", "labels.json")
+  is_during_run = each(true, false)
+
+  // The second could pass for saved work.
+  comments = each(the_three, `{"topics":["a","b"],"min_confidence":90,"answers":[]}`)
+  with_comments(() => {
+    io.make_folders("work")
+    write_file("work/in.txt", comments)
+    var path = if is_during_run { "work/in.txt" } else { make_alias(alias, name) }
+    process = start_command("{path} work --topics a,b", has_terminal: true)
+    if is_during_run {
+      press(process, "e", "Exported")
+      path = make_alias(alias, name)
+    }
+
+    process.type_text("e1e+ueq")
+    expect process.wait_for_exit(5s) == if is_during_run { 0 } else { 1 }
+    expect read_file(path) == comments
+  })
+}

@@ -124,7 +124,7 @@ A test comment is one that's reserved for testing. `stet prove --list-claims` pr
 ## What's checked as it runs
 - An answer is recorded only if its topic exists, and it's picked or its comment has none yet.
 - `labels.json` is refused, and left alone, if it can't be read as saved work.
-- The export is refused if it would replace `labels.json`, and a run won't start if the export would replace the comments. That second check is made only at the start, so it misses a link that's made later.
+- Each export is refused if it would replace the comments or `labels.json`, and a run won't start if the export or the labels would replace the comments. The check misses a link that's made in the instant before the write, and comments that have been both moved and edited during the run.
 - The program can read only what its command line names, and change only the folder.
 
 ## What's only tested

@@ -65,6 +65,15 @@ fn parse_csv(file: cli.File, text: Str, column: Str?) -> Sheet {
 fn labels_path(folder: Path) -> Path { "{folder}/labels.json" }
 fn export_path(folder: Path) -> Path { "{folder}/export.csv" }
 
+// The person's file of comments. `at_start` tells it by another name, once it's been moved.
+type CommentsFile { path: Path, at_start: io.Stat? }
+
+fn CommentsFile.is_at(self, target: Path) -> Bool {
+  claim if succeeds and not result { io.is_same_file(target, @path) returned false }
+
+  io.is_same_file(target, @path) or @at_start is not none and io.stat(target) == @at_start
+}
+
 // Keeps other runs out until the lock is dropped, or the folder is replaced.
 fn lock_folder(folder: Path) -> io.Lock {
   claim never uses files except [io.make_folders, io.lock]
@@ -307,8 +316,8 @@ fn reads_as(folder: Path, work: Project) -> Bool {
   found == to_json(work)
 }
 
-fn write_export(edit app: App, folder: Path) {
-  claim never uses files except [io.is_same_file, io.save]
+fn write_export(edit app: App, folder: Path, comments: CommentsFile) {
+  claim never uses files except [files.read, io.save]
   claim before io.save(path, bytes, _) {
     path == export_path(folder) and bytes == (old app).to_csv()
   }
@@ -320,16 +329,26 @@ fn write_export(edit app: App, folder: Path) {
       and second == labels_path(folder)
   }
 
+  // Or the one that has the comments, which has to be asked afresh for each export.
+  claim before io.save(path, _, _) { CommentsFile.is_at(comments, path) returned false }
+
   claim identical(app.project, old app.project)
   claim (app.notice is :info(_)) == io.save returned _
 
+  // This takes a while, so it comes before the checks.
+  text = app.to_csv()
   {
+    if comments.is_at(export_path(folder)) {
+      app.notice = :warning("Couldn't export: export.csv is the file of comments")
+      return
+    }
+
     if io.is_same_file(export_path(folder), labels_path(folder)) {
       app.notice = :warning("Couldn't export: export.csv and labels.json are the same file")
       return
     }
 
-    io.save(export_path(folder), app.to_csv())
+    io.save(export_path(folder), text)
   } catch e {
     app.notice = :warning("Couldn't export: {e}")
     return
@@ -339,7 +358,7 @@ fn write_export(edit app: App, folder: Path) {
 }
 
 // One pass of the view, and whatever its key asked for.
-fn show_and_act(edit app: App, edit store: Store) {
+fn show_and_act(edit app: App, edit store: Store, comments: CommentsFile) {
   spec folder = old store.folder
   claim view.show.calls.size == 1
   claim before apply(_, change, into) {
@@ -357,7 +376,7 @@ fn show_and_act(edit app: App, edit store: Store) {
 
   match view.show(edit app) {
     some(:change(change)) => apply(edit app, change, edit store)
-    some(:export) => write_export(edit app, store.folder)
+    some(:export) => write_export(edit app, store.folder, comments)
     none => {}
   }
 }
@@ -366,11 +385,11 @@ fn show_and_act(edit app: App, edit store: Store) {
 type State { app: App, store: Store }
 
 // Takes over the terminal, runs the view until it ends, and then puts the terminal back.
-fn run_on_screen(edit state: State) -> ui.Ending {
+fn run_on_screen(edit state: State, comments: CommentsFile) -> ui.Ending {
   (ending, received) = terminal.full_screen(time_to_stop, screen => with ScreenIo = screen.io() {
     with Keyboard = keyboard.Input.new(), ScreenIo = keyboard.Spaced {} {
       ui.run(edit state, (edit draft, edit provider) => with ui.View = edit provider {
-        show_and_act(edit draft.app, edit draft.store)
+        show_and_act(edit draft.app, edit draft.store, comments)
         Keyboard.set_typing(draft.app.is_typing)
       })
     }
@@ -381,6 +400,26 @@ fn run_on_screen(edit state: State) -> ui.Ending {
   // If a signal stopped the program, it exits by that signal once main has returned.
   if received is some(signal) { Signals.exit_with_signal(signal) }
   ending
+}
+
+// Fails if the export or the saved work would replace the comments.
+fn check_comments(file: cli.File, folder: Path) -> CommentsFile {
+  at_start = io.stat(file.path()) catch e { fail Failure { message: "can't read {e}" } }
+  comments = CommentsFile { path: file.path(), at_start }
+
+  is_export = comments.is_at(export_path(folder)) catch e {
+    fail Failure { message: "can't use {e}" }
+  }
+
+  if is_export { fail Failure { message: "the export would replace {file}" } }
+
+  is_labels = comments.is_at(labels_path(folder)) catch e {
+    fail Failure { message: "can't read {e}" }
+  }
+
+  if is_labels { fail Failure { message: "the labels would replace {file}" } }
+
+  comments
 }
 
 fn run(options: Options) -> ui.Ending {
@@ -399,18 +438,11 @@ fn run(options: Options) -> ui.Ending {
   if not has_folder { _ = parse_sheet(options.comments, text, options.column) }
 
   _lock = lock_folder(folder)
-  is_export = io.is_same_file(options.comments.path(), export_path(folder)) catch e {
-    fail Failure { message: "can't use {e}" }
-  }
-
-  if is_export {
-    fail Failure { message: "the export would replace {options.comments}" }
-  }
-
+  comments = check_comments(options.comments, folder)
   var store = Store { folder }
   app = resume(text, options, edit store)
   var state = State { app, store }
-  run_on_screen(edit state)
+  run_on_screen(edit state, comments)
 }
 
 fn main() -> u8 {

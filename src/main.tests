@@ -336,7 +336,7 @@ test "the export can't replace the labels, whichever is a link to the other"
   var store = Store { folder: "work" }
   _ = load(edit store)
   apply(edit app, :answer(:topic(0)), edit store)
-  write_export(edit app, "work")
+  write_export(edit app, "work", CommentsFile { path: "in.txt", at_start: none })
   expect load(edit store)?.answers == [SavedAnswer { comment: "late", topic: "a" }]
   expect app.notice == :warning("Couldn't export: export.csv and labels.json are the same file")
 }
@@ -974,7 +974,9 @@ fn make_alias(alias: Alias, name: Str) -> Text {
     :hard_link => file_details.make_hard_link("work/in.txt", file)
     :moved | :moved_with_link => {
       io.rename("work/in.txt", file)
-      if alias is :moved_with_link { file_details.make_symlink("./{name}", "work/in.txt") }
+      target: Path = if name == "export.csv" { "export.csv" } else { "labels.json" }
+      if alias is :moved_with_link { file_details.make_symlink(target, "work/in.txt") }
+
       return "work/{name}"
     }
     :link_to_moved => {

@@ -1016,3 +1016,48 @@ test "no key changes the comments, however and whenever one of the folder's file
     expect read_file(path) == comments
   })
 }
+
+const notes_and_comments = "see notes,1,parcel is late\nsee notes,2,card charged twice\n"
+
+test "the title that's exactly the one wanted wins, whether it's given, remembered or the usual"
+    with scenarios {
+  (header, option, is_third) = each(
+    ("Comment,id,comment", "--column comment", true),
+    ("Comment,id,comment", "", true),
+    ("Comment,id,comment", "--column Comment", false),
+    ("comment,id,Comment", "--column Comment", true),
+    ("id,id,Comment", "", true),
+  )
+  with_comments(() => {
+    write_file("in.csv", "{header}\n{notes_and_comments}")
+    for arguments in ["{first_run} {option}", "in.csv work"] {
+      process = launch(arguments)
+      press(process, "/\r", if is_third { "List: 2 comments" } else { "List: 1 comment " })
+      for text in ["parcel is late", "card charged twice"] {
+        expect screen(process).contains(text) == is_third
+      }
+
+      expect screen(process).contains("see notes") != is_third
+      quit(process)
+    }
+  })
+}
+
+test "a file with two equally good columns is refused, and nothing changes" with scenarios {
+  (header, option, title) = each(
+    ("Comment,id,comment", "--column COMMENT", "COMMENT"),
+    ("comment,id,comment", "", "comment"),
+  )
+  with_comments(() => {
+    write_file("two.csv", "{header}\n{notes_and_comments}")
+    arguments = "two.csv work --topics a,b,c {option}"
+    message = "doubtful: two.csv: more than one column is called {title}"
+    expect refusal(arguments) == message
+    expect not io.exists("work")
+
+    quit(launch(first_run))
+    before = saved_text()
+    expect refusal(arguments) == message
+    expect saved_text() == before
+  })
+}

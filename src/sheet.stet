@@ -78,6 +78,25 @@ pub fn from_lines(text: Str) -> Sheet {
   Sheet.of([usual_column], records, 0, ',')
 }
 
+spec fn closeness(title: Str, wanted: Str) -> Int {
+  if title == wanted {
+    2
+  } else if unicode.name_key(title) == unicode.name_key(wanted) {
+    1
+  } else {
+    0
+  }
+}
+
+// Whether the column's title matches, and no other could as well be the one that was meant.
+spec fn is_best_column(header: [Text], column: Int, wanted: Str) -> Bool {
+  0 <= column < header.size
+    and closeness(header[column], wanted) > 0
+    and every at, title in header {
+      at == column or closeness(title, wanted) < closeness(header[column], wanted)
+    }
+}
+
 fn find_title(header: [Text], wanted: Str) -> Size? {
   header.find_where(title => unicode.name_key(title) == unicode.name_key(wanted))
 }
@@ -117,6 +136,10 @@ fn next_row(edit reader: csv.Reader, keeps_blank_lines: Bool) -> Bool {
 
 // Reads a CSV file that starts with a header.
 pub fn from_csv(text: Str, column_name: Str?) -> Sheet {
+  claim if succeeds and (column_name is not none or result.header.size != 1) {
+    is_best_column(result.header, result.column, column_name else usual_column)
+  }
+
   separator = find_separator(text, column_name else usual_column)
   var reader = csv.reader_with_blank_lines(text.trim_prefix("\u{feff}"), separator)
   if not next_row(edit reader, keeps_blank_lines: false) { fail Problem.no_header }

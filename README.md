@@ -7,7 +7,7 @@ A full-screen terminal program for giving topics to thousands of comments by lab
     stet build
     tmp/main sample/comments.csv tmp/work --topics billing,shipping,account,product
 
-The first file is UTF-8, and is either a `.csv` with a header or has a comment on each line. In a CSV the comments are in the column called `comment`, or the only column, or the one that `--column NAME` gives.
+The first file is UTF-8, and is either a `.csv` with a header or has a comment on each line. In a CSV the comments are in the column called `comment`, or the only column, or the one that `--column NAME` gives. A title that's exactly that wins, and failing that, case and surrounding space don't matter. If two columns are equally good, the file is refused, but other titles may repeat.
 
 Each answer is saved in the folder at once. To carry on later, leave out the topics, or list them again to add one. `--column` is remembered too, until you give another:
 
@@ -118,7 +118,8 @@ A test comment is one that's reserved for testing. `stet prove --list-claims` pr
 - A save replaces only what this run last read or wrote, or what one of its failed saves may have left. That the key then gets the warning to restart is only tested.
 - Work that this program saved is never refused as damaged, and opens with the same answers, topics and confidence, however the file of comments has changed, as long as that can be read. An answer goes with its comment's exact text, so a comment that's been edited is a new one, with no answer.
 - With a new `--topics`, the saved work is either refused or keeps every answer, even one that's been replaced, on the same comment and topic.
-- The CSV reader is given the `--column` of this run, or else the saved one, and that's the one that's saved. Nothing is saved if the reader refuses the file. Finding that column in the header is only tested.
+- The CSV reader is given the `--column` of this run, or else the saved one, and that's the one that's saved. Nothing is saved if the reader refuses the file.
+- The column that's read has exactly the wanted title, or if none has, one that differs only in case, surrounding space or how an accent is typed. No other column matches as well. A lone column needs no title unless one was given. Finding the separator is only tested.
 - Only a missing `labels.json` is taken for a new start. No code changes a file except to make and lock the folder, save the labels and write the export.
 
 ## What's checked as it runs

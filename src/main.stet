@@ -56,6 +56,7 @@ fn parse_csv(file: cli.File, text: Str, column: Str?) -> Sheet {
       sheet.Problem(:uneven_row(line)) => "line {line} doesn't have a cell for each column"
       sheet.Problem(:no_column(wanted, header)) =>
         "no column is called {wanted}. Give --column one of {header.join(", ")}"
+      sheet.Problem(:repeated_column(wanted)) => "more than one column is called {wanted}"
     }
 
     fail Failure { message: "{file}: {reason}" }

@@ -32,7 +32,11 @@ spec fn leads_to_its_text(row: Row, column: Size, comments: [Text]) -> Bool {
   }
 }
 
-pub type Problem = no_header | no_column(wanted: Text, header: List<Text>) | uneven_row(line: Size)
+pub type Problem =
+  | no_header
+  | no_column(wanted: Text, header: List<Text>)
+  | repeated_column(wanted: Text)
+  | uneven_row(line: Size)
 
 fn Sheet.of(
   take header: List<Text>,
@@ -97,15 +101,27 @@ spec fn is_best_column(header: [Text], column: Int, wanted: Str) -> Bool {
     }
 }
 
-fn find_title(header: [Text], wanted: Str) -> Size? {
-  header.find_where(title => unicode.name_key(title) == unicode.name_key(wanted))
+fn is_called(title: Str, wanted: Str) -> Bool {
+  unicode.name_key(title) == unicode.name_key(wanted)
 }
 
 fn find_column(header: [Text], name: Str?) -> Size {
+  claim if succeeds and (name is not none or header.size != 1) {
+    is_best_column(header, result, name else usual_column)
+  }
+
+  claim every at in 0..header.size {
+    if is_best_column(header, at, name else usual_column) { succeeds }
+  }
+
   if name is none and header.size == 1 { return 0 }
 
   wanted = name else usual_column
-  find_title(header, wanted) else fail Problem.no_column(wanted, copy header)
+  has_exact = header.any(title => title == wanted)
+  matches = header.map(title => if has_exact { title == wanted } else { is_called(title, wanted) })
+  first = matches.find(true) else fail Problem.no_column(wanted, copy header)
+  if matches[first + 1..].has(true) { fail Problem.repeated_column(wanted) }
+  first
 }
 
 // Returns the separator that gives the header the wanted title, best of all with no space or tab
@@ -119,7 +135,7 @@ fn find_separator(text: Str, wanted: Str) -> csv.Separator {
     has_header = reader.next() catch _ { false }
     header: [Text] = if has_header { reader.row } else { [] }
     is_exact = header.any(title => unicode.equals_no_case(title, wanted))
-    (find_title(header, wanted) is not none, is_exact, header.size)
+    (header.any(title => is_called(title, wanted)), is_exact, header.size)
   }) else panic("there are separators")
 }
 

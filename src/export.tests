@@ -89,3 +89,14 @@ test "whatever its cells hold, the export reads back with each one in its place"
   read_back = csv.rows(to_csv(records, separator), separator)
   expect read_back.map(row => row.map(cell => copy csv.unescape_formula(cell))) == records
 }
+
+fn exported_cell(cell: Str) -> Text { csv.rows(to_csv([["id", cell]], ','), ',')[0][1] }
+
+test "a ' that's in a cell gets no other, and a formula still gets its own" {
+  kept = ["'007", "'24 hour' delivery took a week", "'+44 20", "''8", "'=1+1", "late,'=1+1", "-5"]
+  for cell in kept { expect exported_cell(cell) == cell }
+
+  expect exported_cell("=1+1") == "'=1+1"
+  expect exported_cell("@support late") == "'@support late"
+  expect exported_cell("'late,=1+1") == "'late,'=1+1"
+}

@@ -62,32 +62,61 @@ test "the added columns don't take a name that the file has" {
   expect added_columns(["topic", "topic_2"]) == ["topic_3", "source_3", "confidence_3"]
 }
 
-type Cell = List<Piece> where it.size <= 4
+type Cell = List<Piece> where it.size <= 6
 
+// No sign here is followed by a number, which would need no mark.
 table Piece | written: Str {
   word      | "late"
   comma     | ","
   semicolon | ";"
+  tab       | "\t"
   quote     | "\""
   newline   | "\n"
   crlf      | "\r\n"
   formula   | "="
+  wide      | "＝"
+  mention   | "@"
+  plus      | "+"
   minus     | "-"
   tick      | "'"
+  code      | "'007"
   space     | " "
+  control   | "\0"
+  controls  | "\00\01"
 }
 
-test "whatever its cells hold, the export reads back with each one in its place" (
+// The cell with a ' before each sign where some spreadsheet could start a cell, even in quotes, and
+// before a tab or a line break at its start.
+fn marked(cell: Cell) -> Text {
+  var text = if cell.first() is some(:tab | :newline | :crlf) { "'" } else { "" }
+  var may_start = true
+  for piece in cell {
+    if may_start and piece is :formula | :wide | :mention | :plus | :minus { text += "'" }
+    text += piece.written
+    if piece is not :quote {
+      may_start = piece is :comma | :semicolon | :tab | :newline | :crlf
+    }
+  }
+
+  text
+}
+
+test "the export reads back with each cell in its place, and marked just where it could run" (
   pairs: List<(Cell, Cell)>,
-  has_semicolons: Bool,
 ) {
-  separator: csv.Separator = if has_semicolons { ';' } else { ',' }
+  separator: csv.Separator = each(',', ';', '\t', '|')
   records = pairs.map(((comment, topic)) => [comment, topic].map(cell => {
     cell.map(piece => piece.written).join("")
   }))
 
-  read_back = csv.rows(to_csv(records, separator), separator)
-  expect read_back.map(row => row.map(cell => copy csv.unescape_formula(cell))) == records
+  exported = to_csv(records, separator)
+  expect csv.rows(exported, separator)
+    == pairs.map(((comment, topic)) => [comment, topic].map(marked))
+
+  // Nor does a spreadsheet that's set to another separator find a formula.
+  for part in exported.trim_prefix("\u{feff}").split_in(ascii_set(",;\t\r\n")) {
+    expect part.trim_chars("\"").char_list().first() is not some('=' | '＝' | '@' | '+' | '-')
+  }
 }
 
 fn exported_cell(cell: Str) -> Text { csv.rows(to_csv([["id", cell]], ','), ',')[0][1] }

@@ -20,6 +20,7 @@ None.
 14. Each topic's total agrees with an export made at that moment, and together with `blank` they add up to the file's rows.
 15. Looking at the totals changes no answer and writes no file.
 16. The program never changes the file of comments.
+17. The export has the file's cells as they were, but for a `'` before text that a spreadsheet could run as a formula, and no such text is left unmarked.
 
 ## Other rules
 - A word is a run of letters and digits, in any case and without apostrophes (' and ’). An emoji isn't a word. Text that has no spaces, such as Chinese, is learned poorly.
@@ -43,7 +44,8 @@ None.
 - A key whose change can't be saved is ignored, with a warning. If the disk fails after the file has been replaced, and the old one can't be put back, the warning says that the key may count in the next run. A second run is refused while one has the folder, unless the folder has been replaced since.
 - Saved work that differs by a byte from what the run last read or wrote, or is missing or unreadable, counts as changed. Looking and exporting still work then, and go by the answers on the screen.
 - `export.csv` changes only when `e` is pressed, and never if it's the same file as the comments or `labels.json`, as through a link, whenever that was made. A run won't start if `export.csv` or `labels.json` is the file of comments.
-- A cell that a spreadsheet would run as a formula gets a `'` in front, and so does such text after a comma, semicolon, tab or line break inside a cell. If the file already has a column called `topic`, `source` or `confidence`, the added ones are numbered, as in `topic_2`.
+- A cell that a spreadsheet would run as a formula gets a `'` in front, and so does such text after a comma, semicolon, tab or line break inside a cell. That includes a cell that starts with a tab, a line break or `sep=`. A `'` that's already there never gets another.
+- If the file already has a column called `topic`, `source` or `confidence`, the added ones are numbered, as in `topic_2`.
 - It exits with 0 after `q`, 130 after Ctrl-C, 2 for a command line that it can't read, and 1 if it can't start for another reason.
 - A topic's name is cut short only to fit the screen, and never in an open comment's guess or the list of confusions. In the list of comments, it's cut only to leave 20 columns for the text, and the word "guess" and the confidence stay. A terminal smaller than 80 by 24 may not show every topic.
 - If the table is wider than the terminal even with names of five letters, it says that Left and Right move it. They move the counts and their headings a column at a time, while each row's key and name stay put. The names then have up to half of the room. The table always opens at its first column.

@@ -67,7 +67,7 @@ The export repeats every row and adds three columns:
     1002,My parcel is a week late and the tracking hasn't moved.,shipping,guess,96%
     1036,"Thanks, all sorted now!",,,
 
-A `'` is put before text that a spreadsheet could run as a formula, such as `@support` or a line that starts with a dash. So always carry on from the original file, and not from an export, where those would count as new comments.
+A `'` is put before text that a spreadsheet could run as a formula, such as `@support` or a line that starts with a dash. A `'` that's already in a cell never gets another. Always carry on from the original file, and not from an export, where the marked ones would count as new comments.
 
 Naive Bayes is often surer than it should be, so 90% confidence doesn't promise that 90% are right. Choose the confidence by the line that says how many guesses on the test comments were right. The table counts only the guesses that reach that confidence, so lower it to 0% to see every confusion.
 
@@ -106,7 +106,7 @@ A test comment is one that's reserved for testing. `stet prove --list-claims` pr
 
 **The export**
 - It has each row once and in order, with the row's own cells. Then comes your label for that row's text, marked `human`. Failing that, it's the classifier's guess, marked `guess`, with that topic's name and that confidence. It's blank if you skipped the comment, and otherwise only if the guess is withheld or the comment is empty. So a comment that you've answered never gets a guess.
-- Those rows are what the CSV writer is given, and its text is what `e` saves. Reading the CSV into rows, and the writer's quoting and `'` marks, are only tested.
+- Those rows are what the CSV writer is given, and its text is what `e` saves, except that the cells' own `'` pass through it in a code. That code, reading the CSV into rows, and the writer's quoting and `'` marks are only tested.
 
 **The totals**
 - There's a total for each topic, with the most rows first and ties in the topics' order, and then one for the blank rows. They add up to the file's rows.

@@ -154,19 +154,25 @@ pub spec fn is_marked(cells: [Text], row: sheet.Row, verdict: Verdict, topics: [
   }
 }
 
+// The writer would double some of a cell's own apostrophes, for a reader that takes its marks off.
+// So they pass through it as a code that, like them, can't start a formula or be part of a number.
+fn hide_apostrophes(cell: Str) -> Text { cell.replace("\0", "\0z").replace("'", "\0a") }
+fn show_apostrophes(text: Str) -> Text { text.replace("\0a", "'").replace("\0z", "\0") }
+
 pub fn to_csv(records: [List<Text>], separator: csv.Separator) -> Text {
   // The writer is given each row once and in order, and the result is what it wrote.
   claim before csv.Writer.write_row(_, cells) {
-    records.get(csv.Writer.write_row.calls.size) == cells
+    records.get(csv.Writer.write_row.calls.size) is some(own) and cells == own.map(hide_apostrophes)
   }
 
   claim csv.Writer.write_row.calls.size == records.size
-  claim last csv.Writer.take_text returned written and result == "\u{feff}{written}"
+  claim last csv.Writer.take_text returned written
+    and result == "\u{feff}{show_apostrophes(written)}"
 
   // Customers wrote these cells, so a spreadsheet mustn't run one as a formula.
   var writer = csv.Writer.for_people(separator)
-  for cells in records { writer.write_row(cells) }
+  for cells in records { writer.write_row(cells.map(hide_apostrophes)) }
 
   // Excel needs this mark to read the file as UTF-8.
-  "\u{feff}{writer.take_text()}"
+  "\u{feff}{show_apostrophes(writer.take_text())}"
 }

@@ -64,7 +64,6 @@ test "the added columns don't take a name that the file has" {
 
 type Cell = List<Piece> where it.size <= 6
 
-// No sign here is followed by a number, which would need no mark.
 table Piece | written: Str {
   word      | "late"
   comma     | ","
@@ -82,16 +81,20 @@ table Piece | written: Str {
   code      | "'007"
   space     | " "
   control   | "\0"
-  controls  | "\00\01"
+  controls  | "\0a\0z"
 }
 
 // The cell with a ' before each sign where some spreadsheet could start a cell, even in quotes, and
-// before a tab or a line break at its start.
+// before a tab or a line break at its start. A number needs none, and of these pieces, only + or -
+// and then nothing but commas passes for one.
 fn marked(cell: Cell) -> Text {
   var text = if cell.first() is some(:tab | :newline | :crlf) { "'" } else { "" }
   var may_start = true
-  for piece in cell {
-    if may_start and piece is :formula | :wide | :mention | :plus | :minus { text += "'" }
+  for at, piece in cell {
+    rest = cell[at + 1..]
+    is_number = piece is :plus | :minus and not rest.is_empty() and rest.all(next => next is :comma)
+    is_sign = piece is :formula | :wide | :mention | :plus | :minus
+    if may_start and is_sign and not is_number { text += "'" }
     text += piece.written
     if piece is not :quote {
       may_start = piece is :comma | :semicolon | :tab | :newline | :crlf
@@ -115,7 +118,7 @@ test "the export reads back with each cell in its place, and marked just where i
 
   // Nor does a spreadsheet that's set to another separator find a formula.
   for part in exported.trim_prefix("\u{feff}").split_in(ascii_set(",;\t\r\n")) {
-    expect part.trim_chars("\"").char_list().first() is not some('=' | '＝' | '@' | '+' | '-')
+    expect part.trim_chars("\"").char_list() is not ['=' | '＝' | '@', ..] | ['+' | '-', _, ..]
   }
 }
 
@@ -127,5 +130,6 @@ test "a ' that's in a cell gets no other, and a formula still gets its own" {
 
   expect exported_cell("=1+1") == "'=1+1"
   expect exported_cell("@support late") == "'@support late"
+  expect exported_cell("-1'000") == "'-1'000" and exported_cell("+44 20'") == "'+44 20'"
   expect exported_cell("'late,=1+1") == "'late,'=1+1"
 }

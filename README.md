@@ -71,6 +71,14 @@ A `'` is put before text that a spreadsheet could run as a formula, such as `@su
 
 Naive Bayes is often surer than it should be, so 90% confidence doesn't promise that 90% are right. Choose the confidence by the line that says how many guesses on the test comments were right. The table counts only the guesses that reach that confidence, so lower it to 0% to see every confusion.
 
+### Limits
+
+- The comments are read only at the start, so restart to see a change to the file.
+- Lines must end in LF or CR LF. Any file but a `.csv`, even a `.tsv`, is a plain list, and a CSV's first line is always its header.
+- `e` replaces an `export.csv` in the folder, whoever wrote it.
+- Copies don't bring a comment's question sooner, so label a much-repeated one from the list.
+- Selecting text with the mouse usually needs Shift.
+
 ## What's proved
 These limits apply to all of the rules below:
 - They're about the file as it was when the run started, and about the folder as the program finds it each time that it looks.

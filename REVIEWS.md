@@ -1,5 +1,7 @@
 # Reviews
 
+The bugs in these two reviews have been fixed, except for lines that end in CR alone. The owner has settled that and the questions: the behavior stays, and README.md gives the limits.
+
 ## 2027-01-07, of b1ce217
 
 ### What I tried

@@ -123,16 +123,16 @@ A test comment is one that's reserved for testing. `stet prove --list-claims` pr
 
 **Saving**
 - A key changes the work on the screen only once the changed work has been saved, as JSON that has every answer and change in order, which of them were picked, the topics, the column and the confidence. That a finished save survives a power cut is only tested.
-- A save replaces only what this run last read or wrote, or what one of its failed saves may have left. That the key then gets the warning to restart is only tested.
 - Work that this program saved is never refused as damaged, and opens with the same answers, topics and confidence, however the file of comments has changed, as long as that can be read. An answer goes with its comment's exact text, so a comment that's been edited is a new one, with no answer.
 - With a new `--topics`, the saved work is either refused or keeps every answer, even one that's been replaced, on the same comment and topic.
 - The CSV reader is given the `--column` of this run, or else the saved one, and that's the one that's saved. Nothing is saved if the reader refuses the file.
-- The column that's read has exactly the wanted title, or if none has, one that differs only in case, surrounding space or how an accent is typed. No other column matches as well. A lone column needs no title unless one was given. Finding the separator is only tested.
+- Unless a CSV has one column and none was named, the column that's read has exactly the wanted title, or if none has, one that differs only in case, surrounding space or how an accent is typed. No other column matches as well, and a header with such a column isn't refused for its titles. Finding the separator is only tested.
 - Only a missing `labels.json` is taken for a new start. No code changes a file except to make and lock the folder, save the labels and write the export.
 
 ## What's checked as it runs
 - An answer is recorded only if its topic exists, and it's picked or its comment has none yet.
 - `labels.json` is refused, and left alone, if it can't be read as saved work.
+- Each save is refused unless `labels.json` has what this run last read or wrote, or what its last failed save may have left there.
 - Each export is refused if it would replace the comments or `labels.json`, and a run won't start if the export or the labels would replace the comments. The check misses a link that's made in the instant before the write, and comments that have been both moved and edited during the run.
 - The program can read only what its command line names, and change only the folder.
 
@@ -144,4 +144,4 @@ A test comment is one that's reserved for testing. `stet prove --list-claims` pr
 - Which comments a search, a view and a topic find, their order, and where the selection goes. A script also times typing and moving among 5,000 comments.
 - Splitting words, reading the CSV, quoting the export and naming its added columns.
 - Drawing the screen, including the word "Guess" before a guess and the numbers in the table and the lines below it, the totals' lines and shares, and moving a wide table. Also the event loop, keys that arrive together, and that each key but `u` does its job.
-- What the disk holds after a kill, a power cut, a full disk or a failure at any step of a save, that the warning about a failed save is true, and that a second run is refused. If the folder has been replaced it isn't, and then the two never save over each other.
+- What the disk holds after a kill, a power cut, a full disk or a failure at any step of a save, that the warning about a failed or refused save is true, and that two runs don't save over each other, even if the folder has been replaced.

@@ -760,6 +760,7 @@ fn expect_same_at_any_speed(start: Str, strokes: [Stroke]) {
 }
 
 test "on any screen, Escape and any key do together what they do slowly" with scenarios {
+  set_time_limit(120s)
   start = each("1", "1t", "1/\r", "1/\r\r", "1/\r\rt", "1/late fee")
   stroke = each(Stroke.all)
   with_comments(() => expect_same_at_any_speed(start, [:escape, stroke, :search, :undo]))

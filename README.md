@@ -29,7 +29,7 @@ If the saved work changes during a run, as when you restore a backup, a key that
 | Left, Right | Move a wide table's counts sideways |
 | `q` | Quits |
 
-Escape and a key that arrive together do what they do slowly. A terminal sends Alt with a key the same way, so that usually counts as Escape and then the key. While you type a search, it's the other way round: the two are read as Alt, so Alt-Backspace erases a word. Escape and one of `[`, `O`, `]`, `P` or `_` can also start a terminal's own code, which may take in the keys that come straight after them.
+Escape and a key that arrive together do what they do slowly. A terminal sends Alt with a key the same way, so that usually counts as Escape and then the key. While you type a search, it's the other way round: the two are read as Alt, so Alt-Backspace erases a word. Escape and `[` or `O` also start the code for a key such as an arrow, so they may take in the keys that come straight after them.
 
 ### Finding and mending a comment
 

@@ -3,10 +3,11 @@
 import screen_io { ScreenIo }
 
 const escape: u8 = 0x1b
+const bell: u8 = 0x07
 
-// After Escape, these can go on to be a key such as an arrow, or part of a terminal's reply, so
-// they get no spacer. If one turns out to be only a key, the view is given it with Alt.
-pub const sequence_starts = "[O]P_\\"
+// After Escape, these can go on to be a key such as an arrow, or end a terminal's reply, so they
+// get no spacer. If one turns out to be only a key, the view is given it with Alt.
+pub const sequence_starts = "[O\\"
 
 // A terminal's report that it has the focus, which nothing acts on.
 const spacer = "\x1b[I"
@@ -28,6 +29,20 @@ pub fn Input.add(edit self, bytes: [u8]) {
   for byte in bytes { @unread.push_back(byte) }
 }
 
+// Whether an Escape and the unread input, which starts with `first`, are one of a terminal's codes.
+// A reply can start as typing does, so it's told by its end.
+fn Input.is_at_sequence(self, first: u8) -> Bool {
+  if not "]P_".bytes.has(first) { return sequence_starts.bytes.has(first) }
+
+  for at, byte in @unread {
+    if byte < ' ' {
+      return byte == bell or byte == escape and @unread.get(at + 1) == '\\'
+    }
+  }
+
+  false
+}
+
 // Stops before a later Escape, since the keys before that may start or end a search.
 pub fn Input.take_keys(edit self) -> List<u8> {
   var keys = List<u8>()
@@ -36,7 +51,7 @@ pub fn Input.take_keys(edit self) -> List<u8> {
 
     // Of two Escapes, the first ends the typing.
     is_alt = @is_typing and @escapes == 1
-    if @escapes > 0 and not is_alt and not sequence_starts.bytes.has(byte) { keys.extend(spacer) }
+    if @escapes > 0 and not is_alt and not @is_at_sequence(byte) { keys.extend(spacer) }
 
     keys.push(byte)
     @escapes = if byte == escape { @escapes + 1 } else { 0 }

@@ -776,6 +776,10 @@ test "any keys do together what they do slowly" (strokes: Strokes) with scenario
   with_comments(() => expect_same_at_any_speed("1", keys))
 }
 
+test "keys that start as a terminal's reply does aren't taken for one" with scenarios {
+  with_comments(() => expect_same_at_any_speed("1t", [:escape, :capital, :label, :reply]))
+}
+
 test "Escape counts before a key that does nothing, even one that could start a terminal's code"
     with scenarios {
   key = each("[", "O", "]", "P", "_", "^", "X", "\\", "N", "?", "\x01")

@@ -1066,3 +1066,153 @@ test "a file with two equally good columns is refused, and nothing changes" with
     expect saved_text() == before
   })
 }
+
+fn expect_shown(process: HostProcess, texts: [Str]) {
+  for text in texts {
+    expect (text, screen(process).contains(text)) == (text, true)
+  }
+}
+
+// Labels `late fee`, and picks it from a list of the labeled comments about shipping.
+fn pick_late_fee() -> HostProcess {
+  process = launch_on_the_three()
+  press(process, "1/late\r\t\x1b[C\r", "Picked")
+  process
+}
+
+test "Escape closes the table, a picked comment and the list in turn" with scenarios {
+  with_comments(() => {
+    process = pick_late_fee()
+    press(process, "t\t+", "at 95%")
+    expect_shown(process, ["Rows by topic"])
+    press(process, "\x1b", "Picked")
+    expect_shown(process, ["late fee", "Your answer: shipping"])
+    press(process, "\x1b", "List: 1 comment ")
+    expect_shown(process, ["Search: late", "View: labeled   Topic: shipping"])
+    press(process, "\x1b", "Question 2")
+
+    before = screen(process)
+    type_and_pause(process, "\x1b")
+    expect screen(process) == before
+  })
+}
+
+test "a search from a picked comment keeps the view and the topic, unless the table is open"
+    with scenarios {
+  (keys, title, filter) = each(
+    ("/", "List: 1 comment ", "View: labeled   Topic: shipping"),
+    ("t/", "List: 3 comments", "View: all   Topic: any topic"),
+  )
+  with_comments(() => {
+    process = pick_late_fee()
+    press(process, keys, title)
+    expect_shown(process, ["Search:     ", filter, "enter done"])
+  })
+}
+
+test "an undo closes the table, and keeps the list only behind a pick" with scenarios {
+  with_comments(() => {
+    process = launch_on_the_three()
+    press(process, "1/\r\x1b[B\r2", "Saved billing: card charged twice")
+    press(process, "\rtu", "Undid billing: card charged twice")
+    expect_shown(process, ["Picked", "│ card charged twice"])
+    press(process, "\x1b", "List: 3 comments")
+    expect screen(process).lines().any(row => row.contains(">") and row.contains("card charged"))
+
+    press(process, "\rtu", "Undid shipping: late fee")
+    expect_shown(process, ["Question 1"])
+    before = screen(process)
+    type_and_pause(process, "\x1b")
+    expect screen(process) == before and saved_answers().is_empty()
+  })
+}
+
+test "= and - go through the confidences, and a restart keeps the last" with scenarios {
+  with_comments(() => {
+    process = launch_on_the_three()
+    for (key, steps) in [
+      ("=", [95, 98, 99, 100, 100][..]),
+      ("-", [99, 98, 95, 90, 85, 80, 70, 60, 50, 0, 0][..]),
+    ] {
+      for percent in steps {
+        type_and_pause(process, key)
+        expect_shown(process, ["Test at {percent}% confidence"])
+      }
+    }
+
+    quit(process)
+    quit(launch("in.txt work", "Test at 0% confidence"))
+  })
+}
+
+test "while the saved work is missing, a label is ignored but e works" with scenarios {
+  with_comments(() => {
+    process = launch_on_the_three()
+    press(process, "1", "Question 2")
+    backup = saved_text()
+    io.remove("work/labels.json")
+    press(process, "2", restart_warning)
+    expect exported_lines(process)[1..]
+      == ["parcel is late,,,", "card charged twice,,,", "late fee,shipping,human,"]
+    expect read_file("work/labels.json") is none
+
+    write_file("work/labels.json", backup)
+    press(process, "2", "Saved billing: parcel is late")
+    expect saved_answers() == [("late fee", "shipping"), ("parcel is late", "billing")]
+  })
+}
+
+test "a change to the file is seen only by the next run, where a topic can change its case"
+    with scenarios {
+  with_comments(() => {
+    first = launch_on_the_three()
+    press(first, "1", "Question 2")
+    write_file("in.txt", "card charged twice\n")
+    expect exported_lines(first)[1..].size == 3
+    expect_shown(first, ["1 human, 0 guessed, 2 blank"])
+    quit(first)
+
+    second = launch("in.txt work --topics billing,SHIPPING", "Kept 1 answer")
+    expect_shown(second, ["2 SHIPPING (1)", "0 human, 0 guessed, 1 blank"])
+  })
+}
+
+test "a name that ends in .csv, in any case, is a CSV, and a .tsv is a plain list" with scenarios {
+  with_comments(() => {
+    for name in ["IN.CSV", "in.tsv"] { write_file(name, "Topic;comment\nold;late fee\n") }
+    as_csv = launch("IN.CSV work --topics shipping,billing,account")
+    press(as_csv, "2", "Finished")
+    expect exported_lines(as_csv)
+      == ["Topic;comment;topic_2;source_2;confidence_2", "old;late fee;billing;human;"]
+
+    as_list = launch("in.tsv other --topics shipping,billing,account")
+    press(as_list, "/", "List: 2 comments")
+    expect_shown(as_list, ["Topic;comment", "old;late fee"])
+  })
+}
+
+test "the totals, the line below them and the export count copies, guesses and blanks alike"
+    with scenarios {
+  with_comments(() => {
+    write_file("in.txt", "{the_three}parcel is late\n\nlate fee\n7000002\n")
+    process = launch("in.txt work --topics shipping,billing,account")
+    answer_from_list(process, "parcel is late", "1")
+    answer_from_list(process, "card charged twice", "2")
+    answer_from_list(process, "7000002", " ")
+
+    press(process, "t\t-----", "at 50%")
+    expect total_lines(screen(process)) == [
+      "shipping 4 (57%) 2 of them guessed",
+      "billing 1 (14%)",
+      "account 0 (0%)",
+      "blank 2 (28%)",
+    ]
+    expect_shown(process, ["3 human, 2 guessed, 2 blank"])
+    expect exported_lines(process).count(line => line == "late fee,shipping,guess,53%") == 2
+
+    press(process, "+", "at 60%")
+    expect total_lines(screen(process))
+      == ["shipping 2 (28%)", "billing 1 (14%)", "account 0 (0%)", "blank 4 (57%)"]
+    expect_shown(process, ["3 human, 0 guessed, 4 blank"])
+  })
+}

@@ -3,7 +3,8 @@ import unicode
 import ./classifier { Classifier, Guess, Percent }
 import ./export { Coverage, Verdict }
 import ./labeling { Answer, Reply, have_same_counts }
-import ./listing { Filter, Line }
+import ./listing { Line }
+import ./navigation { Screen }
 import ./project { Project, is_same_task }
 import ./queue
 import ./scorecard { Scorecard }
@@ -16,36 +17,20 @@ pub type Change = answer(Reply) | undo | raise_confidence | lower_confidence
 // The line that says what has just happened.
 pub type Notice = info(Text) | warning(Text)
 
-// `comment` is a position in the labeling's comments.
-pub data Question { comment: Size, guess: Guess? }
-
-// The lines are kept, so that moving through them doesn't search again.
-pub data Listing { filter: Filter, lines: Frozen<List<Line>> }
-
-pub type Screen = questions | table | list | picked
-pub type TablePage = confusions | totals
-
 // A change makes a new App, so that what's worked out from the project is never out of date.
 pub type App {
   pub readonly project: Project,
-  // None when every comment in the file has been answered.
-  pub readonly question: Question?,
+  // The position of the comment to ask about, or none when all of the file's have been answered.
+  pub readonly question: Size?,
   pub readonly scorecard: Scorecard,
   verdicts: Frozen<List<Verdict>>,
   pub readonly coverage: Coverage,
   pub readonly totals: List<Total>,
   pub notice: Notice,
-  // None unless the table is open.
-  pub table_page: TablePage? = none,
-  // How many of the table's columns of counts have been moved out of sight to the left.
-  pub table_shift: Size = 0,
-  // None unless the list is open.
-  pub readonly list: Listing? = none,
-  pub selected_line: Size = 0,
-  // Whether keys go into the list's search.
-  pub is_typing: Bool = false,
-  // The comment that Enter or an undo has opened, in front of the list or the question.
-  pub readonly picked: Question? = none,
+  pub readonly screen: Screen,
+  // The list's lines, while it's open. They're kept so that moving through them doesn't search
+  // again.
+  pub readonly lines: Frozen<List<Line>>,
 }
   // The score and the export come from the project's own labels and its own chosen confidence.
   claim @scorecard == scorecard.measure(
@@ -60,23 +45,14 @@ pub type App {
   claim @coverage == export.coverage(@project.sheet.value, @verdicts.value)
   claim totals.are_due(@totals, @project.sheet.value, @verdicts.value, @project.topics.names.size)
 
-  // So does the question, which is about a comment that has no answer.
-  claim if @question is some(asked) {
-    is_unanswered(@project, asked.comment)
-      and asked == ask(@project, Classifier.new(@project.labeling.tallies), asked.comment)
-  }
+  // The question is about a comment that has no answer.
+  claim if @question is some(asked) { is_unanswered(@project, asked) }
   claim if @question is none { @project.labeling.is_finished() }
-
-  // So does a picked comment, which has no guess if it's a test.
-  claim if @picked is some(open) {
-    open.comment < @project.labeling.comments.size
-      and open == ask(@project, Classifier.new(@project.labeling.tallies), open.comment)
-      and if @project.labeling.comments[open.comment].is_reserved { open.guess is none }
-  }
+  claim can_show(@project, @screen)
 
   // The list is never out of date.
-  claim if @list is some(shown) {
-    shown.lines.value == listing.find(@project.labeling, @verdicts.value, shown.filter)
+  claim if @screen.open_list() is some(open) {
+    @lines.value == listing.find(@project.labeling, @verdicts.value, open.filter)
   }
 
 // What the export owes a comment: the person's label, or a blank for their skip, or else a guess
@@ -94,46 +70,39 @@ spec fn is_unanswered(project: Project, comment: Size) -> Bool {
   comment < project.labeling.replies.size and project.labeling.replies[comment] is none
 }
 
-fn ask(project: Project, classifier: Classifier, comment: Size) -> Question {
-  claim result.comment == comment
-
-  // A guess could sway the label that it's about to be measured against.
-  claim if project.labeling.comments[comment].is_reserved { result.guess is none }
-  claim if result.guess is some(guess) { guess.confidence >= project.min_confidence }
-  claim if not project.labeling.comments[comment].is_reserved {
-    result.guess
-      == classifier.guess(project.labeling.comments[comment].words, project.min_confidence)
-  }
-
-  asked = project.labeling.comments[comment]
-  if asked.is_reserved { return Question { comment, guess: none } }
-  Question { comment, guess: classifier.guess(asked.words, project.min_confidence) }
+fn can_show(project: Project, screen: Screen) -> Bool {
+  screen.pick() is not some(pick) or pick.comment < project.labeling.comments.size
 }
 
 // Whether the question is the one that the queue chooses.
 pub spec fn App.asks_in_turn(self) -> Bool {
-  @question?.comment
-    == queue.next_question(@project.labeling, Classifier.new(@project.labeling.tallies))
+  @question == queue.next_question(@project.labeling, Classifier.new(@project.labeling.tallies))
+}
+
+fn lines_for(screen: Screen, project: Project, verdicts: [Verdict]) -> Frozen<List<Line>> {
+  open = screen.open_list() else return Frozen.of([])
+  Frozen.of(listing.find(project.labeling, verdicts, open.filter))
 }
 
 // Asks about `comment`, or if that's none, about the one that the queue chooses.
-fn App.of(take project: Project, comment: Size?, take notice: Text) -> App {
+fn App.of(take project: Project, comment: Size?, take screen: Screen, take notice: Text) -> App {
   proved require if comment is some(at) { is_unanswered(project, at) }
+  proved require can_show(project, screen)
 
-  claim identical(result.project, old project)
-  claim result.picked is none and result.screen() == :questions
-  claim if comment is some(at) { result.question?.comment == at } else { result.asks_in_turn() }
+  claim identical(result.project, old project) and result.screen == old screen
+  claim if comment is some(at) { result.question == at } else { result.asks_in_turn() }
 
   classifier = Classifier.new(project.labeling.tallies)
-  next = comment else queue.next_question(project.labeling, classifier)
   verdicts = export.verdicts(project.labeling, classifier, project.min_confidence)
   App {
-    question: next.map(at => ask(project, classifier, at)),
+    question: comment else queue.next_question(project.labeling, classifier),
     scorecard: scorecard.measure(project.labeling, classifier, project.min_confidence),
     coverage: export.coverage(project.sheet.value, verdicts),
     totals: totals.count(project.sheet.value, verdicts, project.topics.names.size),
+    lines: lines_for(screen, project, verdicts),
     verdicts: Frozen.of(verdicts),
     project,
+    screen,
     notice: :info(notice),
   }
 }
@@ -148,60 +117,41 @@ pub fn App.new(take project: Project) -> App {
     "Kept {strays.with_noun("answer", "answers")} whose comment is no longer in the file."
   }
 
-  App.of(project, none, notice)
+  App.of(project, none, :questions, notice)
 }
 
-pub fn App.screen(self) -> Screen {
-  if @table_page is not none { return :table }
-  if @picked is not none { return :picked }
-  if @list is not none { :list } else { :questions }
-}
+pub fn App.go_to(edit self, take screen: Screen) {
+  require can_show(@project, screen)
 
-// Shows the comments that match, from the first.
-pub fn App.open_list(edit self, filter: Filter) {
-  claim identical(@project, old @project) and @question == old @question
+  claim identical(@project, old @project) and @question == old @question and @screen == old screen
 
-  @list = Listing {
-    filter,
-    lines: Frozen.of(listing.find(@project.labeling, @verdicts.value, filter)),
+  if screen.open_list()?.filter != @screen.open_list()?.filter {
+    @lines = lines_for(screen, @project, @verdicts.value)
   }
 
-  @selected_line = 0
-  @table_page = none
-  @picked = none
+  @screen = screen
 }
 
-pub fn App.close_list(edit self) {
-  claim identical(@project, old @project) and @question == old @question
+// The guess to show beside a question's comment or a picked one.
+pub fn App.guess_for(self, comment: Size) -> Guess? {
+  spec work = @project.labeling
 
-  @list = none
-}
+  // A guess could sway the label that it's about to be measured against.
+  claim if work.comments[comment].is_reserved { result is none }
+  claim if work.replies[comment] is not none { result is none }
+  claim if result is some(guess) { guess.confidence >= @project.min_confidence }
+  claim if not work.comments[comment].is_reserved and work.replies[comment] is none {
+    result
+      == Classifier.new(work.tallies).guess(work.comments[comment].words, @project.min_confidence)
+  }
 
-pub fn App.pick(edit self, comment: Size) {
-  claim identical(@project, old @project) and @question == old @question
-  claim @picked?.comment == comment
-
-  @picked = ask(@project, Classifier.new(@project.labeling.tallies), comment)
-}
-
-pub fn App.close_picked(edit self) {
-  claim identical(@project, old @project) and @question == old @question
-
-  @picked = none
+  :guess(guess) = listing.status(@project.labeling, @verdicts.value, comment) else return none
+  guess
 }
 
 // Whether the picked comment has this answer already.
 pub fn App.is_repeat(self, reply: Reply) -> Bool {
-  @picked is some(open) and @project.labeling.replies[open.comment] == reply
-}
-
-// Opens the list that `earlier` had open, if any, at the same position.
-fn App.keep_list_of(edit self, earlier: App) {
-  claim identical(@project, old @project) and @question == old @question
-
-  shown = earlier.list else return
-  @open_list(shown.filter)
-  @selected_line = earlier.selected_line
+  @screen is :picked(pick) and @project.labeling.replies[pick.comment] == reply
 }
 
 fn describe(project: Project, answer: Answer) -> Text {
@@ -216,29 +166,26 @@ fn App.with_confidence(self, min_confidence: Percent) -> App {
   claim identical(result.project.labeling, @project.labeling)
     and is_same_task(result.project, @project)
   claim result.project.min_confidence == min_confidence
-  claim result.question?.comment == @question?.comment
-    and result.picked?.comment == @picked?.comment
+  claim result.question == @question and result.screen == @screen
 
   var project = copy @project
   project.min_confidence = min_confidence
-  var next = App.of(project, @question?.comment, "")
-  next.keep_list_of(self)
-  if @picked is some(open) { next.pick(open.comment) }
-  App { ..next, table_page: @table_page, table_shift: @table_shift }
+  App.of(project, @question, @screen, "")
 }
 
 // Returns the app as it is after a change, or none if the change has nothing to act on.
 pub fn App.after(self, change: Change) -> App? {
+  spec picked = @screen.pick()?.comment
   claim if result is some(next) { is_same_task(next.project, @project) }
 
   // An answer goes to the comment that's been picked, or else the one that's being asked about, and
   // the queue chooses the next question.
   claim if change is :answer(reply) {
-    (result is none) == (@picked is none and @question is none)
-      and if result is some(next) and (@picked else @question) is some(open) {
+    (result is none) == (picked is none and @question is none)
+      and if result is some(next) and (picked else @question) is some(comment) {
         next.project.labeling.answers
             == @project.labeling.answers
-              + [Answer { comment: open.comment, reply, is_picked: @picked is not none }]
+              + [Answer { comment, reply, is_picked: picked is not none }]
           and next.project.min_confidence == @project.min_confidence
           and next.asks_in_turn()
       }
@@ -246,7 +193,7 @@ pub fn App.after(self, change: Change) -> App? {
 
   claim if change is :answer(_) and result is some(next) {
     next.project.labeling.question_number()
-      == @project.labeling.question_number() + Int(@picked is none)
+      == @project.labeling.question_number() + Int(picked is none)
   }
 
   // An undo takes back the latest answer and no other, and opens its comment as it was opened then.
@@ -256,9 +203,9 @@ pub fn App.after(self, change: Change) -> App? {
         next.project.labeling.answers + [undone] == @project.labeling.answers
           and next.project.min_confidence == @project.min_confidence
           and if undone.is_picked {
-            next.picked?.comment == undone.comment and next.asks_in_turn()
+            next.screen is :picked(pick) and pick.comment == undone.comment and next.asks_in_turn()
           } else {
-            next.question?.comment == undone.comment and next.screen() == :questions
+            next.question == undone.comment and next.screen == :questions
           }
       }
   }
@@ -282,29 +229,25 @@ pub fn App.after(self, change: Change) -> App? {
 
   claim if change is :raise_confidence | :lower_confidence and result is some(next) {
     identical(next.project.labeling, @project.labeling)
-      and next.question?.comment == @question?.comment
-      and next.picked?.comment == @picked?.comment
+      and next.question == @question
+      and next.screen == @screen
   }
 
   var project = copy @project
   match change {
     :answer(reply) => {
-      open = try (@picked else @question)
-      answer = Answer { comment: open.comment, reply, is_picked: @picked is not none }
+      pick = @screen.pick()
+      comment = try (pick?.comment else @question)
+      answer = Answer { comment, reply, is_picked: pick is not none }
       project.record(answer)
-      var next = App.of(project, none, "Saved {describe(project, answer)}")
-      next.keep_list_of(self)
-      next
+      notice = "Saved {describe(project, answer)}"
+      App.of(project, none, @screen.after_answer(), notice)
     }
     :undo => {
       undone = try project.undo()
+      question: Size? = if undone.is_picked { none } else { undone.comment }
       notice = "Undid {describe(project, undone)}"
-      if not undone.is_picked { return App.of(project, undone.comment, notice) }
-
-      var next = App.of(project, none, notice)
-      next.keep_list_of(self)
-      next.pick(undone.comment)
-      next
+      App.of(project, question, @screen.after_undo(undone), notice)
     }
     :raise_confidence =>
       @with_confidence(try confidence_steps.first_where(step => step > project.min_confidence))
@@ -318,8 +261,8 @@ pub proof fn undo_restores_the_counts(app: App, reply: Reply) {
   claim if app.after(:answer(reply)) returns some(answered)
       and answered.after(:undo) returns undone {
     undone is some(back)
-      and back.picked?.comment == app.picked?.comment
-      and (app.picked is not none or back.question?.comment == app.question?.comment)
+      and back.screen.pick()?.comment == app.screen.pick()?.comment
+      and (app.screen.pick() is not none or back.question == app.question)
       and back.project.labeling.replies == app.project.labeling.replies
       and back.project.labeling.answers == app.project.labeling.answers
       and have_same_counts(back.project.labeling, app.project.labeling)

@@ -2,8 +2,9 @@
 import unicode
 import extra/term_ui as ui
 import extra/tui { Run, Style }
-import ./app { App, Listing }
+import ./app { App }
 import ./listing { Filter, Line, Status, View }
+import ./navigation { OpenList, Pick }
 import ./view { faint, key_style, name_columns }
 
 const test_mark = "test "
@@ -11,36 +12,32 @@ const guess_columns = "guess  99%".size
 const max_aligned_name_columns = 16
 const min_text_columns = 20
 
-pub fn panel(edit app: App, shown: Listing, columns: Size) {
+pub fn panel(edit app: App, open: OpenList, columns: Size) {
   claim identical(app.project, old app.project)
 
-  filter = shown.filter
+  filter = open.filter
   topic: Text = if filter.topic is some(at) { app.project.topics.names[at] } else { "any topic" }
-  title = "List: {shown.lines.size.with_noun("comment", "comments")}"
-  var search = copy filter.search
+  title = "List: {app.lines.size.with_noun("comment", "comments")}"
+  var search = copy filter.search, selected = open.selected, is_typing = app.screen is :search(_)
   ui.panel(title, height: :fill, padding: (1, 0), () => {
     ui.row(gap: 1, () => {
       ui.label("Search:")
-      if not app.is_typing {
+      if not is_typing {
         ui.label(search, width: :fill)
       } else if ui.text_input("search", edit search) {
-        app.is_typing = false
+        is_typing = false
       }
     })
 
     ui.label("View: {filter.view.title}   Topic: {topic}")
     ui.separator()
-    selected = ui.list("lines", shown.lines.size, app.selected_line, takes_focus: false, at => {
-      ui.styled_text(
-        line_runs(app, shown.lines[at], at == app.selected_line, columns),
-        wraps: false,
-      )
+    selected = ui.list("lines", app.lines.size, open.selected, takes_focus: false, at => {
+      ui.styled_text(line_runs(app, app.lines[at], at == open.selected, columns), wraps: false)
     })
-
-    if not app.is_typing { app.selected_line = selected }
   })
 
-  if search != filter.search { app.open_list(Filter { ..filter, search }) }
+  typed = Filter { ..filter, search }
+  app.go_to(if is_typing { :search(typed) } else { :list(OpenList { filter: typed, selected }) })
 }
 
 fn line_runs(app: App, line: Line, is_selected: Bool, columns: Size) -> List<Run> {
@@ -93,36 +90,29 @@ fn start_of(text: Str, columns: Size) -> Text {
   start.join(" ")
 }
 
-pub fn handle_typing(edit app: App, filter: Filter) {
+pub fn handle_typing(edit app: App) {
   claim identical(app.project, old app.project)
 
   ui.autofocus("search")
-  if ui.is_pressed(:escape) {
-    app.open_list(Filter { ..filter, search: "" })
-    app.is_typing = false
-  }
+  if ui.is_pressed(:escape) { app.go_to(app.screen.back()) }
 }
 
-pub fn handle_keys(edit app: App, shown: Listing) {
+pub fn handle_keys(edit app: App, open: OpenList) {
   claim identical(app.project, old app.project)
 
-  if shown.lines.get(app.selected_line) is some(line) and ui.is_pressed(:enter) {
-    app.pick(line.comment)
+  if app.lines.get(open.selected) is some(line) and ui.is_pressed(:enter) {
+    app.go_to(:picked(Pick { comment: line.comment, list: open }))
   }
 
-  filter = shown.filter
-  if ui.is_pressed(:tab) {
-    app.open_list(Filter { ..filter, view: View.all[(Int(filter.view) + 1) % View.all.size] })
-  }
-
+  var filter = copy open.filter
   count = app.project.topics.names.size
-  if ui.is_pressed(:right) {
-    app.open_list(Filter { ..filter, topic: cycled(filter.topic, 1, count) })
+  if ui.is_pressed(:tab) {
+    filter.view = View.all[(Int(filter.view) + 1) % View.all.size]
   }
 
-  if ui.is_pressed(:left) {
-    app.open_list(Filter { ..filter, topic: cycled(filter.topic, -1, count) })
-  }
+  if ui.is_pressed(:right) { filter.topic = cycled(filter.topic, 1, count) }
+  if ui.is_pressed(:left) { filter.topic = cycled(filter.topic, -1, count) }
+  if filter != open.filter { app.go_to(:list(OpenList { filter })) }
 }
 
 // Any topic, which is none, comes before the first and after the last.
@@ -131,16 +121,16 @@ fn cycled(topic: Size?, step: Int, count: Size) -> Size? {
   Size.of((place + step).floor_mod(count + 1) - 1)
 }
 
-pub fn key_help(is_typing: Bool) {
-  if is_typing {
-    view.key_row([("enter", "done"), ("backspace", "erase"), ("escape", "clear")])
-  } else {
-    view.key_row([
-      ("up/down/pgup/pgdn", "select"),
-      ("enter", "open"),
-      ("tab", "view"),
-      ("left/right", "topic"),
-      ("escape", "back"),
-    ])
-  }
-}
+pub const search_keys: [(Str, Str)] = [
+  ("enter", "done"),
+  ("backspace", "erase"),
+  ("escape", "clear"),
+]
+
+pub const list_keys: [(Str, Str)] = [
+  ("up/down/pgup/pgdn", "select"),
+  ("enter", "open"),
+  ("tab", "view"),
+  ("left/right", "topic"),
+  ("escape", "back"),
+]

@@ -394,9 +394,7 @@ test "after any keys on any screen, the counts, the score and the list are those
     var fresh = Desk(text, saved).app
     expect app.project.labeling.tallies == fresh.project.labeling.tallies
     expect app.scorecard == fresh.scorecard and app.to_csv() == fresh.to_csv()
-    if app.list is some(shown) {
-      fresh.open_list(shown.filter)
-      expect app.list == fresh.list
-    }
+    fresh.go_to(app.screen)
+    expect app.lines == fresh.lines
   }
 }

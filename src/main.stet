@@ -391,7 +391,7 @@ fn run_on_screen(edit state: State, comments: CommentsFile) -> ui.Ending {
     with Keyboard = keyboard.Input.new(), ScreenIo = keyboard.Spaced {} {
       ui.run(edit state, (edit draft, edit provider) => with ui.View = edit provider {
         show_and_act(edit draft.app, edit draft.store, comments)
-        Keyboard.set_typing(draft.app.is_typing)
+        Keyboard.set_typing(draft.app.screen is :search(_))
       })
     }
   }) catch e {

@@ -2,10 +2,10 @@
 import unicode
 import extra/term_ui as ui
 import extra/tui { Run, Style }
-import ./app { App, Change, Question, TablePage }
+import ./app { App, Change }
 import ./keyboard
 import ./list_view
-import ./listing { Filter }
+import ./navigation { OpenList, OpenTable }
 import ./scorecard { Scorecard }
 import ./topics
 import ./totals_view
@@ -25,25 +25,33 @@ pub fn show(edit app: App) -> Request? {
   claim last handle_keys returned request and result == request
 
   ui.with_size((columns, rows) => {
-    if app.table_page == :confusions {
-      table_panel(edit app, columns)
-    } else if app.table_page == :totals {
-      totals_view.panel(app, columns)
-    } else if app.picked is some(open) {
-      comment_panel(app, open)
-      topics_panel(app, columns, rows)
-    } else if app.list is some(shown) {
-      list_view.panel(edit app, shown, columns)
-    } else {
-      if app.question is some(question) { comment_panel(app, question) } else { finished_panel() }
-      topics_panel(app, columns, rows)
+    match app.screen {
+      :questions => {
+        if app.question is some(asked) { comment_panel(app, asked) } else { finished_panel() }
+        topics_panel(app, columns, rows)
+      }
+      :picked(pick) => {
+        comment_panel(app, pick.comment)
+        topics_panel(app, columns, rows)
+      }
+      :search(filter) => list_view.panel(edit app, OpenList { filter }, columns)
+      :list(open) => list_view.panel(edit app, open, columns)
+      :table(open) => match open.page {
+        :confusions => table_panel(edit app, open, columns)
+        :totals => totals_view.panel(app, columns)
+      }
     }
 
     ui.text(score_line(app))
     ui.text(coverage_line(app))
     notice_line(app)
-    if app.screen() is :list { list_view.key_help(app.is_typing) }
-    if app.screen() is :picked { key_row([("escape", "back")]) }
+    match app.screen {
+      :search(_) => key_row(list_view.search_keys)
+      :list(_) => key_row(list_view.list_keys)
+      :picked(_) => key_row([("escape", "back")])
+      :questions | :table(_) => {}
+    }
+
     ui.key_help()
   })
 
@@ -59,7 +67,7 @@ fn handle_keys(edit app: App) -> Request? {
   // A key only asks for a change, which main makes once it's saved.
   claim identical(app.project, old app.project)
 
-  spec is_searching = old app.is_typing and (old app.list) is not none
+  spec is_searching = (old app.screen) is :search(_)
   claim if is_searching { result is none and ui.quit never called }
 
   claim if is_only_key(:char('u')) and not is_searching { result == :change(:undo) }
@@ -75,30 +83,30 @@ fn handle_keys(edit app: App) -> Request? {
   }
 
   claim if result is some(:change(:answer(_))) {
-    (old app).screen() == :picked or (old app).screen() == :questions and app.question is not none
+    (old app.screen) is :picked(_) or (old app.screen) is :questions and app.question is not none
   }
 
   // Repeating the present answer records nothing.
-  claim if result is some(:change(:answer(reply))) and (old app.picked) is some(open) {
-    app.project.labeling.replies[open.comment] != reply
+  claim if result is some(:change(:answer(reply))) and (old app.screen).pick() is some(pick) {
+    app.project.labeling.replies[pick.comment] != reply
   }
 
-  if app.is_typing and app.list is some(shown) {
-    list_view.handle_typing(edit app, shown.filter)
+  if app.screen is :search(_) {
+    list_view.handle_typing(edit app)
     return none
   }
 
   var request: Request? = none
 
   // Nobody should label a comment that they can't see.
-  if app.screen() is :picked or app.screen() is :questions and app.question is not none {
+  if app.screen is :picked(_) or app.screen is :questions and app.question is not none {
     for topic in 0..app.project.topics.names.size {
       if ui.is_pressed(:char(topics.key(topic))) { request = :change(:answer(:topic(topic))) }
     }
 
     if ui.is_pressed(:char(' '), help: "skip") { request = :change(:answer(:skipped)) }
     if request is some(:change(:answer(reply))) and app.is_repeat(reply) {
-      app.close_picked()
+      app.go_to(app.screen.back())
       request = none
     }
   }
@@ -119,36 +127,21 @@ fn handle_keys(edit app: App) -> Request? {
 fn handle_navigation(edit app: App) {
   claim identical(app.project, old app.project) and app.question == old app.question
 
-  filter = if app.list is some(shown) and app.table_page is none {
-    Filter { ..shown.filter, search: "" }
-  } else {
-    Filter {}
-  }
-
-  if app.screen() is :list and app.list is some(shown) {
-    list_view.handle_keys(edit app, shown)
-  } else if app.table_page is some(page) {
-    other: TablePage = if page is :totals { :confusions } else { :totals }
-    if ui.is_pressed(:char('t'), help: "back") { app.table_page = none }
-    if ui.is_pressed(:tab, help: other.name) { app.table_page = other }
-  } else if ui.is_pressed(:char('t'), help: "table") {
-    app.table_page = :confusions
-    app.table_shift = 0
-  }
-
-  if is_escape_pressed() {
-    match app.screen() {
-      :table => app.table_page = none
-      :picked => app.close_picked()
-      :list => app.close_list()
-      :questions => {}
+  match app.screen {
+    :questions | :picked(_) => if ui.is_pressed(:char('t'), help: "table") {
+      app.go_to(:table(OpenTable { pick: app.screen.pick() }))
     }
+    :table(open) => {
+      turned = OpenTable { ..open, page: if open.page is :totals { :confusions } else { :totals } }
+      if ui.is_pressed(:char('t'), help: "back") { app.go_to(app.screen.back()) }
+      if ui.is_pressed(:tab, help: turned.page.name) { app.go_to(:table(turned)) }
+    }
+    :list(open) => list_view.handle_keys(edit app, open)
+    :search(_) => {}
   }
 
-  if ui.is_pressed(:char('/'), help: "search") {
-    app.open_list(filter)
-    app.is_typing = true
-  }
+  if is_escape_pressed() { app.go_to(app.screen.back()) }
+  if ui.is_pressed(:char('/'), help: "search") { app.go_to(app.screen.new_search()) }
 }
 
 // The keys that can't be parted from an Escape do nothing themselves.
@@ -161,7 +154,7 @@ fn is_escape_pressed() -> Bool {
 }
 
 fn comment_title(app: App, is_reserved: Bool) -> Text {
-  if app.picked is not none {
+  if app.screen is :picked(_) {
     return if is_reserved { "Picked: reserved for testing" } else { "Picked" }
   }
 
@@ -169,19 +162,19 @@ fn comment_title(app: App, is_reserved: Bool) -> Text {
   "Question {app.project.labeling.question_number()}: {kind}"
 }
 
-fn comment_panel(app: App, question: Question) {
-  asked = app.project.labeling.comments[question.comment]
+fn comment_panel(app: App, comment: Size) {
+  asked = app.project.labeling.comments[comment]
   title = comment_title(app, asked.is_reserved)
   border = Style { color: if asked.is_reserved { :magenta } else { :usual } }
   ui.panel(title, height: :fill, padding: (1, 0), border_style: border, () => {
     // The name makes each comment start at its top.
-    ui.scroll("comment {question.comment}", () => ui.text(asked.text, style: Style { bold: true }))
-    if app.project.labeling.replies[question.comment] is some(reply) {
+    ui.scroll("comment {comment}", () => ui.text(asked.text, style: Style { bold: true }))
+    if app.project.labeling.replies[comment] is some(reply) {
       given = if reply is :topic(topic) { app.project.topics.names[topic] } else { "skipped" }
       ui.text("Your answer: {given}", style: Style { color: :green })
     } else if asked.is_reserved {
       ui.label("Your label measures the classifier, and never trains it.", style: faint)
-    } else if question.guess is some(guess) {
+    } else if app.guess_for(comment) is some(guess) {
       name = app.project.topics.names[guess.topic]
       ui.text("Guess: {name} ({guess.confidence}%)", style: Style { color: :yellow })
     } else {
@@ -232,7 +225,7 @@ fn topics_panel(app: App, columns: Size, rows: Size) {
 // `max_shift`.
 type TableLayout { name_width: Int, cell_width: Int, shift: Size, end: Size, max_shift: Size }
 
-fn table_layout(app: App, columns: Size) -> TableLayout {
+fn table_layout(app: App, wanted_shift: Size, columns: Size) -> TableLayout {
   names = app.project.topics.names
 
   // No count is larger than the number of trials.
@@ -246,17 +239,17 @@ fn table_layout(app: App, columns: Size) -> TableLayout {
 
   counts_room = max(room - name_width, 0)
   max_shift = max(names.size - counts_room / cell_width, 0)
-  shift = min(app.table_shift, max_shift)
+  shift = min(wanted_shift, max_shift)
   end = min(shift + (counts_room + withheld_heading.size) / cell_width, names.size)
   TableLayout { name_width, cell_width, shift, end, max_shift }
 }
 
 // The rows are the person's labels and the columns are the guesses, so mistakes are off the
 // diagonal.
-fn table_panel(edit app: App, columns: Size) {
+fn table_panel(edit app: App, open: OpenTable, columns: Size) {
   claim identical(app.project, old app.project)
 
-  layout = table_layout(app, columns)
+  layout = table_layout(app, open.shift, columns)
   names = app.project.topics.names
   ui.panel("Test comments, by your label and its guess", height: :fill, padding: (1, 0), () => {
     ui.styled_text(table_header(layout), wraps: false)
@@ -274,9 +267,12 @@ fn table_panel(edit app: App, columns: Size) {
   })
 
   // These keys are read here, since how far they go depends on the screen's width.
-  if layout.shift > 0 and ui.is_pressed(:left) { app.table_shift = layout.shift - 1 }
+  if layout.shift > 0 and ui.is_pressed(:left) {
+    app.go_to(:table(OpenTable { ..open, shift: layout.shift - 1 }))
+  }
+
   if layout.shift < layout.max_shift and ui.is_pressed(:right) {
-    app.table_shift = layout.shift + 1
+    app.go_to(:table(OpenTable { ..open, shift: layout.shift + 1 }))
   }
 }
 

@@ -43,7 +43,7 @@ fn screen_of(take app: App, keys: Str = "") -> Text { press(edit app, keys) }
 
 test "a topic's key labels the comment on the screen, and brings the next" {
   var app = orders(20)
-  asked = (app.question else panic("there are comments")).comment
+  asked = app.question else panic("there are comments")
   expect press(edit app, "").contains("order {asked} ")
 
   screen = press(edit app, "2")
@@ -195,7 +195,7 @@ test "a name is cut before a number is, and a guess and a confusion are never cu
 ) {
   names = similar_names(count, name_size)
   var asking = app_guessing_first(names, trainable("late late").text)
-  guess = asking.question?.guess else panic("late is a known word")
+  guess = asking.guess_for(2) else panic("late is a known word")
   expect unwrapped(press(edit asking, "", (columns, 24)))
     .contains("Guess: {names[0]} ({guess.confidence}%)")
 
@@ -273,7 +273,7 @@ fn two_labeled(lines: [Text]) -> App {
 }
 
 fn asked_comment(app: App) -> Comment {
-  app.project.labeling.comments[(app.question else panic("a comment is waiting")).comment]
+  app.project.labeling.comments[app.question else panic("a comment is waiting")]
 }
 
 test "a doubtful comment with useful words comes before an order number" {

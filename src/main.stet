@@ -3,7 +3,6 @@
 // Asks a person for the topics of the comments that a classifier finds doubtful, and
 // keeps the work in FOLDER.
 import cli
-import csv
 import file_changes { Snapshot }
 import io
 import json
@@ -11,6 +10,8 @@ import screen_io { ScreenIo }
 import terminal
 import extra/term_ui as ui
 import ./app { App, Change }
+import ./failure { Failure }
+import ./input { Input }
 import ./keyboard { Keyboard }
 import ./project { Project, Saved }
 import ./sheet { Sheet }
@@ -36,32 +37,6 @@ const time_to_stop = 5s
 // These are the only ways that a file is written, and each has claims about what it writes.
 claim never uses files except [files.read, lock_folder, save, write_export]
 claim never uses save except [resume, apply]
-
-type Failure { message: LogLine }
-
-fn is_csv(file: cli.File) -> Bool { file.text().lower_ascii().ends_with(".csv") }
-
-// A plain list has no columns, so it ignores `column`.
-fn parse_sheet(file: cli.File, text: Str, column: Str?) -> Sheet {
-  source = if is_csv(file) { parse_csv(file, text, column) } else { sheet.from_lines(text) }
-  if source.comments.is_empty() { fail Failure { message: "{file} has no comments" } }
-  source
-}
-
-fn parse_csv(file: cli.File, text: Str, column: Str?) -> Sheet {
-  sheet.from_csv(text, column) catch e {
-    reason: LogLine = match e {
-      csv.ParseError(problem) => "{problem}"
-      sheet.Problem(:no_header) => "it's empty"
-      sheet.Problem(:uneven_row(line)) => "line {line} doesn't have a cell for each column"
-      sheet.Problem(:no_column(wanted, header)) =>
-        "no column is called {wanted}. Give --column one of {header.join(", ")}"
-      sheet.Problem(:repeated_column(wanted)) => "more than one column is called {wanted}"
-    }
-
-    fail Failure { message: "{file}: {reason}" }
-  }
-}
 
 fn labels_path(folder: Path) -> Path { "{folder}/labels.json" }
 fn export_path(folder: Path) -> Path { "{folder}/export.csv" }
@@ -215,7 +190,7 @@ fn open_project(take source: Sheet, saved: Saved) -> Project {
 }
 
 // Opens the folder's work on the text of the file, and saves it with any new topics or column.
-fn resume(text: Str, options: Options, edit store: Store) -> App {
+fn resume(input: Input, options: Options, edit store: Store) -> App {
   // What's saved over the earlier work has all of its answers.
   claim before save(into, current) {
     last load(from) returned earlier
@@ -245,19 +220,19 @@ fn resume(text: Str, options: Options, edit store: Store) -> App {
   claim before save(_, current) {
     last load returned earlier
       and current.column == (options.column else earlier?.column)
-      and last parse_sheet returned source
+      and last Input.parse returned source
       and current.sheet.value == source
   }
 
   // Work that this program saved is never refused as damaged.
   claim after load(_) returned some(saved) {
     if options.topics is none and project.is_well_formed(saved) {
-      save called or parse_sheet failed _
+      save called or Input.parse failed _
     }
   }
 
   start = starting_point(options, edit store)
-  app = App.new(open_project(parse_sheet(options.comments, text, start.column), start))
+  app = App.new(open_project(input.parse(start.column), start))
   save(edit store, app.project) catch e { fail Failure { message: "can't save {e}" } }
   app
 }
@@ -424,24 +399,18 @@ fn check_comments(file: cli.File, folder: Path) -> CommentsFile {
 }
 
 fn run(options: Options) -> ui.Ending {
-  text = io.read_text(options.comments.path()) catch e {
-    fail Failure { message: "can't read {e}" }
-  }
-
-  if options.column is not none and not is_csv(options.comments) {
-    fail Failure { message: "--column is only for a .csv file" }
-  }
+  input = Input.read(options.comments, options.column)
 
   // The saved column is read under the lock, which makes the folder. If there's none yet, the file
   // is checked first, so that a refusal leaves nothing behind.
   folder = options.folder.path()
   has_folder = io.exists(folder) catch e { fail Failure { message: "can't use {e}" } }
-  if not has_folder { _ = parse_sheet(options.comments, text, options.column) }
+  if not has_folder { _ = input.parse(options.column) }
 
   _lock = lock_folder(folder)
   comments = check_comments(options.comments, folder)
   var store = Store { folder }
-  app = resume(text, options, edit store)
+  app = resume(input, options, edit store)
   var state = State { app, store }
   run_on_screen(edit state, comments)
 }

@@ -435,11 +435,11 @@ test "a later run uses the column that was given, until another is" with scenari
 }
 
 // Each cell says which column it's in. The files differ in their separators too.
-table Input | name: Str     | columns: [Str]              | separator: Str {
-  wide      | "wide.csv"    | ["comment", "body", "text"] | ","
-  renamed   | "renamed.csv" | ["text", "comment"]         | ";"
-  lone      | "lone.csv"    | ["body"]                    | ","
-  list      | "list.txt"    | []                          | ""
+table Layout | name: Str     | columns: [Str]              | separator: Str {
+  wide       | "wide.csv"    | ["comment", "body", "text"] | ","
+  renamed    | "renamed.csv" | ["text", "comment"]         | ";"
+  lone       | "lone.csv"    | ["body"]                    | ","
+  list       | "list.txt"    | []                          | ""
 }
 
 type Column = comment | body | text
@@ -447,13 +447,13 @@ type Column = comment | body | text
 test "over any runs, a CSV is read by the last column that was given, or refused with no change"
     with scenarios {
   choices: List<Column?> = [none, :comment, :body, :text]
-  launches: List<(Input, Column?)> = [
-    (each(Input.all), each(choices)),
-    (each(Input.all), each(choices)),
+  launches: List<(Layout, Column?)> = [
+    (each(Layout.all), each(choices)),
+    (each(Layout.all), each(choices)),
     (:wide, none),
   ]
   with_comments(() => {
-    for input in Input.all {
+    for input in Layout.all {
       cells = input.columns.map(title => "from {title}").join(input.separator)
       csv_text = "{input.columns.join(input.separator)}\n{cells}\n"
       write_file(input.name, if input is :list { "from list" } else { csv_text })

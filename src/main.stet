@@ -11,6 +11,7 @@ import terminal
 import extra/term_ui as ui
 import ./app { App, Change }
 import ./failure { Failure }
+import ./folder { ExportRefusal, Folder }
 import ./input { Input }
 import ./keyboard { Keyboard }
 import ./project { Project, Saved }
@@ -35,37 +36,13 @@ Options is cli.Cli {
 const time_to_stop = 5s
 
 // These are the only ways that a file is written, and each has claims about what it writes.
-claim never uses files except [files.read, lock_folder, save, write_export]
+claim never uses files except [files.read, folder.lock, save, Folder.save_export]
 claim never uses save except [resume, apply]
-
-fn labels_path(folder: Path) -> Path { "{folder}/labels.json" }
-fn export_path(folder: Path) -> Path { "{folder}/export.csv" }
-
-// The person's file of comments. `at_start` tells it by another name, once it's been moved.
-type CommentsFile { path: Path, at_start: io.Stat? }
-
-fn CommentsFile.is_at(self, target: Path) -> Bool {
-  claim if succeeds and not result { io.is_same_file(target, @path) returned false }
-
-  io.is_same_file(target, @path) or @at_start is not none and io.stat(target) == @at_start
-}
-
-// Keeps other runs out until the lock is dropped, or the folder is replaced.
-fn lock_folder(folder: Path) -> io.Lock {
-  claim never uses files except [io.make_folders, io.lock]
-
-  {
-    io.make_folders(folder)
-    io.lock("{folder}/", 0s)
-  } catch e {
-    if e.reason is :busy { fail Failure { message: "another run is using that folder" } }
-    fail Failure { message: "can't use {e}" }
-  }
-}
+claim never uses Folder.save_export except [write_export]
 
 // `own` has what this run last read from the folder's labels.json or wrote to it, where none is a
 // missing file. It has two entries while it isn't known whether a failed save took effect.
-type Store { folder: Path, own: List<Frozen<List<u8>?>> = [] }
+type Store { own: List<Frozen<List<u8>?>> = [] }
 
 fn Store.is_own(self, contents: List<u8>?) -> Bool { @own.any(each => each.value == contents) }
 
@@ -74,9 +51,7 @@ spec fn Store.has_only(self, contents: List<u8>?) -> Bool {
 }
 
 // Returns none if nothing has been saved yet.
-fn load(edit store: Store) -> Saved? {
-  spec folder = old store.folder
-  claim store.folder == folder
+fn load(edit store: Store, folder: Folder) -> Saved? {
   claim if succeeds and result is none { store.has_only(none) }
   claim every io.read(_, _) returned bytes { store.has_only(bytes) }
 
@@ -85,7 +60,7 @@ fn load(edit store: Store) -> Saved? {
 
   claim if succeeds and result is some(saved) {
     any io.read(path, _) returned bytes {
-      path == labels_path(folder) and every written: Saved {
+      path == folder.labels_path() and every written: Saved {
         if json.means_as_saved(bytes, written) { saved == written }
       }
     }
@@ -97,7 +72,7 @@ fn load(edit store: Store) -> Saved? {
     }
   }
 
-  bytes = io.read(labels_path(store.folder)) catch e {
+  bytes = io.read(folder.labels_path()) catch e {
     if e.reason is not :missing { fail Failure { message: "can't read {e}" } }
     store.own = [Frozen.of(none)]
     return none
@@ -123,13 +98,12 @@ fn to_json(current: Project) -> List<u8> {
 }
 
 // Fails with `changed`, and leaves the file alone, unless it reads as this run left it.
-fn save(edit store: Store, current: Project) {
-  claim store.folder == old store.folder
+fn save(edit store: Store, folder: Folder, current: Project) {
   claim never uses files except [files.read, Snapshot.replace_if_unchanged]
   claim Snapshot.replace_if_unchanged.calls.size <= 1
   claim if succeeds {
     any Snapshot.replace_if_unchanged(_, path, bytes, _) returned _ {
-      path == labels_path(store.folder) and holds(bytes, current) and store.has_only(bytes)
+      path == folder.labels_path() and holds(bytes, current) and store.has_only(bytes)
     }
   }
 
@@ -145,7 +119,7 @@ fn save(edit store: Store, current: Project) {
     }
   }
 
-  file = labels_path(store.folder)
+  file = folder.labels_path()
   text = to_json(current)
   found = file_changes.snapshot(file) catch _ { fail io.error(file, :changed) }
   if not store.is_own(found.bytes) { fail io.error(file, :changed) }
@@ -160,8 +134,8 @@ fn save(edit store: Store, current: Project) {
 }
 
 // The saved work, with whatever the command line changes about it.
-fn starting_point(options: Options, edit store: Store) -> Saved {
-  earlier = load(edit store)
+fn starting_point(options: Options, edit store: Store, folder: Folder) -> Saved {
+  earlier = load(edit store, folder)
   var saved = earlier else Saved { topics: [] }
   if options.topics is some(list) {
     chosen = Topics.parse(list) catch e { fail Failure { message: "--topics: {e.message}" } }
@@ -190,16 +164,17 @@ fn open_project(take source: Sheet, saved: Saved) -> Project {
 }
 
 // Opens the folder's work on the text of the file, and saves it with any new topics or column.
-fn resume(input: Input, options: Options, edit store: Store) -> App {
+fn resume(input: Input, options: Options, edit store: Store, folder: Folder) -> App {
   // What's saved over the earlier work has all of its answers.
-  claim before save(into, current) {
-    last load(from) returned earlier
-      and from.folder == into.folder
+  claim before save(_, into, current) {
+    last load(_, from) returned earlier
+      and from == folder
+      and into == folder
       and if earlier is some(saved) { project.is_kept_in(saved, current) }
   }
 
   claim if succeeds {
-    last save(_, current) returned _ and identical(current, result.project)
+    last save(_, _, current) returned _ and identical(current, result.project)
   }
 
   claim if succeeds and options.topics is none {
@@ -217,7 +192,7 @@ fn resume(input: Input, options: Options, edit store: Store) -> App {
     last load returned earlier and column == (options.column else earlier?.column)
   }
 
-  claim before save(_, current) {
+  claim before save(_, _, current) {
     last load returned earlier
       and current.column == (options.column else earlier?.column)
       and last Input.parse returned source
@@ -225,20 +200,20 @@ fn resume(input: Input, options: Options, edit store: Store) -> App {
   }
 
   // Work that this program saved is never refused as damaged.
-  claim after load(_) returned some(saved) {
+  claim after load(_, _) returned some(saved) {
     if options.topics is none and project.is_well_formed(saved) {
       save called or Input.parse failed _
     }
   }
 
-  start = starting_point(options, edit store)
+  start = starting_point(options, edit store, folder)
   app = App.new(open_project(input.parse(start.column), start))
-  save(edit store, app.project) catch e { fail Failure { message: "can't save {e}" } }
+  save(edit store, folder, app.project) catch e { fail Failure { message: "can't save {e}" } }
   app
 }
 
 // A change is shown only once it's on the disk, so there's never anything left to save at the end.
-fn apply(edit app: App, change: Change, edit store: Store) {
+fn apply(edit app: App, change: Change, edit store: Store, folder: Folder) {
   // The app becomes what `after` gives, if that was saved, and otherwise its work stays the same.
   claim if (old app).after(change) is some(next) and save never failed {
     save returned _ and identical(app, next)
@@ -249,17 +224,17 @@ fn apply(edit app: App, change: Change, edit store: Store) {
   }
 
   // What's saved is the changed work, or if that has failed, the work as it was.
-  claim before save(into, current) {
-    into.folder == old store.folder
+  claim before save(_, into, current) {
+    into == folder
       and (old app).after(change) is some(next)
       and identical(current, if save failed _ { old app.project } else { next.project })
   }
 
   next = app.after(change) else return
-  save(edit store, next.project) catch e {
+  save(edit store, folder, next.project) catch e {
     app.notice = if e.reason is :changed {
       :warning("That key was ignored. The saved work changed or can't be read, so restart.")
-    } else if put_back(edit store, app.project) {
+    } else if put_back(edit store, folder, app.project) {
       :warning("That key was ignored, since it couldn't be saved: {e}")
     } else {
       :warning("That key couldn't be saved safely, but may count in the next run: {e}")
@@ -272,73 +247,48 @@ fn apply(edit app: App, change: Change, edit store: Store) {
 }
 
 // A save can fail after it has replaced the file. Returns whether the file is as it was before.
-fn put_back(edit store: Store, earlier: Project) -> Bool {
+fn put_back(edit store: Store, folder: Folder, earlier: Project) -> Bool {
   // A file that's been replaced is only back once a save has succeeded. After one that failed, it
   // can read as it did before, and still have the change after a power cut.
   claim before reads_as(_, _) { save never called }
-  claim result == (save(_, earlier) returned _ or reads_as(old store.folder, earlier) returned true)
+  claim result == (save(_, folder, earlier) returned _ or reads_as(folder, earlier) returned true)
 
-  is_untouched = reads_as(store.folder, earlier)
-  save(edit store, earlier) catch _ { return is_untouched }
+  is_untouched = reads_as(folder, earlier)
+  save(edit store, folder, earlier) catch _ { return is_untouched }
   true
 }
 
-fn reads_as(folder: Path, work: Project) -> Bool {
+fn reads_as(folder: Folder, work: Project) -> Bool {
   claim result == any io.read(path, _) returned found {
-    path == labels_path(folder) and found == to_json(work)
+    path == folder.labels_path() and found == to_json(work)
   }
 
-  found = io.read(labels_path(folder)) catch _ { return false }
+  found = io.read(folder.labels_path()) catch _ { return false }
   found == to_json(work)
 }
 
-fn write_export(edit app: App, folder: Path, comments: CommentsFile) {
-  claim never uses files except [files.read, io.save]
-  claim before io.save(path, bytes, _) {
-    path == export_path(folder) and bytes == (old app).to_csv()
-  }
-
-  // A save follows a link, so another name could still be the file that has the labels.
-  claim before io.save(path, _, _) {
-    last io.is_same_file(first, second) returned false
-      and first == path
-      and second == labels_path(folder)
-  }
-
-  // Or the one that has the comments, which has to be asked afresh for each export.
-  claim before io.save(path, _, _) { CommentsFile.is_at(comments, path) returned false }
-
+fn write_export(edit app: App, folder: Folder) {
+  claim before Folder.save_export(into, text) { into == folder and text == (old app).to_csv() }
   claim identical(app.project, old app.project)
-  claim (app.notice is :info(_)) == io.save returned _
+  claim (app.notice is :info(_)) == Folder.save_export returned _
 
-  // This takes a while, so it comes before the checks.
-  text = app.to_csv()
-  {
-    if comments.is_at(export_path(folder)) {
-      app.notice = :warning("Couldn't export: export.csv is the file of comments")
-      return
+  folder.save_export(app.to_csv()) catch e {
+    app.notice = match e {
+      ExportRefusal(refusal) => :warning("Couldn't export: {refusal.reason}")
+      io.Error(error) => :warning("Couldn't export: {error}")
     }
 
-    if io.is_same_file(export_path(folder), labels_path(folder)) {
-      app.notice = :warning("Couldn't export: export.csv and labels.json are the same file")
-      return
-    }
-
-    io.save(export_path(folder), text)
-  } catch e {
-    app.notice = :warning("Couldn't export: {e}")
     return
   }
 
-  app.notice = :info("Exported to {export_path(folder).display()}")
+  app.notice = :info("Exported to {folder.export_path().display()}")
 }
 
 // One pass of the view, and whatever its key asked for.
-fn show_and_act(edit app: App, edit store: Store, comments: CommentsFile) {
-  spec folder = old store.folder
+fn show_and_act(edit app: App, edit store: Store, folder: Folder) {
   claim view.show.calls.size == 1
-  claim before apply(_, change, into) {
-    last view.show returned some(:change(asked)) and change == asked and into.folder == folder
+  claim before apply(_, change, _, into) {
+    last view.show returned some(:change(asked)) and change == asked and into == folder
   }
 
   claim if view.show returned some(:change(_)) { apply.calls.size == 1 }
@@ -346,13 +296,11 @@ fn show_and_act(edit app: App, edit store: Store, comments: CommentsFile) {
 
   // Whatever the key, the work on the screen changes only to what has just been saved.
   claim identical(app.project, old app.project)
-    or last save(into, current) returned _
-      and into.folder == folder
-      and identical(current, app.project)
+    or last save(_, into, current) returned _ and into == folder and identical(current, app.project)
 
   match view.show(edit app) {
-    some(:change(change)) => apply(edit app, change, edit store)
-    some(:export) => write_export(edit app, store.folder, comments)
+    some(:change(change)) => apply(edit app, change, edit store, folder)
+    some(:export) => write_export(edit app, folder)
     none => {}
   }
 }
@@ -361,11 +309,11 @@ fn show_and_act(edit app: App, edit store: Store, comments: CommentsFile) {
 type State { app: App, store: Store }
 
 // Takes over the terminal, runs the view until it ends, and then puts the terminal back.
-fn run_on_screen(edit state: State, comments: CommentsFile) -> ui.Ending {
+fn run_on_screen(edit state: State, folder: Folder) -> ui.Ending {
   (ending, received) = terminal.full_screen(time_to_stop, screen => with ScreenIo = screen.io() {
     with Keyboard = keyboard.Input.new(), ScreenIo = keyboard.Spaced {} {
       ui.run(edit state, (edit draft, edit provider) => with ui.View = edit provider {
-        show_and_act(edit draft.app, edit draft.store, comments)
+        show_and_act(edit draft.app, edit draft.store, folder)
         Keyboard.set_typing(draft.app.screen is :search(_))
       })
     }
@@ -378,41 +326,20 @@ fn run_on_screen(edit state: State, comments: CommentsFile) -> ui.Ending {
   ending
 }
 
-// Fails if the export or the saved work would replace the comments.
-fn check_comments(file: cli.File, folder: Path) -> CommentsFile {
-  at_start = io.stat(file.path()) catch e { fail Failure { message: "can't read {e}" } }
-  comments = CommentsFile { path: file.path(), at_start }
-
-  is_export = comments.is_at(export_path(folder)) catch e {
-    fail Failure { message: "can't use {e}" }
-  }
-
-  if is_export { fail Failure { message: "the export would replace {file}" } }
-
-  is_labels = comments.is_at(labels_path(folder)) catch e {
-    fail Failure { message: "can't read {e}" }
-  }
-
-  if is_labels { fail Failure { message: "the labels would replace {file}" } }
-
-  comments
-}
-
 fn run(options: Options) -> ui.Ending {
   input = Input.read(options.comments, options.column)
 
   // The saved column is read under the lock, which makes the folder. If there's none yet, the file
   // is checked first, so that a refusal leaves nothing behind.
-  folder = options.folder.path()
-  has_folder = io.exists(folder) catch e { fail Failure { message: "can't use {e}" } }
-  if not has_folder { _ = input.parse(options.column) }
+  path = options.folder.path()
+  if not folder.exists(path) { _ = input.parse(options.column) }
 
-  _lock = lock_folder(folder)
-  comments = check_comments(options.comments, folder)
-  var store = Store { folder }
-  app = resume(input, options, edit store)
+  _lock = folder.lock(path)
+  opened = Folder.open(path, options.comments)
+  var store = Store {}
+  app = resume(input, options, edit store, opened)
   var state = State { app, store }
-  run_on_screen(edit state, comments)
+  run_on_screen(edit state, opened)
 }
 
 fn main() -> u8 {

@@ -333,11 +333,12 @@ test "the export can't replace the labels, whichever is a link to the other"
   }
 
   var app = App.new(Project.open(sheet.from_lines("late"), Saved { topics: ["a", "b"] }))
-  var store = Store { folder: "work" }
-  _ = load(edit store)
-  apply(edit app, :answer(:topic(0)), edit store)
-  write_export(edit app, "work", CommentsFile { path: "in.txt", at_start: none })
-  expect load(edit store)?.answers == [SavedAnswer { comment: "late", topic: "a" }]
+  work = folder.at("work")
+  var store = Store {}
+  _ = load(edit store, work)
+  apply(edit app, :answer(:topic(0)), edit store, work)
+  write_export(edit app, work)
+  expect load(edit store, work)?.answers == [SavedAnswer { comment: "late", topic: "a" }]
   expect app.notice == :warning("Couldn't export: export.csv and labels.json are the same file")
 }
 

@@ -4,6 +4,6 @@ stet 55 sha384:26ddffcae810c9e652173bd82c143449b901fbec22662ef3d37be99e9c436ea6b
 limits src/main.stet
   may read args
   may edit $2
-  only src/main, src/folder may use files except files.read
-  only src/main, src/folder, src/input may use files.read
-  only src/main may use src/folder.stet, src/input.stet
+  only src/folder, src/store may use files except files.read
+  only src/folder, src/input, src/store may use files.read
+  only src/main, src/store may use src/folder.stet, src/input.stet, src/store.stet

@@ -1,5 +1,6 @@
 // These tests run the real main on a simulated machine, with a terminal.
 import file_details
+import json
 import system { FakeDisk }
 import tasks
 import extra/tui
@@ -334,11 +335,10 @@ test "the export can't replace the labels, whichever is a link to the other"
 
   var app = App.new(Project.open(sheet.from_lines("late"), Saved { topics: ["a", "b"] }))
   work = folder.at("work")
-  var store = Store {}
-  _ = load(edit store, work)
+  var store = Store.load(work).0
   apply(edit app, :answer(:topic(0)), edit store, work)
   write_export(edit app, work)
-  expect load(edit store, work)?.answers == [SavedAnswer { comment: "late", topic: "a" }]
+  expect Store.load(work).1?.answers == [SavedAnswer { comment: "late", topic: "a" }]
   expect app.notice == :warning("Couldn't export: export.csv and labels.json are the same file")
 }
 

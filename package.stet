@@ -6,4 +6,6 @@ limits src/main.stet
   may edit $2
   only src/folder, src/store may use files except files.read
   only src/folder, src/input, src/store may use files.read
-  only src/main, src/store may use src/folder.stet, src/input.stet, src/store.stet
+  // So the rules and the views can't reach a file through those either.
+  only src/main, src/startup, src/actions, src/store may use src/folder.stet, src/input.stet, src/store.stet
+  only src/main, src/event_loop may use src/startup.stet, src/event_loop.stet, src/actions.stet

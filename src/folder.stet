@@ -53,6 +53,8 @@ fn Folder.has(self, clash: Clash) -> Bool {
 }
 
 pub fn Folder.open(path: Path, comments: cli.File) -> Folder {
+  claim if succeeds { result.path == path }
+
   at_start = io.stat(comments.path()) catch e { fail Failure { message: "can't read {e}" } }
   opened = Folder { path, comments: CommentsFile { path: comments.path(), at_start } }
   for clash in Clash.all {

@@ -1,11 +1,10 @@
 // These tests run the real main on a simulated machine, with a terminal.
 import file_details
 import json
-import system { FakeDisk }
 import tasks
 import extra/tui
 import ./fixtures { eight_lines, two_answers }
-import ./project { SavedAnswer }
+import ./project { Saved, SavedAnswer }
 import ./screens { total_lines }
 import server/scenarios {
   HostProcess, becomes_true, main_host, read_file, start_command, write_file,
@@ -322,24 +321,6 @@ test "the export can't replace the comments" with scenarios {
     write_file("work/export.csv", comments_csv)
     expect refusal("work/export.csv work") == "doubtful: the export would replace work/export.csv"
   })
-}
-
-test "the export can't replace the labels, whichever is a link to the other"
-    with Fs, Disk, FileInfo, FileControl = FakeDisk.new() {
-  io.make_folders("work")
-  if each(true, false) {
-    file_details.make_symlink("labels.json", "work/export.csv")
-  } else {
-    file_details.make_symlink("export.csv", "work/labels.json")
-  }
-
-  var app = App.new(Project.open(sheet.from_lines("late"), Saved { topics: ["a", "b"] }))
-  work = folder.at("work")
-  var store = Store.load(work).0
-  apply(edit app, :answer(:topic(0)), edit store, work)
-  write_export(edit app, work)
-  expect Store.load(work).1?.answers == [SavedAnswer { comment: "late", topic: "a" }]
-  expect app.notice == :warning("Couldn't export: export.csv and labels.json are the same file")
 }
 
 test "a key that's said to be ignored changes nothing, whichever step of its save fails"

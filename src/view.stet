@@ -64,7 +64,7 @@ spec fn is_only_key(pressed: tui.Key) -> Bool {
 }
 
 fn handle_keys(edit app: App) -> Request? {
-  // A key only asks for a change, which main makes once it's saved.
+  // A key only asks for a change, which `actions.apply` makes once it's saved.
   claim identical(app.project, old app.project)
 
   spec is_searching = (old app.screen) is :search(_)

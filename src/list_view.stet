@@ -3,14 +3,19 @@ import unicode
 import extra/term_ui as ui
 import extra/tui { Run, Style }
 import ./app { App }
+import ./drawing { faint, frame_columns, key_style, name_columns, scroll_bar_columns }
 import ./listing { Filter, Line, Status, View }
 import ./navigation { OpenList, Pick }
-import ./view { faint, key_style, name_columns }
 
+const pointer = "> "
 const test_mark = "test "
 const guess_columns = "guess  99%".size
 const max_aligned_name_columns = 16
+const min_gap = 2
 const min_text_columns = 20
+
+// All of a line but its status and its text.
+const fixed_columns = frame_columns + pointer.size + test_mark.size + min_gap + scroll_bar_columns
 
 pub fn panel(edit app: App, open: OpenList, columns: Size) {
   claim identical(app.project, old app.project)
@@ -43,16 +48,14 @@ pub fn panel(edit app: App, open: OpenList, columns: Size) {
 fn line_runs(app: App, line: Line, is_selected: Bool, columns: Size) -> List<Run> {
   comment = app.project.labeling.comments[line.comment]
   names = app.project.topics.names
-
-  // The border, the padding, the pointer, a gap and a scroll bar take 9 columns.
-  room = columns - 9 - test_mark.size - min_text_columns
+  room = columns - fixed_columns - min_text_columns
   status = status_run(line.status, names, room)
 
   // The texts start in one column, but a long name pushes aside only its own.
   width = min(name_columns(names, max_aligned_name_columns) + guess_columns, room)
-  gap = max(width - unicode.display_width(status.text), 0) + 2
+  gap = max(width - unicode.display_width(status.text), 0) + min_gap
   [
-    Run { text: if is_selected { "> " } else { "  " }, style: key_style },
+    Run { text: if is_selected { pointer } else { " ".repeat(pointer.size) }, style: key_style },
     Run {
       text: if comment.is_reserved { test_mark } else { " ".repeat(test_mark.size) },
       style: Style { color: :magenta },

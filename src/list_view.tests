@@ -2,6 +2,7 @@
 import ./fixtures { eight_lines, trainable, two_answers }
 import ./project { Project, Saved, SavedAnswer }
 import ./sheet
+import ./view
 
 const escape = "\x1b"
 const up = "\x1b[A"

@@ -3,8 +3,12 @@ import unicode
 import extra/term_ui as ui
 import extra/tui { Run, Style }
 import ./app { App }
+import ./drawing { faint, frame_columns, name_columns, scroll_bar_columns }
 import ./totals { Total }
-import ./view { faint, name_columns }
+
+// There's a space before the count, and another before the share.
+const gap_columns = 2
+const fixed_columns = frame_columns + gap_columns + scroll_bar_columns
 
 pub fn panel(app: App, columns: Size) {
   names = app.project.topics.names
@@ -14,8 +18,8 @@ pub fn panel(app: App, columns: Size) {
   marks = app.totals.map(guess_mark)
   (count_width, share_width) = (widest(counts), widest(shares))
 
-  // The border, the padding, two gaps and a scroll bar take 7 columns.
-  name_width = name_columns(names, columns - 7 - count_width - share_width - widest(marks))
+  room = columns - fixed_columns - count_width - share_width - widest(marks)
+  name_width = name_columns(names, room)
   ui.panel("Rows by topic", height: :fill, padding: (1, 0), () => ui.scroll("totals", () => {
     for at, total in app.totals {
       name = match total.topic {

@@ -1,20 +1,16 @@
 // What the screen shows, and what each key does.
-import unicode
 import extra/term_ui as ui
-import extra/tui { Run, Style }
+import extra/tui { Style }
 import ./app { App, Change }
+import ./comment_view
+import ./confusions_view
+import ./drawing { key_row }
 import ./keyboard
 import ./list_view
 import ./navigation { OpenList, OpenTable }
 import ./scorecard { Scorecard }
 import ./topics
 import ./totals_view
-
-pub const faint = Style { dim: true }
-pub const key_style = Style { color: :cyan, bold: true }
-const min_name_columns = 5
-const min_topic_rows = 3
-const withheld_heading = "  withheld"
 
 // What a key can ask for that needs the disk.
 pub type Request = change(Change) | export
@@ -26,18 +22,12 @@ pub fn show(edit app: App) -> Request? {
 
   ui.with_size((columns, rows) => {
     match app.screen {
-      :questions => {
-        if app.question is some(asked) { comment_panel(app, asked) } else { finished_panel() }
-        topics_panel(app, columns, rows)
-      }
-      :picked(pick) => {
-        comment_panel(app, pick.comment)
-        topics_panel(app, columns, rows)
-      }
+      :questions => comment_view.panels(app, app.question, columns, rows)
+      :picked(pick) => comment_view.panels(app, pick.comment, columns, rows)
       :search(filter) => list_view.panel(edit app, OpenList { filter }, columns)
       :list(open) => list_view.panel(edit app, open, columns)
       :table(open) => match open.page {
-        :confusions => table_panel(edit app, open, columns)
+        :confusions => confusions_view.panel(edit app, open, columns)
         :totals => totals_view.panel(app, columns)
       }
     }
@@ -153,161 +143,6 @@ fn is_escape_pressed() -> Bool {
   ui.is_pressed(:escape)
 }
 
-fn comment_title(app: App, is_reserved: Bool) -> Text {
-  if app.screen is :picked(_) {
-    return if is_reserved { "Picked: reserved for testing" } else { "Picked" }
-  }
-
-  kind = if is_reserved { "reserved for testing" } else { "doubtful" }
-  "Question {app.project.labeling.question_number()}: {kind}"
-}
-
-fn comment_panel(app: App, comment: Size) {
-  asked = app.project.labeling.comments[comment]
-  title = comment_title(app, asked.is_reserved)
-  border = Style { color: if asked.is_reserved { :magenta } else { :usual } }
-  ui.panel(title, height: :fill, padding: (1, 0), border_style: border, () => {
-    // The name makes each comment start at its top.
-    ui.scroll("comment {comment}", () => ui.text(asked.text, style: Style { bold: true }))
-    if app.project.labeling.replies[comment] is some(reply) {
-      given = if reply is :topic(topic) { app.project.topics.names[topic] } else { "skipped" }
-      ui.text("Your answer: {given}", style: Style { color: :green })
-    } else if asked.is_reserved {
-      ui.label("Your label measures the classifier, and never trains it.", style: faint)
-    } else if app.guess_for(comment) is some(guess) {
-      name = app.project.topics.names[guess.topic]
-      ui.text("Guess: {name} ({guess.confidence}%)", style: Style { color: :yellow })
-    } else {
-      ui.label("No guess reaches {app.project.min_confidence}% confidence.", style: faint)
-    }
-  })
-}
-
-fn finished_panel() {
-  ui.panel("Finished", height: :fill, padding: (1, 0), () => {
-    ui.text("Every comment has been labeled or skipped.")
-  })
-}
-
-// How wide to draw the names: in full, or as much of them as there's room for.
-pub fn name_columns(names: [Text], room: Int) -> Int {
-  widest = names.map(name => unicode.display_width(name)).max() else panic("there are topics")
-  max(min(widest, room), min_name_columns)
-}
-
-// Lists each topic's key and name, and how many comments have trained it.
-fn topics_panel(app: App, columns: Size, rows: Size) {
-  names = app.project.topics.names
-
-  // The border and the padding take 4 columns, and an entry takes 11 beside its name. With many
-  // topics the names are cut shorter, to leave 13 rows for the comment and the rest of the screen.
-  room = columns - 4
-  wanted_per_row = max(
-    room / (name_columns(names, room) + 11),
-    names.size.ceil_div(max(rows - 13, min_topic_rows)),
-  )
-  per_row = min(wanted_per_row, max(room / (min_name_columns + 11), 1))
-  name_width = name_columns(names, room / per_row - 11)
-  entries = List.filled_by(names.size, topic => [
-    Run { text: "{topics.key(topic)} ", style: key_style },
-    Run { text: unicode.fit(names[topic], name_width) },
-    Run { text: " ({app.project.labeling.tallies[topic].examples})".pad_end(9), style: faint },
-  ])
-
-  ui.panel("Press a topic's key", padding: (1, 0), () => {
-    for row in entries.chunks(per_row) {
-      ui.styled_text(row.flat_map(entry => copy entry[..]), wraps: false)
-    }
-  })
-}
-
-// The table shows the topics in `shift..end`, and also the withheld column once `shift` is
-// `max_shift`.
-type TableLayout { name_width: Int, cell_width: Int, shift: Size, end: Size, max_shift: Size }
-
-fn table_layout(app: App, wanted_shift: Size, columns: Size) -> TableLayout {
-  names = app.project.topics.names
-
-  // No count is larger than the number of trials.
-  cell_width = "{app.scorecard.trials.size}".size + 2
-
-  // The border, the padding, the key, the last column and a scroll bar take 17 columns. The names
-  // give way to the counts if that makes the table fit, and otherwise have up to half of the room.
-  room = columns - 17
-  spare = room - names.size * cell_width
-  name_width = name_columns(names, if spare >= min_name_columns { spare } else { room / 2 })
-
-  counts_room = max(room - name_width, 0)
-  max_shift = max(names.size - counts_room / cell_width, 0)
-  shift = min(wanted_shift, max_shift)
-  end = min(shift + (counts_room + withheld_heading.size) / cell_width, names.size)
-  TableLayout { name_width, cell_width, shift, end, max_shift }
-}
-
-// The rows are the person's labels and the columns are the guesses, so mistakes are off the
-// diagonal.
-fn table_panel(edit app: App, open: OpenTable, columns: Size) {
-  claim identical(app.project, old app.project)
-
-  layout = table_layout(app, open.shift, columns)
-  names = app.project.topics.names
-  ui.panel("Test comments, by your label and its guess", height: :fill, padding: (1, 0), () => {
-    ui.styled_text(table_header(layout), wraps: false)
-    ui.scroll("table", () => {
-      for label in 0..names.size { ui.styled_text(table_row(app, label, layout), wraps: false) }
-
-      ui.label("")
-      for mix_up in app.scorecard.mix_ups() {
-        times = mix_up.count.with_noun("time", "times")
-        ui.text("{names[mix_up.label]} was guessed as {names[mix_up.guess]} {times}")
-      }
-    })
-
-    if layout.max_shift > 0 { ui.label("Left and Right move the table.", style: key_style) }
-  })
-
-  // These keys are read here, since how far they go depends on the screen's width.
-  if layout.shift > 0 and ui.is_pressed(:left) {
-    app.go_to(:table(OpenTable { ..open, shift: layout.shift - 1 }))
-  }
-
-  if layout.shift < layout.max_shift and ui.is_pressed(:right) {
-    app.go_to(:table(OpenTable { ..open, shift: layout.shift + 1 }))
-  }
-}
-
-fn table_header(layout: TableLayout) -> List<Run> {
-  var runs: List<Run> = [Run { text: "guess:".pad_start(layout.name_width + 2), style: faint }]
-  for topic in layout.shift..layout.end {
-    runs.push(Run { text: "{topics.key(topic)}".pad_start(layout.cell_width), style: key_style })
-  }
-
-  if layout.shift == layout.max_shift { runs.push(Run { text: withheld_heading, style: faint }) }
-  runs
-}
-
-fn table_row(app: App, label: Size, layout: TableLayout) -> List<Run> {
-  var runs: List<Run> = [
-    Run { text: "{topics.key(label)} ", style: key_style },
-    Run { text: unicode.fit(app.project.topics.names[label], layout.name_width) },
-  ]
-  for guess in layout.shift..layout.end {
-    color: tui.Color = if guess == label { :green } else { :red }
-    runs.push(cell(app.scorecard.count(label, guess), layout.cell_width, color))
-  }
-
-  if layout.shift == layout.max_shift {
-    runs.push(cell(app.scorecard.count(label, none), withheld_heading.size, :usual))
-  }
-
-  runs
-}
-
-fn cell(count: Int, width: Int, color: tui.Color) -> Run {
-  if count == 0 { return Run { text: ".".pad_start(width), style: faint } }
-  Run { text: "{count}".pad_start(width), style: Style { color } }
-}
-
 fn score(card: Scorecard) -> Text {
   if card.trials.is_empty() { return "no test comment has a label yet" }
   if card.guessed() == 0 { return "no guesses, {card.withheld()} withheld" }
@@ -332,12 +167,4 @@ fn notice_line(app: App) {
     :info(text) => ui.label(text, style: Style { color: :green })
     :warning(text) => ui.text(text, style: Style { color: :red, bold: true })
   }
-}
-
-// For the keys that don't fit on `ui.key_help`'s one row.
-pub fn key_row(keys: [(Str, Str)]) {
-  ui.styled_text(keys.flat_map(((key, help)) => [
-    Run { text: key, style: key_style },
-    Run { text: " {help}  ", style: faint },
-  ]))
 }

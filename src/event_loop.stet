@@ -4,9 +4,9 @@ import terminal
 import extra/term_ui as ui
 import ./actions
 import ./app { App }
+import ./escape_key { SharedSplitter, SplitTerminal, Splitter }
 import ./failure { Failure }
 import ./folder { Folder }
-import ./keyboard { Keyboard }
 import ./store { Store }
 
 // How long the program has to finish after a signal such as SIGTERM.
@@ -20,10 +20,10 @@ type State { app: App, store: Store }
 pub fn run(take app: App, take store: Store, folder: Folder) -> ui.Ending {
   var state = State { app, store }
   (ending, received) = terminal.full_screen(time_to_stop, screen => with ScreenIo = screen.io() {
-    with Keyboard = keyboard.Input.new(), ScreenIo = keyboard.Spaced {} {
+    with SharedSplitter = Splitter.new(), ScreenIo = SplitTerminal {} {
       ui.run(edit state, (edit draft, edit provider) => with ui.View = edit provider {
         actions.show_and_act(edit draft.app, edit draft.store, folder)
-        Keyboard.set_typing(draft.app.screen is :search(_))
+        SharedSplitter.set_typing(draft.app.screen is :search(_))
       })
     }
   }) catch e {

@@ -5,7 +5,7 @@ import ./app { App, Change }
 import ./comment_view
 import ./confusions_view
 import ./drawing { key_row }
-import ./keyboard
+import ./escape_key
 import ./list_view
 import ./navigation { OpenList, OpenTable }
 import ./scorecard { Scorecard }
@@ -130,17 +130,8 @@ fn handle_navigation(edit app: App) {
     :search(_) => {}
   }
 
-  if is_escape_pressed() { app.go_to(app.screen.back()) }
+  if escape_key.is_pressed() { app.go_to(app.screen.back()) }
   if ui.is_pressed(:char('/'), help: "search") { app.go_to(app.screen.new_search()) }
-}
-
-// The keys that can't be parted from an Escape do nothing themselves.
-fn is_escape_pressed() -> Bool {
-  for char in keyboard.sequence_starts.chars {
-    if ui.is_pressed(:char(char), :alt) { return true }
-  }
-
-  ui.is_pressed(:escape)
 }
 
 fn score(card: Scorecard) -> Text {

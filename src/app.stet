@@ -1,14 +1,14 @@
 // What the person can do, and everything that the screen shows. There are no ports here.
 import unicode
 import ./classifier { Classifier, Guess, Percent }
-import ./export { Coverage, Verdict }
+import ./export { Verdict }
 import ./labeling { Answer, Reply, have_same_counts }
 import ./listing { Line }
 import ./navigation { Screen }
 import ./project { Project, is_same_task }
 import ./queue
 import ./scorecard { Scorecard }
-import ./totals { Total }
+import ./totals { Coverage, Total }
 
 const confidence_steps: [Percent] = [0, 50, 60, 70, 80, 85, 90, 95, 98, 99, 100]
 
@@ -24,7 +24,6 @@ pub type App {
   pub readonly question: Size?,
   pub readonly scorecard: Scorecard,
   verdicts: Frozen<List<Verdict>>,
-  pub readonly coverage: Coverage,
   pub readonly totals: List<Total>,
   pub notice: Notice,
   pub readonly screen: Screen,
@@ -42,7 +41,6 @@ pub type App {
   claim every at, verdict in @verdicts { verdict == due_verdict(@project, at) }
   // The export never has a guess for a comment that the person has answered.
   claim every answer in @project.labeling.answers { @verdicts[answer.comment] is not :guess(_) }
-  claim @coverage == export.coverage(@project.sheet.value, @verdicts.value)
   claim totals.are_due(@totals, @project.sheet.value, @verdicts.value, @project.topics.names.size)
 
   // The question is about a comment that has no answer.
@@ -97,7 +95,6 @@ fn App.of(take project: Project, comment: Size?, take screen: Screen, take notic
   App {
     question: comment else queue.next_question(project.labeling, classifier),
     scorecard: scorecard.measure(project.labeling, classifier, project.min_confidence),
-    coverage: export.coverage(project.sheet.value, verdicts),
     totals: totals.count(project.sheet.value, verdicts, project.topics.names.size),
     lines: lines_for(screen, project, verdicts),
     verdicts: Frozen.of(verdicts),
@@ -147,6 +144,12 @@ pub fn App.guess_for(self, comment: Size) -> Guess? {
 
   :guess(guess) = listing.status(@project.labeling, @verdicts.value, comment) else return none
   guess
+}
+
+pub fn App.coverage(self) -> Coverage {
+  claim totals.is_coverage_of(result, @project.sheet.rows, @verdicts.value)
+
+  totals.coverage(@totals)
 }
 
 // Whether the picked comment has this answer already.

@@ -68,19 +68,6 @@ pub fn verdict_for(row: sheet.Row, verdicts: [Verdict]) -> Verdict {
   if row.comment is some(at) { verdicts[at] } else { :blank }
 }
 
-// How many rows the export has of each kind.
-pub data Coverage { human: Int, guessed: Int, blank: Int }
-
-pub fn coverage(source: Sheet, verdicts: [Verdict]) -> Coverage {
-  claim result.human + result.guessed + result.blank == source.rows.size
-
-  Coverage {
-    human: source.rows.count(row => verdict_for(row, verdicts) is :human(_)),
-    guessed: source.rows.count(row => verdict_for(row, verdicts) is :guess(_)),
-    blank: source.rows.count(row => verdict_for(row, verdicts) is :blank),
-  }
-}
-
 // The cells that the export adds to a row.
 data Marks { topic: Text = "", source: Text = "", confidence: Text = "" }
 

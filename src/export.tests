@@ -1,5 +1,6 @@
 import ./fixtures { reserved, trainable }
 import ./labeling { Answer }
+import ./totals
 
 const topics: List<Text> = ["shipping", "billing"]
 
@@ -49,7 +50,8 @@ test "every row is exported in order, with its own cells and its marks" {
     "4,hi,,,",
     `5,"late, lost",shipping,human,`,
   ]
-  expect coverage(source, given) == Coverage { human: 2, guessed: 1, blank: 2 }
+  expect totals.coverage(totals.count(source, given, topics.size))
+    == totals.Coverage { human: 2, guessed: 1, blank: 2 }
 }
 
 test "a comment can't run as a formula" {

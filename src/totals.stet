@@ -15,6 +15,10 @@ spec fn topic_of(row: sheet.Row, verdicts: [Verdict]) -> Size? {
   }
 }
 
+spec fn is_labeled(row: sheet.Row, verdicts: [Verdict]) -> Bool {
+  row.comment is some(at) and verdicts.get(at) is some(:human(_))
+}
+
 spec fn is_guessed(row: sheet.Row, verdicts: [Verdict]) -> Bool {
   row.comment is some(at) and verdicts.get(at) is some(:guess(_))
 }
@@ -43,6 +47,7 @@ pub spec fn are_due(totals: [Total], source: Sheet, verdicts: [Verdict], topic_c
     })
     and (every total in totals { is_count_of(total, source.rows, verdicts) })
     and totals.sum(total => total.rows) == source.rows.size
+    and totals.sum(total => total.guessed) == source.rows.count(row => is_guessed(row, verdicts))
     and every at in 1..totals.size { comes_before(totals[at - 1], totals[at]) }
 }
 
@@ -60,6 +65,8 @@ pub fn count(source: Sheet, verdicts: [Verdict], topic_count: Size) -> List<Tota
 
     invariant blank.topic is none and is_count_of(blank, source.rows[..done], verdicts)
     invariant by_topic.sum(total => total.rows) + blank.rows == done
+    invariant by_topic.sum(total => total.guessed)
+      == source.rows[..done].count(row => is_guessed(row, verdicts))
 
     match verdict_for(row, verdicts) {
       :human(topic) => by_topic[topic].rows += 1
@@ -72,6 +79,27 @@ pub fn count(source: Sheet, verdicts: [Verdict], topic_count: Size) -> List<Tota
   }
 
   by_topic.sorted_by(total => -total.rows) + [blank]
+}
+
+// How many rows the export has of each kind.
+pub data Coverage { human: Int, guessed: Int, blank: Int }
+
+// Whether each number counts the rows of its kind, and together they count them all.
+pub spec fn is_coverage_of(coverage: Coverage, rows: [sheet.Row], verdicts: [Verdict]) -> Bool {
+  coverage.human == rows.count(row => is_labeled(row, verdicts))
+    and coverage.guessed == rows.count(row => is_guessed(row, verdicts))
+    and coverage.blank == rows.count(row => topic_of(row, verdicts) is none)
+    and coverage.human + coverage.guessed + coverage.blank == rows.size
+}
+
+pub fn coverage(totals: [Total]) -> Coverage {
+  blank = totals.last() else panic("there's always a total for the blank rows")
+  guessed = totals.sum(total => total.guessed)
+  Coverage {
+    human: totals.sum(total => total.rows) - guessed - blank.rows,
+    guessed,
+    blank: blank.rows,
+  }
 }
 
 // Whether an exported row has the topic's name in this column, or for none, an empty cell.

@@ -148,7 +148,7 @@ fn score_line(app: App) -> Text {
 }
 
 fn coverage_line(app: App) -> Text {
-  rows = app.coverage
+  rows = app.coverage()
   "Rows to export: {rows.human.with_commas()} human, {rows.guessed.with_commas()} guessed, "
     + "{rows.blank.with_commas()} blank"
 }

@@ -107,11 +107,11 @@ fn App.of(take project: Project, comment: Size?, take screen: Screen, take notic
 pub fn App.new(take project: Project) -> App {
   claim identical(result.project, old project) and result.asks_in_turn()
 
-  strays = project.stray_answers()
-  notice = if strays == 0 {
+  kept = project.answers_out_of_file()
+  notice = if kept == 0 {
     ""
   } else {
-    "Kept {strays.with_noun("answer", "answers")} whose comment is no longer in the file."
+    "Kept {kept.with_noun("answer", "answers")} whose comment is no longer in the file."
   }
 
   App.of(project, none, :questions, notice)

@@ -11,8 +11,8 @@ pub data Answer { comment: Size, reply: Reply, is_picked: Bool = false }
 
 pub type Labeling {
   pub readonly comments: Frozen<List<Comment>>,
-  // The file has the first so many. The rest were answered in an earlier run, and have since left
-  // it.
+  // The file has the first so many. The rest are out of the file: they were answered in an earlier
+  // run, and have since been removed or edited.
   pub readonly in_file: Size,
   // In the order that they were given. One that's been replaced stays, for an undo to bring back.
   pub readonly answers: List<Answer>,
@@ -86,16 +86,20 @@ spec fn taught(comments: [Comment], replies: [Reply?], at: Int, topic: Int, word
   if trains(comments, replies, at, topic) { occurrences(comments[at].words, word) } else { 0 }
 }
 
-// The last `strays` comments have left the file.
-pub fn Labeling.new(take comments: List<Comment>, topic_count: Size, strays: Size = 0) -> Labeling {
-  proved require strays <= comments.size
+// `out_of_file` is how many of the comments, at the end, are out of the file.
+pub fn Labeling.new(
+  take comments: List<Comment>,
+  topic_count: Size,
+  out_of_file: Size = 0,
+) -> Labeling {
+  proved require out_of_file <= comments.size
 
   claim result.comments.value == old comments and result.tallies.size == topic_count
-  claim result.answers.is_empty() and result.in_file == result.comments.size - strays
+  claim result.answers.is_empty() and result.in_file == result.comments.size - out_of_file
 
   Labeling {
     replies: List.filled(comments.size, none),
-    in_file: comments.size - strays,
+    in_file: comments.size - out_of_file,
     comments: Frozen.of(comments),
     answers: [],
     tallies: List.filled(topic_count, Tally.new()),
@@ -107,9 +111,9 @@ pub spec fn Labeling.is_finished(self) -> Bool {
   every at in 0..@in_file { @replies[at] is not none }
 }
 
-// Whether the comment has left the file and its answer has been undone, so a new run wouldn't have
-// it.
-pub fn Labeling.is_gone(self, comment: Size) -> Bool {
+// Whether the comment is out of the file and its answer has been undone as well, so that a new run
+// wouldn't have it.
+pub fn Labeling.is_discarded(self, comment: Size) -> Bool {
   comment >= @in_file and @replies[comment] is none
 }
 

@@ -4,7 +4,7 @@ import extra/term_ui as ui
 import extra/tui { Run, Style }
 import ./app { App }
 import ./drawing { faint, frame_columns, key_style, name_columns, scroll_bar_columns }
-import ./listing { Filter, Line, Status, View }
+import ./listing { Filter, Line, Status, Subset }
 import ./navigation { OpenList, Pick }
 
 const pointer = "> "
@@ -34,7 +34,7 @@ pub fn panel(edit app: App, open: OpenList, columns: Size) {
       }
     })
 
-    ui.label("View: {filter.view.title}   Topic: {topic}")
+    ui.label("View: {filter.subset.title}   Topic: {topic}")
     ui.separator()
     selected = ui.list("lines", app.lines.size, open.selected, takes_focus: false, at => {
       ui.styled_text(line_runs(app, app.lines[at], at == open.selected, columns), wraps: false)
@@ -110,7 +110,7 @@ pub fn handle_keys(edit app: App, open: OpenList) {
   var filter = copy open.filter
   count = app.project.topics.names.size
   if ui.is_pressed(:tab) {
-    filter.view = View.all[(Int(filter.view) + 1) % View.all.size]
+    filter.subset = Subset.all[(Int(filter.subset) + 1) % Subset.all.size]
   }
 
   if ui.is_pressed(:right) { filter.topic = cycled(filter.topic, 1, count) }

@@ -1,26 +1,27 @@
-// Finds the comments that match a search, a view and a topic, and what the list says of each.
+// Finds the comments that match a search, a subset and a topic, and what the list says of each.
 import ./classifier { Guess }
 import ./comment { Comment }
 import ./export { Verdict }
 import ./labeling { Labeling }
 import ./words
 
-pub table View | title: Str {
-  everything   | "all"
-  labeled      | "labeled"
-  skipped      | "skipped"
-  guessed      | "guessed"
+// Which comments the list has, and in what order. The screen calls this the list's view.
+pub table Subset | title: Str {
+  everything     | "all"
+  labeled        | "labeled"
+  skipped        | "skipped"
+  guessed        | "guessed"
 }
 
 // `topic` is none for any topic.
-pub data Filter { search: Text = "", view: View = :everything, topic: Size? = none }
+pub data Filter { search: Text = "", subset: Subset = :everything, topic: Size? = none }
 
 pub type Status = label(Size) | skipped | guess(Guess) | blank
 
 // `comment` is a position in the labeling's comments.
 pub data Line { comment: Size, status: Status }
 
-// The views and the topics go by this too, so they can't give away a guess that it hides.
+// The subsets and the topics go by this too, so they can't give away a guess that it hides.
 pub fn status(labeling: Labeling, verdicts: [Verdict], at: Size) -> Status {
   claim match labeling.replies[at] {
     some(:topic(topic)) => result == :label(topic)
@@ -40,7 +41,7 @@ pub fn status(labeling: Labeling, verdicts: [Verdict], at: Size) -> Status {
   }
 }
 
-table is_in_view(view: View, shown: Status) -> Bool {
+table is_in_subset(subset: Subset, shown: Status) -> Bool {
   :everything | _         => true
   :labeled    | :label(_) => true
   :skipped    | :skipped  => true
@@ -60,14 +61,14 @@ fn has_words_starting(comment: Comment, starts: [Text]) -> Bool {
   starts.all(start => comment.different_words.any(word => word.starts_with(start)))
 }
 
-// Given lines in the file's order, returns them in the view's.
-fn in_order(lines: [Line], view: View, labeling: Labeling) -> List<Line> {
+// Given lines in the file's order, returns them in the subset's.
+fn in_order(lines: [Line], subset: Subset, labeling: Labeling) -> List<Line> {
   claim is_permutation(result, lines)
 
   var last_answered = List.filled(labeling.comments.size, 0)
   for turn, answer in labeling.answers { last_answered[answer.comment] = turn }
 
-  lines.sorted_by(line => match (view, line.status) {
+  lines.sorted_by(line => match (subset, line.status) {
     (:labeled | :skipped, _) => -last_answered[line.comment]
     (:guessed, :guess(guess)) => guess.confidence
     else => 0
@@ -85,11 +86,13 @@ pub fn find(labeling: Labeling, verdicts: [Verdict], filter: Filter) -> List<Lin
   var lines = List<Line>()
   for at, comment in labeling.comments {
     shown = status(labeling, verdicts, at)
-    is_match = is_in_view(filter.view, shown)
+    is_match = is_in_subset(filter.subset, shown)
       and (filter.topic is none or shown.topic() == filter.topic)
       and has_words_starting(comment, starts)
-    if is_match and not labeling.is_gone(at) { lines.push(Line { comment: at, status: shown }) }
+    if is_match and not labeling.is_discarded(at) {
+      lines.push(Line { comment: at, status: shown })
+    }
   }
 
-  in_order(lines, filter.view, labeling)
+  in_order(lines, filter.subset, labeling)
 }

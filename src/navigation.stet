@@ -54,7 +54,7 @@ pub fn Screen.back(self) -> Screen {
   }
 }
 
-// Where / leads. It keeps the list's view and topic, unless the table is in front.
+// Where / leads. It keeps the list's subset and topic, unless the table is in front.
 pub fn Screen.new_search(self) -> Screen {
   if self is not :table(_) and @open_list() is some(open) {
     :search(Filter { ..open.filter, search: "" })

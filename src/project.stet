@@ -19,7 +19,7 @@ pub type Project {
 }
   claim @labeling.tallies.size == @topics.names.size
 
-  // The labeling's comments are the sheet's, followed by any that were answered and have since left
+  // The labeling's comments are the sheet's, followed by any answered ones that are out of
   // the file. No text is there twice, so a saved answer can't go to another comment.
   claim @sheet.comments.size == @labeling.in_file
     and every at, text in @sheet.comments { @labeling.comments[at].text == text }
@@ -151,9 +151,9 @@ pub fn Project.open(take source: Sheet, saved: Saved) -> Project {
 
   chosen = Topics.new(saved.topics)
   positions = number_comments(source, saved.answers)
-  strays = positions.size - source.comments.size
+  out_of_file = positions.size - source.comments.size
   var work =
-    Labeling.new(positions.keys().map(text => Comment.new(text)), chosen.names.size, strays)
+    Labeling.new(positions.keys().map(text => Comment.new(text)), chosen.names.size, out_of_file)
   spec comments = work.comments
   prove every at, entry in positions.entry_list() { comments[at].text == entry.key }
 
@@ -235,7 +235,7 @@ pub proof fn saved_work_opens_as_it_was(project: Project, source: Sheet) {
   }
 }
 
-// How many present answers are for comments that the file no longer has.
-pub fn Project.stray_answers(self) -> Int {
+// How many present answers are for comments that are out of the file.
+pub fn Project.answers_out_of_file(self) -> Int {
   @labeling.replies[@labeling.in_file..].count(reply => reply is not none)
 }

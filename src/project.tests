@@ -31,7 +31,7 @@ test "labels follow their comments and topics into another order" {
 
 test "the label of a comment that has left the file is kept" {
   project = opened("late parcel\nhello")
-  expect project.stray_answers() == 1 and project.to_saved() == saved_work()
+  expect project.answers_out_of_file() == 1 and project.to_saved() == saved_work()
 }
 
 test "a topic that has labels can't be dropped" {
@@ -53,7 +53,7 @@ fn changed_work(names: List<Text> = two_topics) -> Saved {
 test "a change is saved beside the answer that it replaced, which a later run can bring back" {
   var project = opened("late parcel\nhello", changed_work())
   expect json.decode_saved<Saved>(json.encode(project.to_saved())) == changed_work()
-  expect project.labeling.replies[2] == :topic(0) and project.stray_answers() == 1
+  expect project.labeling.replies[2] == :topic(0) and project.answers_out_of_file() == 1
 
   expect project.undo()?.is_picked == true
   expect project.labeling == opened("late parcel\nhello").labeling

@@ -37,7 +37,7 @@ pub fn next_for_testing(labeling: Labeling) -> Size? {
 }
 
 // Whether the comment has the word, and a say in whether that's useful. A test comment has none,
-// and nor does one that has left the file, once its answer is undone.
+// and nor does one that's out of the file, once its answer is undone.
 spec fn holds(labeling: Labeling, at: Int, word: Text) -> Bool {
   0 <= at < labeling.comments.size
     and not labeling.comments[at].is_reserved
@@ -80,7 +80,7 @@ fn useful_words(labeling: Labeling) -> Set<Text> {
     invariant every word: Text { shared.has(word) == (holders(labeling, at, word) >= 2) }
     invariant every word: Text { skipped.has(word) == is_skipped(labeling, at, word) }
 
-    if comment.is_reserved or labeling.is_gone(at) { continue }
+    if comment.is_reserved or labeling.is_discarded(at) { continue }
 
     if labeling.replies[at] == :skipped { skipped.extend(comment.words) }
     for done, next in comment.different_words {

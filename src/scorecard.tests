@@ -80,7 +80,7 @@ test "one that was answered as a question counts even out of turn, with its pres
 }
 
 test "an unanswered test comment that has left the file holds up no other" {
-  var work = Labeling.new(test_comments(2).reversed(), 2, strays: 1)
+  var work = Labeling.new(test_comments(2).reversed(), 2, out_of_file: 1)
   work.record(Answer { comment: 0, reply: :topic(billing), is_picked: true })
   expect counted(work) == ([0], 0)
 }

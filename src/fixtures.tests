@@ -1,6 +1,9 @@
-// Comments for tests, on whichever side of the draw a test needs them.
+// The comments, saved work and apps that tests start from.
+import ./app { App }
+import ./classifier { Percent }
 import ./comment { Comment }
-import ./project { Saved, SavedAnswer }
+import ./project { Project, Saved, SavedAnswer }
+import ./sheet
 
 // Adds a word to the text, chosen so that the draw comes out as asked.
 fn drawn(text: Str, is_reserved: Bool) -> Comment {
@@ -19,25 +22,43 @@ pub fn trainable(text: Str) -> Comment { drawn(text, false) }
 pub fn reserved(text: Str) -> Comment { drawn(text, true) }
 
 // Only the last two are reserved, and that's their fixed order.
-pub const eight_lines = """
-  parcel is late
-  card charged twice
-  late fee
-  parcel was charged twice
-  Refunded twice, charged twice
-  7000002
-  parcel never came
-  charged again
-  """
+pub const eight_lines: List<Text> = [
+  "parcel is late",
+  "card charged twice",
+  "late fee",
+  "parcel was charged twice",
+  "Refunded twice, charged twice",
+  "7000002",
+  "parcel never came",
+  "charged again",
+]
 
-// The first two of those lines, answered as questions.
-pub fn two_answers() -> Saved {
-  Saved {
-    topics: ["shipping", "billing"],
-    min_confidence: 0,
-    answers: [
-      SavedAnswer { comment: "parcel is late", topic: "shipping" },
-      SavedAnswer { comment: "card charged twice", topic: "billing" },
-    ],
-  }
+// An example for each of two topics, and then this comment. Each "late" in it doubles the odds of
+// the first topic.
+pub fn after_examples(last: Comment) -> List<Text> {
+  [trainable("late parcel").text, trainable("refund please").text, last.text]
+}
+
+const two_topics: List<Text> = ["shipping", "billing"]
+
+// The first two lines, answered as questions with the first two topics.
+pub fn two_answers(
+  lines: [Text] = eight_lines,
+  min_confidence: Percent = 0,
+  names: List<Text> = two_topics,
+) -> Saved {
+  answers = List.filled_by(2, at => SavedAnswer { comment: lines[at], topic: names[at] })
+  Saved { topics: names, min_confidence, answers }
+}
+
+pub fn app_with(lines: [Text], saved: Saved = Saved { topics: two_topics }) -> App {
+  App.new(Project.open(sheet.from_lines(lines.join("\n")), saved))
+}
+
+pub fn two_labeled(
+  lines: [Text] = eight_lines,
+  min_confidence: Percent = 0,
+  names: List<Text> = two_topics,
+) -> App {
+  app_with(lines, two_answers(lines, min_confidence, names))
 }

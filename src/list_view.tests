@@ -1,56 +1,19 @@
-// These press keys on the whole screen, with no terminal.
-import ./fixtures { eight_lines, trainable, two_answers }
-import ./project { Project, Saved, SavedAnswer }
-import ./sheet
-import ./view
-
-const escape = "\x1b"
-const up = "\x1b[A"
-const down = "\x1b[B"
-const right = "\x1b[C"
-const left = "\x1b[D"
-const page_up = "\x1b[5~"
-const page_down = "\x1b[6~"
-
-// `requests` counts the keys that would have written a file.
-type Desk { app: App, session: ui.Session, screen: Text = "", requests: Size = 0 }
-
-fn Desk.new(
-  text: Str = eight_lines,
-  saved: Saved = two_answers(),
-  size: (Int, Int) = (80, 24),
-) -> Desk {
-  Desk { app: App.new(Project.open(sheet.from_lines(text), saved)), session: ui.Session.new(size) }
-}
-
-fn Desk.press(edit self, keys: Str) {
-  @session.send_keys(keys, uses_alt: false)
-  frame = @session.render((edit provider) => with ui.View = edit provider {
-    request = view.show(edit @app)
-    if request is not none { @requests += 1 }
-    if request is some(:change(change)) and @app.after(change) is some(next) { @app = next }
-  })
-
-  @screen = frame.text()
-}
-
-fn squeezed(row: Str) -> Text {
-  row.replace("│", " ").replace("┃", " ").words().list().join(" ")
-}
-
-fn Desk.shows(self, text: Str) -> Bool { @screen.lines().any(row => squeezed(row).contains(text)) }
+import ./desk { Desk, down, escape, left, page_down, page_up, right, up }
+import ./fixtures { app_with, eight_lines, trainable, two_answers, two_labeled }
+import ./project { Saved }
+import ./screens { unwrapped }
 
 // The list's lines, as they are on the screen.
 fn Desk.lines(self) -> List<Text> {
   expect @shows("List:")
   rows = @screen.lines()[4..].filter(row => row.starts_with("│"))
-  rows.map(row => squeezed(row)).filter(row => not row.is_empty())
+  rows.map(row => unwrapped(row)).filter(row => not row.is_empty())
 }
 
 fn Desk.selected(self) -> Text? { @lines().first_where(line => line.starts_with(">")) }
 
 test "an empty search lists every comment in the file's order, with no guess for a test" {
-  var desk = Desk()
+  var desk = Desk(two_labeled())
   desk.press("/\r")
   expect desk.shows("List: 8 comments") and desk.shows("View: all Topic: any topic")
   expect desk.lines() == [
@@ -67,7 +30,7 @@ test "an empty search lists every comment in the file's order, with no guess for
 }
 
 test "the list follows the search as it's typed, and each / starts a new one" {
-  var desk = Desk()
+  var desk = Desk(two_labeled())
   desk.press("/TWI par")
   expect desk.lines() == ["> guess billing 66% parcel was charged twice"]
   desk.press("\r/refundx\x7f\r")
@@ -80,7 +43,7 @@ test "the list follows the search as it's typed, and each / starts a new one" {
 }
 
 test "until Enter, keys only type" {
-  var desk = Desk()
+  var desk = Desk(two_labeled())
   desk.press("/que 1t+-/\t{right}")
   expect desk.shows("Search: que 1t+-/") and desk.shows("View: all Topic: any topic")
   desk.press("\r/{down}{page_down}\r")
@@ -92,7 +55,7 @@ test "until Enter, keys only type" {
 }
 
 test "topic keys, Space and t do nothing in the list" {
-  var desk = Desk()
+  var desk = Desk(two_labeled())
   desk.press("/\r")
   before = copy desk.screen
   desk.press("12 t")
@@ -100,7 +63,7 @@ test "topic keys, Space and t do nothing in the list" {
 }
 
 test "Tab goes through the views, and + and - change which guesses they show" {
-  var desk = Desk()
+  var desk = Desk(two_labeled())
   desk.press("/\r{down}\t")
   expect desk.shows("View: labeled")
   expect desk.lines() == ["> billing card charged twice", "shipping parcel is late"]
@@ -124,7 +87,7 @@ test "Tab goes through the views, and + and - change which guesses they show" {
 }
 
 test "Right and Left go through the topics" {
-  var desk = Desk()
+  var desk = Desk(two_labeled())
   desk.press("/\r{each(left, "{right}{right}")}")
   expect desk.shows("Topic: billing")
     and desk.lines() == [
@@ -137,7 +100,7 @@ test "Right and Left go through the topics" {
 }
 
 test "a new search keeps the view and the topic, unless it comes from a question or the table" {
-  var desk = Desk()
+  var desk = Desk(two_labeled())
   desk.press("/\r\t{right}/parcel\r")
   expect desk.shows("View: labeled Topic: shipping")
     and desk.lines() == ["> shipping parcel is late"]
@@ -148,8 +111,8 @@ test "a new search keeps the view and the topic, unless it comes from a question
 }
 
 test "the arrows and the page keys select a line in a long list" {
-  var desk =
-    Desk(List.filled_by(100, number => "order {number}").join("\n"), Saved { topics: ["a", "b"] })
+  lines = List.filled_by(100, number => "order {number}")
+  var desk = Desk(app_with(lines, Saved { topics: ["a", "b"] }))
   desk.press("/\r{down}{down}{up}")
   expect desk.selected()?.ends_with(" order 1") == true
   desk.press(page_down.repeat(10))
@@ -159,7 +122,7 @@ test "the arrows and the page keys select a line in a long list" {
 }
 
 test "u in the list asks the last question again" {
-  var desk = Desk()
+  var desk = Desk(two_labeled())
   desk.press("/\ru")
   expect desk.shows("Question 2") and desk.shows("Undid billing: card charged twice")
 }
@@ -172,17 +135,15 @@ test "however long a topic's name is, a guess is marked, and leaves room for the
   columns: Columns,
 ) {
   name = "x".repeat(name_size)
-  var saved = two_answers()
-  saved.topics[0] = name
-  saved.answers[0].topic = name
-  var desk = Desk(trainable("fee\tlate {"again ".repeat(40)}").text, saved, (columns, 24))
+  text = trainable("fee\tlate {"again ".repeat(40)}").text
+  var desk = Desk(app_with([text], two_answers(names: [name, "billing"])), (columns, 24))
   desk.press("/fee\r")
   [line] = desk.lines() else panic("one comment takes one line")
   expect line.starts_with("> guess x") and line.contains(" 66% fee late again agai")
   if name_size + 44 <= columns { expect line.contains(" {name} ") }
 }
 
-fn Desk.open_comment(self) -> Text { squeezed(@screen.lines()[1]) }
+fn Desk.open_comment(self) -> Text { unwrapped(@screen.lines()[1]) }
 
 // Finds a comment by its text, from a question or from a list of all, and opens it.
 fn Desk.pick(edit self, text: Str) {
@@ -196,14 +157,14 @@ fn Desk.marks(self, line: Size) -> Text {
   cells.last_items(3).join(",")
 }
 
-fn Desk.restart(edit self, text: Str = eight_lines) {
-  self = Desk(text, @app.project.to_saved())
+fn Desk.restart(edit self) {
+  self = Desk(app_with(eight_lines, @app.project.to_saved()))
   @press("")
 }
 
 test "every key of the list and of a picked comment is shown at 80 by 24" {
   usual = ["u undo", "/ search", "+ stricter", "- looser", "e export", "q quit"]
-  var desk = Desk()
+  var desk = Desk(two_labeled())
   desk.press("")
   expect usual.all(key => desk.shows(key))
   desk.press("/\r")
@@ -216,7 +177,7 @@ test "every key of the list and of a picked comment is shown at 80 by 24" {
 }
 
 test "a slip is mended from the list, and the question's number stays" {
-  var desk = Desk()
+  var desk = Desk(two_labeled())
   desk.press("1")
   expect desk.shows("Question 4") and desk.shows("Refunded twice, charged twice")
   desk.pick("late fee")
@@ -239,7 +200,7 @@ test "a slip is mended from the list, and the question's number stays" {
 }
 
 test "a later run undoes a change, a pick and a question in turn, but not a repeat" {
-  var desk = Desk()
+  var desk = Desk(two_labeled())
   desk.pick("late fee")
   desk.press("1")
   expect desk.marks(4) == "billing,guess,69%"
@@ -260,7 +221,7 @@ test "a later run undoes a change, a pick and a question in turn, but not a repe
 }
 
 test "a guess can be skipped, and a skip can be labeled" {
-  var desk = Desk()
+  var desk = Desk(two_labeled())
   desk.press("/\r\t\t\t\r ")
   expect desk.lines().size == 2
     and desk.selected() == "> guess billing 66% parcel was charged twice"
@@ -278,7 +239,7 @@ test "a guess can be skipped, and a skip can be labeled" {
 }
 
 test "leaving a picked comment keeps the selection's position, or takes the last line" {
-  var desk = Desk()
+  var desk = Desk(two_labeled())
   desk.press("/twice\r\t\t\t{down}")
   before = desk.lines()
   desk.press("\r{escape}")
@@ -288,7 +249,7 @@ test "leaving a picked comment keeps the selection's position, or takes the last
 }
 
 test "a comment that an undo opened goes back to the list only if that was open" {
-  var desk = Desk()
+  var desk = Desk(two_labeled())
   desk.pick("late fee")
   desk.press("1u{escape}")
   expect desk.lines() == ["> guess shipping 66% late fee"]
@@ -298,7 +259,7 @@ test "a comment that an undo opened goes back to the list only if that was open"
 }
 
 test "a comment stays picked through + and - and the table, which takes no answer" {
-  var desk = Desk()
+  var desk = Desk(two_labeled())
   desk.pick("late fee")
   desk.press("+++")
   expect desk.shows("Picked") and desk.shows("No guess reaches 70%")
@@ -308,7 +269,7 @@ test "a comment stays picked through + and - and the table, which takes no answe
 
 test "a picked test comment shows no guess, trains nothing and is scored in its turn" {
   unscored = "no test comment has a label yet"
-  var desk = Desk()
+  var desk = Desk(two_labeled())
   desk.pick("charged again")
   expect desk.shows("Picked: reserved for testing") and not desk.shows("Guess")
   desk.press("2")
@@ -325,7 +286,7 @@ test "a picked test comment shows no guess, trains nothing and is scored in its 
 }
 
 test "a picked skip counts in its turn, and a question's answer counts as it's changed" {
-  var desk = Desk()
+  var desk = Desk(two_labeled())
   desk.pick("charged again")
   desk.press(" {escape}")
   expect not desk.shows("1 skipped")
@@ -339,7 +300,7 @@ test "a picked skip counts in its turn, and a question's answer counts as it's c
 }
 
 test "Escape keeps the question that an undo brought back, unless an answer has changed" {
-  var desk = Desk(eight_lines.replace("card charged twice\n", ""))
+  var desk = Desk(app_with(eight_lines.filter(line => line != "card charged twice"), two_answers()))
   desk.press("/\r")
   expect desk.lines().last() == "billing card charged twice"
   desk.press("u/\r+-\r1\r{escape}")
@@ -353,7 +314,7 @@ test "Escape keeps the question that an undo brought back, unless an answer has 
 }
 
 test "the question's own comment isn't asked about once it's been answered from the list" {
-  var desk = Desk()
+  var desk = Desk(two_labeled())
   desk.pick("parcel was charged twice")
   desk.press("2{escape}")
   expect desk.shows("Question 3") and desk.open_comment() == "late fee"
@@ -383,8 +344,8 @@ test "after any keys on any screen, the counts, the score and the list are those
   columns: u8,
   rows: u8,
 ) {
-  text = eight_lines.replace("parcel is late\n", "")
-  var desk = Desk(text, size: (Int(columns), Int(rows) / 4))
+  lines = eight_lines.filter(line => line != "parcel is late")
+  var desk = Desk(app_with(lines, two_answers()), (Int(columns), Int(rows) / 4))
   desk.press("/\r")
   for move in moves {
     before = desk.app.project.to_saved()
@@ -392,7 +353,7 @@ test "after any keys on any screen, the counts, the score and the list are those
     (app, saved) = (desk.app, desk.app.project.to_saved())
     if move is not :first | :second | :skip | :undo { expect saved.answers == before.answers }
 
-    var fresh = Desk(text, saved).app
+    var fresh = app_with(lines, saved)
     expect app.project.labeling.tallies == fresh.project.labeling.tallies
     expect app.scorecard == fresh.scorecard and app.to_csv() == fresh.to_csv()
     fresh.go_to(app.screen)

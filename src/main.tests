@@ -502,7 +502,7 @@ test "a blank line is exported as a row only if the CSV has one column" with sce
 // Starts a run on the eight lines, two of which were answered before there was a list.
 fn launch_on_eight_lines(options: Str) -> HostProcess {
   quit(launch(first_run))
-  write_file("in.txt", eight_lines)
+  write_file("in.txt", eight_lines.join("\n"))
   write_file("work/labels.json", json.encode(two_answers()))
   launch("in.txt work {options}", "Question 3")
 }
@@ -712,7 +712,7 @@ fn type_and_pause(process: HostProcess, keys: Str) {
 
 // Gives two runs the same keys, one at a time and all at once, and expects them to end up alike.
 fn expect_same_at_any_speed(start: Str, strokes: [Stroke]) {
-  write_file("in.txt", eight_lines)
+  write_file("in.txt", eight_lines.join("\n"))
   slow = launch("in.txt slow --topics shipping,billing")
   fast = launch("in.txt fast --topics shipping,billing")
   type_and_pause(slow, start)
@@ -796,7 +796,7 @@ fn replace_folder(moved_to: Str) {
 test "a run whose folder was replaced doesn't save over another run's answers" with scenarios {
   key = each("3", "u", "+")
   with_comments(() => {
-    write_file("in.txt", eight_lines.replace("7000002\n", ""))
+    write_file("in.txt", eight_lines.filter(line => line != "7000002").join("\n"))
     first = launch("in.txt work --topics shipping,billing,account")
     press(first, "1", "Question 2")
     replace_folder("old")

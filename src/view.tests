@@ -1,82 +1,50 @@
-// A Session runs the view with no terminal.
 import csv
-import ./classifier
 import ./comment { Comment }
-import ./fixtures { reserved, trainable }
-import ./project { Project, Saved, SavedAnswer }
+import ./desk { Desk, down, left, page_down, page_up, right, screen_of, up }
+import ./fixtures { after_examples, app_with, reserved, trainable, two_labeled }
+import ./project { Saved, SavedAnswer }
 import ./screens { total_lines, total_rows, unwrapped }
 import ./sheet
 
-fn app_with(lines: [Text], saved: Saved = Saved { topics: ["shipping", "billing"] }) -> App {
-  App.new(Project.open(sheet.from_lines(lines.join("\n")), saved))
-}
-
 fn orders(count: Size) -> App { app_with(List.filled_by(count, number => "order {number}")) }
 
-// An app that has learned one comment for each topic, and has just this one left.
-fn trained_app(last: Str, min_confidence: classifier.Percent) -> App {
-  late = trainable("late parcel").text
-  refund = trainable("refund please").text
-  answers: List<SavedAnswer> = [
-    SavedAnswer { comment: late, topic: "shipping" },
-    SavedAnswer { comment: refund, topic: "billing" },
-  ]
-  app_with([late, refund, last], Saved { topics: ["shipping", "billing"], min_confidence, answers })
-}
-
-fn render(edit session: ui.Session, edit app: App) -> Text {
-  frame = session.render((edit provider) => with ui.View = edit provider {
-    if show(edit app) is some(:change(change)) and app.after(change) is some(next) { app = next }
-  })
-
-  frame.text()
-}
-
-// Types the keys, and returns the text on the screen.
-fn press(edit app: App, keys: Str, size: (Int, Int) = (80, 24)) -> Text {
-  var session = ui.Session.new(size)
-  session.send_keys(keys)
-  render(edit session, edit app)
-}
-
-fn screen_of(take app: App, keys: Str = "") -> Text { press(edit app, keys) }
-
 test "a topic's key labels the comment on the screen, and brings the next" {
-  var app = orders(20)
-  asked = app.question else panic("there are comments")
-  expect press(edit app, "").contains("order {asked} ")
+  var desk = Desk(orders(20))
+  asked = desk.app.question else panic("there are comments")
+  expect desk.screen_after("").contains("order {asked} ")
 
-  screen = press(edit app, "2")
-  expect app.project.labeling.replies[asked] == :topic(1)
+  screen = desk.screen_after("2")
+  expect desk.app.project.labeling.replies[asked] == :topic(1)
   expect screen.contains("Question 2: doubtful") and screen.contains("2 billing  (1)")
   expect screen.contains("Saved billing: order {asked}")
 }
 
 test "a key that no topic has does nothing, and nor does a paste" {
-  var app = orders(20)
-  _ = press(edit app, "30a\r\x1b[200~1212\x1b[201~")
-  expect app.project.labeling.answers.is_empty()
+  var desk = Desk(orders(20))
+  desk.press("30a\r\x1b[200~1212\x1b[201~")
+  expect desk.app.project.labeling.answers.is_empty()
 }
 
 test "u brings back each comment in turn, with the counts that it was asked with" {
-  var app = orders(20)
-  _ = press(edit app, "12")
-  before = copy app
-  expect press(edit app, "1 21uuuu").contains("Undid shipping: ")
-  expect app.project.labeling == before.project.labeling and app.question == before.question
-  expect press(edit app, "uuuu").contains("Question 1:")
+  var desk = Desk(orders(20))
+  desk.press("12")
+  before = copy desk.app
+  expect desk.screen_after("1 21uuuu").contains("Undid shipping: ")
+  expect desk.app.project.labeling == before.project.labeling
+    and desk.app.question == before.question
+  expect desk.screen_after("uuuu").contains("Question 1:")
 }
 
 test "a guess is called a guess, and is withheld below the chosen confidence" {
-  comment = trainable("late late late").text
-  expect screen_of(trained_app(comment, 88)).contains("Guess: shipping (88%)")
+  lines = after_examples(trainable("late late late"))
+  expect screen_of(two_labeled(lines, 88)).contains("Guess: shipping (88%)")
 
-  screen = screen_of(trained_app(comment, 89))
+  screen = screen_of(two_labeled(lines, 89))
   expect screen.contains("No guess reaches 89%") and not screen.contains("Guess:")
 }
 
 test "a test comment says so, and shows no guess" {
-  screen = screen_of(trained_app(reserved("late late late").text, 0))
+  screen = screen_of(two_labeled(after_examples(reserved("late late late")), 0))
   expect screen.contains("reserved for testing") and not screen.contains("Guess:")
 }
 
@@ -86,33 +54,34 @@ test "the last answer ends the questions, and can be undone" {
 }
 
 test "+ and - choose the confidence, and leave the question where it is" {
-  var app = trained_app(trainable("late late late").text, 88)
-  expect press(edit app, "+").contains("No guess reaches 90%")
-  expect press(edit app, "-").contains("Guess: shipping (88%)") and app.project.min_confidence == 85
-  expect press(edit app, "+".repeat(20)).contains("Test at 100%")
-  expect press(edit app, "-".repeat(20)).contains("Test at 0%")
+  var desk = Desk(two_labeled(after_examples(trainable("late late late")), 88))
+  expect desk.screen_after("+").contains("No guess reaches 90%")
+  expect desk.screen_after("-").contains("Guess: shipping (88%)")
+    and desk.app.project.min_confidence == 85
+  expect desk.screen_after("+".repeat(20)).contains("Test at 100%")
+  expect desk.screen_after("-".repeat(20)).contains("Test at 0%")
 }
 
 test "the table shows which topic was taken for which" {
   // The person says billing, where the classifier would say shipping.
-  var app = trained_app(reserved("late late late").text, 85)
-  screen = press(edit app, "2t")
+  var desk = Desk(two_labeled(after_examples(reserved("late late late")), 85))
+  screen = desk.screen_after("2t")
   expect screen.contains("    guess:  1  2  withheld")
   expect screen.contains("1 shipping  .  .         .")
   expect screen.contains("2 billing   1  .         .")
   expect screen.contains("billing was guessed as shipping 1 time")
   expect screen.contains("Test at 85% confidence: 0 of 1 right (0%), 0 withheld")
 
-  stricter = press(edit app, "+")
+  stricter = desk.screen_after("+")
   expect stricter.contains("2 billing   .  .         1") and not stricter.contains("was guessed")
   expect stricter.contains("Test at 90% confidence: no guesses, 1 withheld")
 }
 
 test "the screen says what the export would hold" {
-  var app = trained_app(trainable("late late late").text, 85)
-  expect press(edit app, "").contains("Rows to export: 2 human, 1 guessed, 0 blank")
-  expect press(edit app, "+").contains("Rows to export: 2 human, 0 guessed, 1 blank")
-  expect press(edit app, "2").contains("Rows to export: 3 human, 0 guessed, 0 blank")
+  var desk = Desk(two_labeled(after_examples(trainable("late late late")), 85))
+  expect desk.screen_after("").contains("Rows to export: 2 human, 1 guessed, 0 blank")
+  expect desk.screen_after("+").contains("Rows to export: 2 human, 0 guessed, 1 blank")
+  expect desk.screen_after("2").contains("Rows to export: 3 human, 0 guessed, 0 blank")
 }
 
 test "the table hides the comment, so it takes no answers" {
@@ -127,11 +96,11 @@ test "a long comment scrolls" {
 
 test "all 32 topics fit, and each has a key of its own" {
   names = List.filled_by(32, number => "topic {number}")
-  var app = app_with(List.filled_by(32, number => "order {number}"), Saved { topics: names })
-  expect press(edit app, "").contains("z topic 31")
+  var desk = Desk(app_with(List.filled_by(32, number => "order {number}"), Saved { topics: names }))
+  expect desk.screen_after("").contains("z topic 31")
   for topic in 0..32 {
-    _ = press(edit app, "{topics.key(topic)}")
-    expect app.project.labeling.answers.last()?.reply == :topic(topic)
+    desk.press("{topics.key(topic)}")
+    expect desk.app.project.labeling.answers.last()?.reply == :topic(topic)
   }
 }
 
@@ -167,8 +136,7 @@ test "every topic is listed beside the comment, in full if the screen has a row 
   rows: Rows,
 ) {
   names = similar_names(count, name_size)
-  var app = app_with(["late parcel"], Saved { topics: names })
-  screen = press(edit app, "", (columns, rows))
+  screen = screen_of(app_with(["late parcel"], Saved { topics: names }), "", (columns, rows))
   expect screen.contains("late parcel") and screen.count(" (0)") == count
 
   has_room = count + 13 <= rows and name_size + 15 <= columns
@@ -177,30 +145,19 @@ test "every topic is listed beside the comment, in full if the screen has a row 
   }
 }
 
-// An app that takes this comment, which is all that it has left, for the first topic.
-fn app_guessing_first(names: List<Text>, last: Str) -> App {
-  late = trainable("late late parcel").text
-  refund = trainable("refund please").text
-  answers: List<SavedAnswer> = [
-    SavedAnswer { comment: late, topic: names[0] },
-    SavedAnswer { comment: refund, topic: names[1] },
-  ]
-  app_with([late, refund, last], Saved { topics: names, min_confidence: 0, answers })
-}
-
 test "a name is cut before a number is, and a guess and a confusion are never cut" (
   count: TopicCount,
   name_size: NameSize,
   columns: Columns,
 ) {
   names = similar_names(count, name_size)
-  var asking = app_guessing_first(names, trainable("late late").text)
+  asking = two_labeled(after_examples(trainable("late late")), 0, names)
   guess = asking.guess_for(2) else panic("late is a known word")
-  expect unwrapped(press(edit asking, "", (columns, 24)))
+  expect unwrapped(screen_of(asking, "", (columns, 24)))
     .contains("Guess: {names[0]} ({guess.confidence}%)")
 
-  var testing = app_guessing_first(names, reserved("late late").text)
-  table = unwrapped(press(edit testing, "2t", (columns, 60)))
+  testing = two_labeled(after_examples(reserved("late late")), 0, names)
+  table = unwrapped(screen_of(testing, "2t", (columns, 60)))
   expect table.contains("{names[1]} was guessed as {names[0]} 1 time")
 
   // A count takes 3 columns, and the border, the key, the last column and a scroll bar take 17.
@@ -213,17 +170,28 @@ test "a name is cut before a number is, and a guess and a confusion are never cu
 }
 
 test "any keys work on a screen of any size" (columns: u8, rows: u8, choices: List<u8>) {
-  var app = orders(6), session = ui.Session.new((Int(columns), Int(rows)))
-  _ = render(edit session, edit app)
+  var desk = Desk(orders(6), (Int(columns), Int(rows)))
+  desk.press("")
   for choice in choices.first_items(20) {
-    events = session.active_events()
-    session.send_event(events[choice % events.size])
-    _ = render(edit session, edit app)
-    expect (app.question is none) == (app.project.labeling.answers.size == 6)
+    events = desk.session.active_events()
+    desk.session.send_event(events[choice % events.size])
+    desk.press("")
+    expect (desk.app.question is none) == (desk.app.project.labeling.answers.size == 6)
   }
 }
 
-type Key = first | second | third | skip | undo | stricter | looser | restart
+// A test restarts in its own way, so that has no key.
+table Key  | typed: Str {
+  first    | "1"
+  second   | "2"
+  third    | "3"
+  skip     | " "
+  undo     | "u"
+  stricter | "+"
+  looser   | "-"
+  restart  | ""
+}
+
 type Keys = List<Key> where it.size <= 24
 
 // What a person can see of the work, apart from which comment is being asked about.
@@ -234,22 +202,19 @@ fn results(app: App) -> Text { "{score_line(app)} {coverage_line(app)} {app.to_c
 test "after any keys, an undo or a restart gives the same score and export" (keys: Keys) {
   vocabulary = ["late", "parcel", "refund", "fee", "login"]
   lines = List.filled_by(25, at => "{vocabulary[at % 5]} {vocabulary[at / 5]} {at % 7}")
-  var app = app_with(lines, Saved { topics: ["a", "b", "c"], min_confidence: 50 })
+  var desk = Desk(app_with(lines, Saved { topics: ["a", "b", "c"], min_confidence: 50 }))
   for key in keys {
-    before = results(app)
+    before = results(desk.app)
     match key {
       :first | :second | :third | :skip => {
-        typed = if key is :skip { " " } else { "{Int(key) + 1}" }
-        _ = press(edit app, "{typed}u")
-        expect results(app) == before
-        _ = press(edit app, typed)
+        desk.press("{key.typed}u")
+        expect results(desk.app) == before
+        desk.press(key.typed)
       }
-      :undo => { _ = press(edit app, "u") }
-      :stricter => { _ = press(edit app, "+") }
-      :looser => { _ = press(edit app, "-") }
+      :undo | :stricter | :looser => desk.press(key.typed)
       :restart => {
-        app = app_with(lines, app.project.to_saved())
-        expect results(app) == before
+        desk = Desk(app_with(lines, desk.app.project.to_saved()))
+        expect results(desk.app) == before
       }
     }
   }
@@ -263,32 +228,26 @@ const five_lines: List<Text> = [
   "7000002",
 ]
 
-// An app whose first two lines have been labeled shipping and billing.
-fn two_labeled(lines: [Text]) -> App {
-  answers: List<SavedAnswer> = [
-    SavedAnswer { comment: lines[0], topic: "shipping" },
-    SavedAnswer { comment: lines[1], topic: "billing" },
-  ]
-  app_with(lines, Saved { topics: ["shipping", "billing"], answers })
-}
-
 fn asked_comment(app: App) -> Comment {
   app.project.labeling.comments[app.question else panic("a comment is waiting")]
 }
 
 test "a doubtful comment with useful words comes before an order number" {
-  var app = two_labeled(five_lines)
-  expect asked_comment(app).text == "parcel was charged twice"
-  expect press(edit app, "").contains("Question 3: doubtful")
-  expect press(edit app, " ").contains("Question 4:") and asked_comment(app).text == "late fee"
-  expect press(edit app, " ").contains("Question 5:") and asked_comment(app).text == "7000002"
+  var desk = Desk(two_labeled(five_lines, 90))
+  expect asked_comment(desk.app).text == "parcel was charged twice"
+  expect desk.screen_after("").contains("Question 3: doubtful")
+  expect desk.screen_after(" ").contains("Question 4:")
+    and asked_comment(desk.app).text == "late fee"
+  expect desk.screen_after(" ").contains("Question 5:")
+    and asked_comment(desk.app).text == "7000002"
 }
 
 test "a word isn't made useful by a test comment that has it" {
   expect Comment.new("see 7000002").is_reserved
-  var app = two_labeled(five_lines + ["see 7000002"])
-  expect asked_comment(app).text == "parcel was charged twice"
-  expect press(edit app, " ").contains("Question 4:") and asked_comment(app).text == "late fee"
+  var desk = Desk(two_labeled(five_lines + ["see 7000002"], 90))
+  expect asked_comment(desk.app).text == "parcel was charged twice"
+  expect desk.screen_after(" ").contains("Question 4:")
+    and asked_comment(desk.app).text == "late fee"
 }
 
 const sample_csv: Str = embed "../sample/comments.csv"
@@ -297,16 +256,17 @@ test "among the sample comments, an order number comes up early only as a test q
   // The samples take the four topics in turn.
   samples = sheet.from_csv(sample_csv, none).comments
   lines = samples + List.filled_by(100, number => "Order {7000001 + number}")
-  var app = app_with(lines, Saved { topics: ["billing", "shipping", "account", "product"] })
+  var desk = Desk(app_with(lines, Saved { topics: ["billing", "shipping", "account", "product"] }))
   var skips = 0
   for turn in 1..=30 {
-    asked = asked_comment(app)
+    asked = asked_comment(desk.app)
     key = if samples.find(asked.text) is some(at) { "{at % 4 + 1}" } else { " " }
-    _ = press(edit app, key)
+    desk.press(key)
     if key == " " {
       skips += 1
       expect (turn, asked.is_reserved) == (turn, true)
-      expect score_line(app).ends_with(", {skips} skipped")
+      expect desk.screen.lines()
+        .any(row => row.starts_with("Test at") and row.trim().ends_with(", {skips} skipped"))
     }
   }
 
@@ -328,9 +288,9 @@ test "an undone label leaves no trace in the questions, even if its comment has 
   gone = SavedAnswer { comment: "parcel was charged twice", topic: "billing" }
   kept = SavedAnswer { comment: "late fee", topic: "billing" }
   lines: List<Text> = ["late fee", "card charged twice", "parcel is late"]
-  var app = app_with(lines, Saved { topics: ["shipping", "billing"], answers: [kept, gone] })
-  _ = press(edit app, "uu2")
-  expect remaining_questions(app) == ["parcel is late", "card charged twice"]
+  var desk = Desk(app_with(lines, Saved { topics: ["shipping", "billing"], answers: [kept, gone] }))
+  desk.press("uu2")
+  expect remaining_questions(desk.app) == ["parcel is late", "card charged twice"]
 }
 
 type Step = first | second | skip | undo
@@ -366,21 +326,23 @@ test "after any undos, the later questions are those of a new run, whatever has 
 }
 
 test "a skipped comment is exported blank, until the skip is undone" {
-  var app = two_labeled(five_lines)
-  expect press(edit app, "{"-".repeat(6)} ").contains("Rows to export: 2 human, 1 guessed, 2 blank")
-  expect app.to_csv().lines()[3..5]
+  var desk = Desk(two_labeled(five_lines, 90))
+  expect desk.screen_after("{"-".repeat(6)} ")
+    .contains("Rows to export: 2 human, 1 guessed, 2 blank")
+  expect desk.app.to_csv().lines()[3..5]
     == ["late fee,shipping,guess,66%", "parcel was charged twice,,,"]
 
-  _ = press(edit app, "u")
-  expect app.to_csv().lines()[4] == "parcel was charged twice,billing,guess,66%"
+  desk.press("u")
+  expect desk.app.to_csv().lines()[4] == "parcel was charged twice,billing,guess,66%"
 }
 
 test "the score's line ends with how many test comments were skipped, whatever else it says" {
-  var app = two_labeled(five_lines[..2] + List.filled_by(3, at => reserved("late {at}").text))
-  expect press(edit app, " ").contains("confidence: no test comment has a label yet, 1 skipped")
-  expect press(edit app, " 1").contains("confidence: no guesses, 1 withheld, 2 skipped")
-  expect press(edit app, "-".repeat(6)).contains("1 of 1 right (100%), 0 withheld, 2 skipped")
-  expect not press(edit app, "uuu1").contains("skipped")
+  lines = five_lines[..2] + List.filled_by(3, at => reserved("late {at}").text)
+  var desk = Desk(two_labeled(lines, 90))
+  expect desk.screen_after(" ").contains("confidence: no test comment has a label yet, 1 skipped")
+  expect desk.screen_after(" 1").contains("confidence: no guesses, 1 withheld, 2 skipped")
+  expect desk.screen_after("-".repeat(6)).contains("1 of 1 right (100%), 0 withheld, 2 skipped")
+  expect not desk.screen_after("uuu1").contains("skipped")
 }
 
 // An app with this many test comments, which have been given the topics in turn.
@@ -396,17 +358,14 @@ fn headings(screen: Str) -> List<Text> {
   unwrapped(line).split(' ').map(word => copy word)[1..]
 }
 
-const left = "\x1b[D"
-const right = "\x1b[C"
-
 test "Left and Right move a table of 32 topics, and its keys and names stay put" {
-  var app = tested_app(List.filled_by(32, number => "topic {number}"), 12)
-  first = press(edit app, "t")
+  var desk = Desk(tested_app(List.filled_by(32, number => "topic {number}"), 12))
+  first = desk.screen_after("t")
   expect first.contains("Left and Right move") and not headings(first).has("withheld")
 
   var seen = headings(first)
   for _ in 0..40 {
-    screen = press(edit app, right)
+    screen = desk.screen_after(right)
     expect screen.contains("│ 1 topic 0 ") and screen.contains("│ b topic 11 ")
     for heading in headings(screen) { seen.push_unique(heading) }
   }
@@ -414,17 +373,17 @@ test "Left and Right move a table of 32 topics, and its keys and names stay put"
   expect seen == List.filled_by(32, topic => "{topics.key(topic)}") + ["withheld"]
 
   // The presses that had nowhere to go don't have to be taken back, and + leaves the table put.
-  last = headings(press(edit app, ""))
-  expect headings(press(edit app, "+-")) == last and headings(press(edit app, left)) != last
-  expect press(edit app, left.repeat(40)) == first
+  last = headings(desk.screen_after(""))
+  expect headings(desk.screen_after("+-")) == last and headings(desk.screen_after(left)) != last
+  expect desk.screen_after(left.repeat(40)) == first
 }
 
 test "a table of four topics doesn't move, or say that it does" {
-  var app = tested_app(["billing", "shipping", "account", "product"], 12)
-  screen = press(edit app, "t")
+  var desk = Desk(tested_app(["billing", "shipping", "account", "product"], 12))
+  screen = desk.screen_after("t")
   expect screen.contains("│     guess:   1   2   3   4  withheld ")
   expect screen.contains("│ 2 shipping   .   .   .   .         3 ")
-  expect not screen.contains("Left") and press(edit app, right) == screen
+  expect not screen.contains("Left") and desk.screen_after(right) == screen
 }
 
 type TableColumns = Int where 40 <= it <= 160
@@ -456,10 +415,10 @@ test "on any screen, each count can be brought into sight, under its heading and
   outcomes: Outcomes,
 ) {
   trials = outcomes.map(((label, guess)) => (Int(label) % count, Int(guess) % (count + 1)))
-  var app = confused_app(similar_names(count, name_size), trials)
+  var desk = Desk(confused_app(similar_names(count, name_size), trials), (columns, 44))
   all_headings = List.filled_by(count, topic => "{topics.key(topic)}") + ["withheld"]
 
-  var seen = List<Text>(), screen = press(edit app, "t", (columns, 44))
+  var seen = List<Text>(), screen = desk.screen_after("t")
   for _ in 0..=count {
     shown = headings(screen)
     expect screen.contains("Left and Right") == (shown != all_headings)
@@ -480,7 +439,7 @@ test "on any screen, each count can be brought into sight, under its heading and
     }
 
     if shown.has("withheld") { break }
-    screen = press(edit app, right, (columns, 44))
+    screen = desk.screen_after(right)
   }
 
   expect seen == all_headings
@@ -488,34 +447,36 @@ test "on any screen, each count can be brought into sight, under its heading and
 
 test "the scroll bar hides no count, even where the columns fill the table exactly" {
   for columns in 80..84 {
-    var app = confused_app(similar_names(32, 9), [(0, 32)])
-    screen = press(edit app, "t{right.repeat(32)}", (columns, 24))
+    confused = confused_app(similar_names(32, 9), [(0, 32)])
+    screen = screen_of(confused, "t{right.repeat(32)}", (columns, 24))
     expect screen.contains("┃")
       and cell_under(screen.lines()[1], "withheld", screen.lines()[2]) == "1"
   }
 }
 
 test "Tab switches the table's pages, and the key help names it there in 80 columns" {
-  var app = orders(9)
-  question = press(edit app, "")
-  expect press(edit app, "\t") == question and not question.contains("tab ")
+  var desk = Desk(orders(9))
+  question = desk.screen_after("")
+  expect desk.screen_after("\t") == question and not question.contains("tab ")
 
   rest = "/ search  + stricter  - looser  e export  q quit"
-  confusions = press(edit app, "t")
+  confusions = desk.screen_after("t")
   expect confusions.contains("u undo  t back  tab totals  {rest}")
-  expect press(edit app, "\t").contains("u undo  t back  tab confusions  {rest}")
-  expect press(edit app, "\t") == confusions
-  expect press(edit app, "\t{each("t", "\x1b")}") == question and press(edit app, "t") == confusions
+  expect desk.screen_after("\t").contains("u undo  t back  tab confusions  {rest}")
+  expect desk.screen_after("\t") == confusions
+  expect desk.screen_after("\t{each("t", "\x1b")}") == question
+    and desk.screen_after("t") == confusions
 }
 
 test "a total says how many of its rows are guesses, and follows + and -" {
-  var app = trained_app(each(trainable("late late late"), reserved("late late late")).text, 85)
-  screen = press(edit app, "t\t")
+  last = each(trainable("late late late"), reserved("late late late"))
+  var desk = Desk(two_labeled(after_examples(last), 85))
+  screen = desk.screen_after("t\t")
   expect total_lines(screen)
     == ["shipping 2 (66%) 1 of them guessed", "billing 1 (33%)", "blank 0 (0%)"]
-  expect total_lines(press(edit app, "+"))
+  expect total_lines(desk.screen_after("+"))
     == ["shipping 1 (33%)", "billing 1 (33%)", "blank 1 (33%)"]
-  expect press(edit app, "-") == screen
+  expect desk.screen_after("-") == screen
 }
 
 test "u, / and t leave the totals as they leave the confusions, even over a picked comment" {
@@ -524,28 +485,23 @@ test "u, / and t leave the totals as they leave the confusions, even over a pick
 }
 
 test "Left and Right on the totals move neither page" {
-  var app = tested_app(similar_names(32, 9), 12)
-  moved = press(edit app, "t{right}")
-  screen = press(edit app, "\t")
-  expect press(edit app, each(left, right)) == screen and press(edit app, "\t") == moved
+  var desk = Desk(tested_app(similar_names(32, 9), 12))
+  moved = desk.screen_after("t{right}")
+  screen = desk.screen_after("\t")
+  expect desk.screen_after(each(left, right)) == screen and desk.screen_after("\t") == moved
 }
-
-const up = "\x1b[A"
-const down = "\x1b[B"
-const page_up = "\x1b[5~"
-const page_down = "\x1b[6~"
 
 test "the totals of 32 topics line up, and scroll" {
   names = List.filled_by(32, topic => "t{topic + 1}")
-  var app = app_with(List.filled(1200, "parcel is late"), Saved { topics: names })
-  expect press(edit app, "z").contains("Finished")
+  var desk = Desk(app_with(List.filled(1200, "parcel is late"), Saved { topics: names }))
+  expect desk.screen_after("z").contains("Finished")
 
-  top = press(edit app, "t{page_down}\t")
+  top = desk.screen_after("t{page_down}\t")
   expect total_rows(top)[0].starts_with("│ t32   1,200 (100%) ")
   expect total_rows(top)[1].starts_with("│ t1        0   (0%) ")
-  expect total_lines(press(edit app, page_down)).last_items(2) == ["t31 0 (0%)", "blank 0 (0%)"]
-  expect press(edit app, "{page_down}{page_up}") == top
-  expect total_lines(press(edit app, "{down}{down}{up}"))[0] == "t1 0 (0%)"
+  expect total_lines(desk.screen_after(page_down)).last_items(2) == ["t31 0 (0%)", "blank 0 (0%)"]
+  expect desk.screen_after("{page_down}{page_up}") == top
+  expect total_lines(desk.screen_after("{down}{down}{up}"))[0] == "t1 0 (0%)"
 }
 
 test "a total's name is cut only to fit the screen, and its numbers and its mark never are" (
@@ -554,8 +510,8 @@ test "a total's name is cut only to fit the screen, and its numbers and its mark
   columns: TableColumns,
 ) {
   names = similar_names(count, name_size)
-  var app = app_guessing_first(names, trainable("late late").text)
-  rows = total_rows(press(edit app, "t\t", (columns, 24)))
+  guessing = two_labeled(after_examples(trainable("late late")), 0, names)
+  rows = total_rows(screen_of(guessing, "t\t", (columns, 24)))
   numbers = " 2 (66%)  1 of them guessed"
   expect rows[0].contains(numbers) and rows[1].contains(" 1 (33%)")
   expect Set.of(rows.map(row => row.cut('%').0.char_count())).size == 1
@@ -576,21 +532,15 @@ test "after any keys, the totals on the screen are those of the export's topic c
   names: List<Text> = ["a", "b", "c"]
   vocabulary = ["late", "parcel", "refund", "fee", ""]
   var lines = List.filled_by(40, at => "{vocabulary[at % 5]} {vocabulary[at / 8]}")
-  var app = app_with(lines, Saved { topics: names, min_confidence: 50 })
+  var desk = Desk(app_with(lines, Saved { topics: names, min_confidence: 50 }))
   for key in keys {
-    match key {
-      :first | :second | :third => { _ = press(edit app, "{Int(key) + 1}") }
-      :skip => { _ = press(edit app, " ") }
-      :undo => { _ = press(edit app, "u") }
-      :stricter => { _ = press(edit app, "+") }
-      :looser => { _ = press(edit app, "-") }
-      :restart => {
-        lines.truncate(lines.size - lines.size / 4)
-        app = app_with(lines, app.project.to_saved())
-      }
+    desk.press(key.typed)
+    if key is :restart {
+      lines.truncate(lines.size - lines.size / 4)
+      desk = Desk(app_with(lines, desk.app.project.to_saved()))
     }
 
-    exported = csv.rows(app.to_csv(), ',')[1..]
+    exported = csv.rows(desk.app.to_csv(), ',')[1..]
     order = names.sorted_by(name => (-exported.count(cells => cells[1] == name), name[..]))
     due = (order + [""]).map(name => {
       own = exported.filter(cells => cells[1] == name)
@@ -600,6 +550,6 @@ test "after any keys, the totals on the screen are those of the export's topic c
       if guessed == 0 { start } else { "{start} {guessed} of them guessed" }
     })
 
-    expect total_lines(screen_of(app, "t\t")) == due
+    expect total_lines(screen_of(desk.app, "t\t")) == due
   }
 }

@@ -44,3 +44,17 @@ pub fn screen_of(take app: App, keys: Str = "", size: (Int, Int) = (80, 24)) -> 
   var desk = Desk(app, size)
   desk.screen_after(keys)
 }
+
+// A test restarts in its own way, so that has no key.
+pub table Key | typed: Str {
+  first       | "1"
+  second      | "2"
+  third       | "3"
+  skip        | " "
+  undo        | "u"
+  stricter    | "+"
+  looser      | "-"
+  restart     | ""
+}
+
+pub type Keys = List<Key> where it.size <= 24

@@ -62,3 +62,31 @@ pub fn two_labeled(
 ) -> App {
   app_with(lines, two_answers(lines, min_confidence, names))
 }
+
+pub fn orders(count: Size) -> App { app_with(List.filled_by(count, number => "order {number}")) }
+
+pub const five_lines: List<Text> = [
+  "parcel is late",
+  "card charged twice",
+  "late fee",
+  "parcel was charged twice",
+  "7000002",
+]
+
+// An app with this many test comments, which have been given the topics in turn.
+pub fn tested_app(names: List<Text>, labels: Size) -> App {
+  lines = List.filled_by(labels, at => reserved("test {at}").text)
+  answers =
+    List.filled_by(labels, at => SavedAnswer { comment: lines[at], topic: names[at % names.size] })
+  app_with(lines, Saved { topics: names, answers })
+}
+
+pub type TopicCount = Int where 2 <= it <= 32
+pub type NameSize = Int where 5 <= it <= 70
+pub type Columns = Int where 80 <= it <= 200
+pub type TableColumns = Int where 40 <= it <= 160
+
+// These differ only in their last two characters.
+pub fn similar_names(count: TopicCount, size: NameSize) -> List<Text> {
+  List.filled_by(count, topic => topic.zero_pad(2).pad_start(size, 'x'))
+}

@@ -1,5 +1,9 @@
-import ./fixtures { reserved, trainable }
+import ./app { App, Change }
+import ./desk { Desk }
+import ./fixtures { app_with, five_lines, reserved, trainable, two_labeled }
 import ./labeling { Answer, Reply }
+import ./project { Saved, SavedAnswer }
+import ./sheet
 
 // Answers until the queue is empty, and returns the comments that it asked about.
 fn questions(edit labeling: Labeling, reply: fn(Size) -> Reply) -> List<Size> {
@@ -197,4 +201,103 @@ test "a test comment's words have no say in the other questions, even once it's 
   var alone = Labeling.new(training, 2), mixed = Labeling.new(training + testing, 2)
   expect questions(edit alone, at => step_for[at].reply())
     == questions(edit mixed, at => step_for[at].reply()).filter(at => at < training.size)
+}
+
+// The rest ask the whole app, with its undo and its saved work.
+
+fn asked_comment(app: App) -> Comment {
+  app.project.labeling.comments[app.question else panic("a comment is waiting")]
+}
+
+test "a doubtful comment with useful words comes before an order number" {
+  var desk = Desk(two_labeled(five_lines, 90))
+  expect asked_comment(desk.app).text == "parcel was charged twice"
+  expect desk.screen_after("").contains("Question 3: doubtful")
+  expect desk.screen_after(" ").contains("Question 4:")
+    and asked_comment(desk.app).text == "late fee"
+  expect desk.screen_after(" ").contains("Question 5:")
+    and asked_comment(desk.app).text == "7000002"
+}
+
+test "a word isn't made useful by a test comment that has it" {
+  expect Comment.new("see 7000002").is_reserved
+  var desk = Desk(two_labeled(five_lines + ["see 7000002"], 90))
+  expect asked_comment(desk.app).text == "parcel was charged twice"
+  expect desk.screen_after(" ").contains("Question 4:")
+    and asked_comment(desk.app).text == "late fee"
+}
+
+const sample_csv: Str = embed "../sample/comments.csv"
+
+test "among the sample comments, an order number comes up early only as a test question" {
+  // The samples take the four topics in turn.
+  samples = sheet.from_csv(sample_csv, none).comments
+  lines = samples + List.filled_by(100, number => "Order {7000001 + number}")
+  var desk = Desk(app_with(lines, Saved { topics: ["billing", "shipping", "account", "product"] }))
+  var skips = 0
+  for turn in 1..=30 {
+    asked = asked_comment(desk.app)
+    key = if samples.find(asked.text) is some(at) { "{at % 4 + 1}" } else { " " }
+    desk.press(key)
+    if key == " " {
+      skips += 1
+      expect (turn, asked.is_reserved) == (turn, true)
+      expect desk.screen.lines()
+        .any(row => row.starts_with("Test at") and row.trim().ends_with(", {skips} skipped"))
+    }
+  }
+
+  expect skips >= 2
+}
+
+type Turn = first | second | skip | undo
+type Turns = List<Turn> where it.size <= 10
+
+fn after_turns(take app: App, turns: [Turn]) -> App {
+  for turn in turns {
+    change: Change = match turn {
+      :first | :second => :answer(:topic(Int(turn)))
+      :skip => :answer(:skipped)
+      :undo => :undo
+    }
+
+    if app.after(change) is some(next) { app = next }
+  }
+
+  app
+}
+
+// Skips every question that's left, and returns their comments.
+fn remaining_questions(take app: App) -> List<Text> {
+  var asked = List<Text>()
+  while app.question is not none {
+    asked.push(asked_comment(app).text)
+    app = after_turns(app, [:skip])
+  }
+
+  asked
+}
+
+test "an undone label leaves no trace in the questions, even if its comment has left the file" {
+  gone = SavedAnswer { comment: "parcel was charged twice", topic: "billing" }
+  kept = SavedAnswer { comment: "late fee", topic: "billing" }
+  lines: List<Text> = ["late fee", "card charged twice", "parcel is late"]
+  var desk = Desk(app_with(lines, Saved { topics: ["shipping", "billing"], answers: [kept, gone] }))
+  desk.press("uu2")
+  expect remaining_questions(desk.app) == ["parcel is late", "card charged twice"]
+}
+
+// A new run knows nothing of what was undone, so it shows what the standing answers call for.
+test "after any undos, the later questions are those of a new run, whatever has left the file" (
+  earlier: Turns,
+  later: Turns,
+) {
+  vocabulary = ["late", "parcel", "refund", "fee", "login", "card", "box"]
+  texts = List.filled_by(14, at => "{vocabulary[at % 7]} {vocabulary[at / 2]} {at % 6}")
+  saved = after_turns(app_with(texts), earlier + [:first, :skip, :second]).project.to_saved()
+
+  // An undo asks about its own comment, so the queue has its say after one more answer.
+  app = after_turns(app_with(texts[..7], saved), later + [:first])
+  expect remaining_questions(app)
+    == remaining_questions(app_with(texts[..7], app.project.to_saved()))
 }

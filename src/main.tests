@@ -1,37 +1,21 @@
-// These tests run the real main on a simulated machine, with a terminal.
 import file_details
 import json
 import tasks
-import extra/tui
-import ./fixtures { eight_lines, two_answers }
-import ./project { Saved, SavedAnswer }
-import ./screens { total_lines }
 import server/scenarios {
   HostProcess, becomes_true, main_host, read_file, start_command, write_file,
 }
-
-const comments_csv = """
-  id,comment
-  1,My parcel is late
-  2,I was charged twice
-  3,The box arrived crushed
-  4,Please refund the fee
-  5,My parcel is late
-  6,
-  """
-
-const first_run = "in.csv work --topics shipping,billing"
-
-fn with_comments(scene: fn()) {
-  scenarios.run(main, autostart: false, files: [("in.csv", comments_csv)], scene)
+import ./fixtures { eight_lines, two_answers }
+import ./project { Saved, SavedAnswer }
+import ./runs {
+  comments_csv, exported_lines, expect_shown, first_csv_run, first_list_run, launch, press, quit,
+  refusal, saved_answers, saved_text, saved_topics, screen, three_lines, type_and_pause, with_csv,
+  with_list,
 }
+import ./screens { total_lines }
 
-// The screen as it is, or as it last was if the program has ended. Only the cells that change are
-// redrawn, so a search of the raw output can miss what was shown.
-fn screen(process: HostProcess) -> Text {
-  var pane = tui.Pane.new(80, 24, 0)
-  _ = pane.push(process.terminal_output().cut_text("\x1b[?1049l").0.bytes)
-  pane.frame(0).text()
+// Only this file can name main, so the helpers in runs.tests start from here.
+pub fn with_files(files: [(Str, [u8])], scene: fn()) {
+  scenarios.run(main, autostart: false, files: files, scene)
 }
 
 // Types a key, gives the screen time to answer it, and then quits. The program may die at any
@@ -44,38 +28,9 @@ fn try_key_and_quit(process: HostProcess, key: Str) {
   _ = process.wait_for_exit(1m)
 }
 
-// Types the keys, and waits for the screen to show the text.
-fn press(process: HostProcess, keys: Str, expected: Str) {
-  process.type_text(keys)
-  expect becomes_true(5s, () => screen(process).contains(expected))
-}
-
-fn launch(arguments: Str, expected: Str = "Question") -> HostProcess {
-  process = start_command(arguments, has_terminal: true)
-  press(process, "", expected)
-  process
-}
-
-fn quit(process: HostProcess) {
-  process.type_text("q")
-  expect process.wait_for_exit(5s) == 0
-}
-
-// Returns the message of a command that refuses to start.
-fn refusal(arguments: Str) -> Text {
-  process = start_command(arguments)
-  expect process.wait_for_exit(5s) == 1
-  process.stderr().trim()
-}
-
-fn saved_topics() -> List<Text?> {
-  text = read_file("work/labels.json") else return []
-  json.decode_saved<Saved>(text).answers.map(answer => answer.topic)
-}
-
 test "it asks about each different comment once, and q quits" with scenarios {
-  with_comments(() => {
-    process = launch(first_run)
+  with_csv(() => {
+    process = launch(first_csv_run)
     press(process, "121", "Question 4")
     press(process, "2", "Finished")
     quit(process)
@@ -83,16 +38,16 @@ test "it asks about each different comment once, and q quits" with scenarios {
 }
 
 test "Ctrl-C isn't a success" with scenarios {
-  with_comments(() => {
-    process = launch(first_run)
+  with_csv(() => {
+    process = launch(first_csv_run)
     process.type_text("\x03")
     expect process.wait_for_exit(5s) == 130
   })
 }
 
 test "the terminal is put back after SIGTERM" with scenarios {
-  with_comments(() => {
-    process = launch(first_run)
+  with_csv(() => {
+    process = launch(first_csv_run)
     process.signal(:term)
     expect process.wait_for_exit(10s) == 143
     expect process.terminal_output().contains("\x1b[?1049l")
@@ -100,8 +55,7 @@ test "the terminal is put back after SIGTERM" with scenarios {
 }
 
 test "a comment can't send commands to the terminal" with scenarios {
-  with_comments(() => {
-    write_file("in.txt", "hello \x1b]0;title\x07 there")
+  with_list(["hello \x1b]0;title\x07 there"], () => {
     process = launch("in.txt work --topics a,b", "hello")
     press(process, "1", "Saved a: hello")
     press(process, "/", "List: 1 comment")
@@ -110,22 +64,22 @@ test "a comment can't send commands to the terminal" with scenarios {
 }
 
 test "it says what's wrong with its input" with scenarios {
-  with_comments(() => {
+  with_csv(() => {
     write_file("empty.txt", "\n \n")
-    expect refusal(first_run).contains("can't use the terminal")
+    expect refusal(first_csv_run).contains("can't use the terminal")
     expect refusal("none.csv work --topics a,b")
       == `doubtful: can't read "none.csv": no such file or folder`
     expect refusal("empty.txt work --topics a,b") == `doubtful: empty.txt has no comments`
     expect refusal("in.csv work --topics a")
       == "doubtful: --topics: there have to be at least two topics"
-    expect refusal("{first_run} --column body")
+    expect refusal("{first_csv_run} --column body")
       == `doubtful: in.csv: no column is called body. Give --column one of "id, comment"`
   })
 }
 
 test "a killed run has lost nothing, and the next can undo its labels" with scenarios {
-  with_comments(() => {
-    first = launch(first_run)
+  with_csv(() => {
+    first = launch(first_csv_run)
     press(first, "2+ 1", "Question 4")
     first.signal(:kill)
     _ = first.wait_for_exit(5s)
@@ -140,8 +94,8 @@ test "a killed run has lost nothing, and the next can undo its labels" with scen
 }
 
 test "whatever fails, a label that the screen has accepted is kept" with scenarios {
-  with_comments(() => {
-    process = launch(first_run)
+  with_csv(() => {
+    process = launch(first_csv_run)
     press(process, "1", "Question 2")
     simulate(() => try_key_and_quit(process, "2"))
 
@@ -154,8 +108,8 @@ test "whatever fails, a label that the screen has accepted is kept" with scenari
 }
 
 test "whatever fails, an undo takes back the latest label or nothing" with scenarios {
-  with_comments(() => {
-    process = launch(first_run)
+  with_csv(() => {
+    process = launch(first_csv_run)
     press(process, "12", "Question 3")
     simulate(() => try_key_and_quit(process, "u"))
 
@@ -168,8 +122,8 @@ test "whatever fails, an undo takes back the latest label or nothing" with scena
 }
 
 test "whatever fails as a run starts with new topics, the labels are kept" with scenarios {
-  with_comments(() => {
-    first = launch(first_run)
+  with_csv(() => {
+    first = launch(first_csv_run)
     press(first, "21", "Question 3")
     quit(first)
     simulate(() => {
@@ -184,8 +138,8 @@ test "whatever fails as a run starts with new topics, the labels are kept" with 
 }
 
 test "a label that can't be saved is refused, and can be given again" with scenarios {
-  with_comments(() => {
-    process = launch(first_run)
+  with_csv(() => {
+    process = launch(first_csv_run)
     main_host().edit_disk(disk => disk.free_bytes = 0)
     press(process, "1", "That key was ignored, since it couldn't be saved")
     expect screen(process).contains("Question 1")
@@ -198,8 +152,8 @@ test "a label that can't be saved is refused, and can be given again" with scena
 
 test "of two runs that start together, one gets the folder and the other is refused"
     with scenarios {
-  with_comments(() => {
-    runs = List.filled_by(2, _ => start_command(first_run, has_terminal: true))
+  with_csv(() => {
+    runs = List.filled_by(2, _ => start_command(first_csv_run, has_terminal: true))
     expect becomes_true(5s, () => runs.any(each => each.exit_code() == 1))
     (loser, winner) = if runs[0].exit_code() == 1 { (runs[0], runs[1]) } else { (runs[1], runs[0]) }
     expect screen(loser).contains("another run is using that folder")
@@ -210,35 +164,34 @@ test "of two runs that start together, one gets the folder and the other is refu
 }
 
 test "the folder stays locked for as long as a run is on the screen" with scenarios {
-  with_comments(() => {
-    first = launch(first_run)
+  with_csv(() => {
+    first = launch(first_csv_run)
     press(first, "1", "Question 2")
-    expect refusal(first_run) == "doubtful: another run is using that folder"
+    expect refusal(first_csv_run) == "doubtful: another run is using that folder"
     press(first, "2", "Question 3")
     expect saved_topics() == ["shipping", "billing"]
   })
 }
 
 test "a label whose comment has left the file is kept, and isn't exported" with scenarios {
-  with_comments(() => {
-    write_file("in.txt", "My parcel is late")
+  with_list(["My parcel is late"], () => {
     first = launch("in.txt work --topics shipping,billing")
     press(first, "1", "Finished")
     quit(first)
 
     write_file("in.txt", "I was charged twice")
     second = launch("in.txt work", "Kept 1 answer whose comment is no longer in the file.")
-    press(second, "2e", "Exported")
+    press(second, "2", "Finished")
     expect saved_topics() == ["shipping", "billing"]
-    expect (read_file("work/export.csv") else "").lines()
+    expect exported_lines(second)
       == ["comment,topic,source,confidence", "I was charged twice,billing,human,"]
   })
 }
 
 test "a later run can add a topic, but not drop one that has labels" with scenarios {
-  with_comments(() => {
+  with_csv(() => {
     expect refusal("in.csv work") == "doubtful: the first run needs --topics"
-    process = launch(first_run)
+    process = launch(first_csv_run)
     press(process, "2", "Question 2")
     quit(process)
 
@@ -251,49 +204,46 @@ test "a later run can add a topic, but not drop one that has labels" with scenar
 }
 
 test "a damaged labels file is left alone" with scenarios {
-  with_comments(() => {
-    quit(launch(first_run))
+  with_csv(() => {
+    quit(launch(first_csv_run))
     write_file("work/labels.json", "shopping list")
-    expect refusal(first_run).starts_with("doubtful: labels.json is damaged")
-    expect read_file("work/labels.json") == "shopping list"
+    expect refusal(first_csv_run).starts_with("doubtful: labels.json is damaged")
+    expect saved_text() == "shopping list"
 
     hello = SavedAnswer { comment: "hello", topic: none }
     twice = json.encode(Saved { topics: ["a", "b"], answers: [hello, hello] })
     write_file("work/labels.json", twice)
     expect refusal("in.csv work") == "doubtful: labels.json has two answers for hello"
-    expect read_file("work/labels.json") == twice
+    expect saved_text() == twice
   })
 }
 
 test "a labels file that can't be read isn't taken for a new start" with scenarios {
-  with_comments(() => {
-    process = launch(first_run)
+  with_csv(() => {
+    process = launch(first_csv_run)
     press(process, "1", "Question 2")
     quit(process)
 
     main_host().edit_disk(disk => disk.denied = ["work/labels.json"])
-    expect refusal(first_run).starts_with(`doubtful: can't read "work/labels.json"`)
+    expect refusal(first_csv_run).starts_with(`doubtful: can't read "work/labels.json"`)
     main_host().edit_disk(disk => disk.denied = [])
     expect saved_topics() == ["shipping"]
   })
 }
 
 test "a command line that can't be read exits with 2" with scenarios {
-  with_comments(() => { expect start_command("in.csv").wait_for_exit(5s) == 2 })
+  with_files([], () => { expect start_command("in.csv").wait_for_exit(5s) == 2 })
 }
 
 test "e exports every row, with the guesses that reach the chosen confidence" with scenarios {
-  with_comments(() => {
-    quit(launch(first_run))
+  with_csv("{comments_csv}\n7,Parcel is late\n8,Charged", () => {
     late = SavedAnswer { comment: "My parcel is late", topic: "shipping" }
     charged = SavedAnswer { comment: "I was charged twice", topic: "billing" }
     saved = Saved { topics: ["shipping", "billing"], min_confidence: 80, answers: [late, charged] }
     write_file("work/labels.json", json.encode(saved))
-    write_file("in.csv", "{comments_csv}\n7,Parcel is late\n8,Charged")
 
     process = launch("in.csv work")
-    press(process, "e", "Exported to work/export.csv")
-    expect (read_file("work/export.csv") else "").lines() == [
+    expect exported_lines(process) == [
       "id,comment,topic,source,confidence",
       "1,My parcel is late,shipping,human,",
       "2,I was charged twice,billing,human,",
@@ -304,20 +254,21 @@ test "e exports every row, with the guesses that reach the chosen confidence" wi
       "7,Parcel is late,shipping,guess,88%",
       "8,Charged,,,",
     ]
+    expect_shown(process, ["Exported to work/export.csv"])
   })
 }
 
 test "an export that fails says so" with scenarios {
-  with_comments(() => {
-    process = launch(first_run)
+  with_csv(() => {
+    process = launch(first_csv_run)
     main_host().edit_disk(disk => disk.free_bytes = 0)
     press(process, "e", "Couldn't export")
   })
 }
 
 test "the export can't replace the comments" with scenarios {
-  with_comments(() => {
-    quit(launch(first_run))
+  with_csv(() => {
+    quit(launch(first_csv_run))
     write_file("work/export.csv", comments_csv)
     expect refusal("work/export.csv work") == "doubtful: the export would replace work/export.csv"
   })
@@ -327,8 +278,8 @@ test "a key that's said to be ignored changes nothing, whichever step of its sav
     with scenarios {
   (key, changed) = each(("u", List<Text?>()), ("2", ["shipping", "billing"]))
   step = each(0..8)
-  with_comments(() => {
-    process = launch(first_run)
+  with_csv(() => {
+    process = launch(first_csv_run)
     press(process, "1", "Question 2")
     main_host().edit_disk(disk => disk.failing_changes = [step])
     process.type_text(key)
@@ -343,8 +294,8 @@ test "a key that's said to be ignored changes nothing, whichever step of its sav
 
 test "if the disk breaks once the file is replaced, the key isn't said to be ignored"
     with scenarios {
-  with_comments(() => {
-    process = launch(first_run)
+  with_csv(() => {
+    process = launch(first_csv_run)
     press(process, "1", "Question 2")
     main_host().edit_disk(disk => disk.syncs_before_failure = 1)
     press(process, "u", "may count in the next run")
@@ -362,8 +313,8 @@ test "whichever steps of a save and of putting it back fail, a power cut bears o
   (key, changed) = each(("u", List<Text?>()), ("2", ["shipping", "billing"]))
   steps: List<Int> = [each(0..6), each(0..=6)]
   seed = each(0..4)
-  with_comments(() => {
-    process = launch(first_run)
+  with_csv(() => {
+    process = launch(first_csv_run)
     press(process, "1", "Question 2")
     main_host().edit_disk(disk => disk.failing_changes = steps)
     process.type_text(key)
@@ -382,17 +333,11 @@ test "whichever steps of a save and of putting it back fail, a power cut bears o
   })
 }
 
-fn exported_lines(process: HostProcess) -> List<Text> {
-  press(process, "e", "Exported")
-  (read_file("work/export.csv") else "").lines().map(line => copy line)
-}
-
 const notes_and_bodies = "1,agent note one,parcel late\n2,agent note two,charged twice\n"
 
 test "a later run uses the column that was given, until another is" with scenarios {
-  with_comments(() => {
-    write_file("in.csv", "id,comment,body\n{notes_and_bodies}")
-    first = launch("{first_run} --column body")
+  with_csv("id,comment,body\n{notes_and_bodies}", () => {
+    first = launch("{first_csv_run} --column body")
     other = if screen(first).contains("parcel late") { "charged twice" } else { "parcel late" }
     press(first, "1", "Question 2")
     quit(first)
@@ -403,10 +348,10 @@ test "a later run uses the column that was given, until another is" with scenari
     quit(second)
 
     write_file("in.csv", "id,comment,text\n{notes_and_bodies}")
-    before = read_file("work/labels.json")
+    before = saved_text()
     expect refusal("in.csv work")
       == `doubtful: in.csv: no column is called body. Give --column one of "id, comment, text"`
-    expect read_file("work/labels.json") == before
+    expect saved_text() == before
 
     for arguments in ["in.csv work --column text", "in.csv work"] {
       process = launch(arguments, "Rows to export: 1 human")
@@ -434,7 +379,7 @@ test "over any runs, a CSV is read by the last column that was given, or refused
     (each(Layout.all), each(choices)),
     (:wide, none),
   ]
-  with_comments(() => {
+  with_files([], () => {
     for input in Layout.all {
       cells = input.columns.map(title => "from {title}").join(input.separator)
       csv_text = "{input.columns.join(input.separator)}\n{cells}\n"
@@ -442,7 +387,6 @@ test "over any runs, a CSV is read by the last column that was given, or refused
     }
 
     // This is how the program saved its work before it kept a column.
-    quit(launch(first_run))
     write_file("work/labels.json", `{"topics":["a","b"],"min_confidence":90,"answers":[]}`)
 
     var remembered: Column? = none
@@ -457,20 +401,20 @@ test "over any runs, a CSV is read by the last column that was given, or refused
         quit(launch(arguments, "from {wanted}"))
         remembered = column else remembered
       } else {
-        before = read_file("work/labels.json")
+        before = saved_text()
         expect refusal(arguments)
           .contains(if input is :list { "--column" } else { "called {wanted}" })
-        expect read_file("work/labels.json") == before
+        expect saved_text() == before
       }
     }
   })
 }
 
 test "a first run that's refused for its file makes no folder" with scenarios {
-  with_comments(() => {
-    _ = refusal("{first_run} --column body")
+  with_csv(() => {
+    _ = refusal("{first_csv_run} --column body")
     write_file("in.csv", "id,comment\n1,\n")
-    expect refusal(first_run) == "doubtful: in.csv has no comments"
+    expect refusal(first_csv_run) == "doubtful: in.csv has no comments"
 
     // A folder would be in the way of this file.
     write_file("work", "free")
@@ -479,7 +423,7 @@ test "a first run that's refused for its file makes no folder" with scenarios {
 }
 
 test "a blank line is exported as a row only if the CSV has one column" with scenarios {
-  with_comments(() => {
+  with_files([], () => {
     lone = "comment\nparcel late\n\ncharged twice\n"
     rows: List<Text> = ["parcel late,,,", ",,,", "charged twice,,,"]
     cases: List<(Text, List<Text>)> = [
@@ -492,31 +436,24 @@ test "a blank line is exported as a row only if the CSV has one column" with sce
     ]
     for (text, expected) in cases {
       write_file("in.csv", text)
-      process = launch(first_run)
+      process = launch(first_csv_run)
       expect exported_lines(process)[1..] == expected
       quit(process)
     }
   })
 }
 
-// Starts a run on the eight lines, two of which were answered before there was a list.
-fn launch_on_eight_lines(options: Str) -> HostProcess {
-  quit(launch(first_run))
-  write_file("in.txt", eight_lines.join("\n"))
-  write_file("work/labels.json", json.encode(two_answers()))
-  launch("in.txt work {options}", "Question 3")
-}
-
 test "--topics can't drop a topic until no undo could bring it back" with scenarios {
-  with_comments(() => {
-    first = launch_on_eight_lines("--topics shipping,billing,fees")
+  with_list(eight_lines, () => {
+    write_file("work/labels.json", json.encode(two_answers()))
+    first = launch("in.txt work --topics shipping,billing,fees", "Question 3")
     press(first, "/late fee\r\r3\r2", "Saved billing: late fee")
     quit(first)
 
-    before = read_file("work/labels.json")
+    before = saved_text()
     expect refusal("in.txt work --topics shipping,billing")
       == "doubtful: an undo could bring back fees, so it has to be one of the topics"
-    expect read_file("work/labels.json") == before
+    expect saved_text() == before
 
     second = launch("in.txt work")
     press(second, "uu", "Undid fees: late fee")
@@ -527,8 +464,9 @@ test "--topics can't drop a topic until no undo could bring it back" with scenar
 
 test "a change that can't be saved leaves its comment picked, with the answer that it had"
     with scenarios {
-  with_comments(() => {
-    process = launch_on_eight_lines("--topics shipping,billing")
+  with_list(eight_lines, () => {
+    write_file("work/labels.json", json.encode(two_answers()))
+    process = launch("in.txt work --topics shipping,billing", "Question 3")
     main_host().edit_disk(disk => disk.free_bytes = 0)
     press(process, "/\r\r2", "That key was ignored")
     expect screen(process).contains("Your answer: shipping")
@@ -542,31 +480,26 @@ test "a change that can't be saved leaves its comment picked, with the answer th
 }
 
 test "q in a search doesn't quit, but Ctrl-C does" with scenarios {
-  with_comments(() => {
-    process = launch(first_run)
-    before = read_file("work/labels.json")
+  with_csv(() => {
+    process = launch(first_csv_run)
+    before = saved_text()
     press(process, "/que 1", "Search: que 1")
     process.type_text("\x03")
     expect process.wait_for_exit(5s) == 130
-    expect read_file("work/labels.json") == before and read_file("work/export.csv") is none
+    expect saved_text() == before and read_file("work/export.csv") is none
   })
 }
 
-const lines_to_total = """
-  parcel is late
-  card charged twice
-  late fee
-  parcel is late
-
-  7000002
-  parcel never came
-  charged again
-  """
-
-fn launch_to_total() -> HostProcess {
-  write_file("in.txt", lines_to_total)
-  launch("in.txt work --topics shipping,billing,account")
-}
+const lines_to_total: List<Text> = [
+  "parcel is late",
+  "card charged twice",
+  "late fee",
+  "parcel is late",
+  "",
+  "7000002",
+  "parcel never came",
+  "charged again",
+]
 
 // Gives an answer from the list, and returns to the questions.
 fn answer_from_list(process: HostProcess, text: Str, key: Str) {
@@ -584,9 +517,9 @@ fn look_at_totals(process: HostProcess) -> List<Text> {
 }
 
 test "looking at the totals takes no answer and writes no file" with scenarios {
-  with_comments(() => {
-    process = launch_to_total()
-    (question, saved) = (screen(process), read_file("work/labels.json"))
+  with_list(lines_to_total, () => {
+    process = launch(first_list_run)
+    (question, saved) = (screen(process), saved_text())
     press(process, "t\t", "Rows by topic")
     totals = screen(process)
     expect total_lines(totals)
@@ -597,13 +530,13 @@ test "looking at the totals takes no answer and writes no file" with scenarios {
     press(process, "t", question)
     press(process, "t", "by your label and its guess")
     quit(process)
-    expect read_file("work/labels.json") == saved and read_file("work/export.csv") is none
+    expect saved_text() == saved and read_file("work/export.csv") is none
   })
 }
 
 test "the totals follow labels, a skip, an undo and a comment that leaves the file" with scenarios {
-  with_comments(() => {
-    process = launch_to_total()
+  with_list(lines_to_total, () => {
+    process = launch(first_list_run)
     answer_from_list(process, "card charged twice", "2")
     expect look_at_totals(process)
       == ["billing 1 (12%)", "shipping 0 (0%)", "account 0 (0%)", "blank 7 (87%)"]
@@ -629,28 +562,16 @@ test "the totals follow labels, a skip, an undo and a comment that leaves the fi
     expect look_at_totals(process) == tied
     quit(process)
 
-    write_file("in.txt", lines_to_total.replace("parcel is late\n", ""))
+    write_file("in.txt", lines_to_total.filter(line => line != "parcel is late").join("\n"))
     expect look_at_totals(launch("in.txt work"))
       == ["billing 2 (33%)", "shipping 0 (0%)", "account 0 (0%)", "blank 4 (66%)"]
   })
 }
 
-const the_three = "parcel is late\ncard charged twice\nlate fee\n"
-
-fn launch_on_the_three() -> HostProcess {
-  write_file("in.txt", the_three)
-  launch("in.txt work --topics shipping,billing,account", "late fee")
-}
-
-fn saved_answers() -> List<(Text, Text?)> {
-  text = read_file("work/labels.json") else return []
-  json.decode_saved<Saved>(text).answers.map(answer => (answer.comment, answer.topic))
-}
-
 test "a quick Escape and / start a search, whose letters neither export nor undo" with scenarios {
   pieces: List<Text> = each(["2", "\x1b/", "refund"], ["2\x1b", "/refund"], ["2\x1b/refund"])
-  with_comments(() => {
-    process = launch_on_the_three()
+  with_list(() => {
+    process = launch(first_list_run, "late fee")
     press(process, "/\r\r", "Picked")
     for keys in pieces {
       process.type_text(keys)
@@ -666,8 +587,8 @@ test "a quick Escape and / start a search, whose letters neither export nor undo
 
 test "a quick Escape and 2 close the table and label, but in a search Alt-Backspace erases a word"
     with scenarios {
-  with_comments(() => {
-    process = launch_on_the_three()
+  with_list(() => {
+    process = launch(first_list_run, "late fee")
     press(process, "t", "by your label and its guess")
     press(process, "\x1b2", "Question 2")
     press(process, "/parcel late\x1b\x7frefund", "Search: parcel refund")
@@ -705,14 +626,8 @@ table Stroke    | bytes: Str                | is_alt: Bool {
 // Each stroke comes with whether Escape is pressed first, so that many follow one.
 type Strokes = List<(Bool, Stroke)> where it.size <= 12
 
-fn type_and_pause(process: HostProcess, keys: Str) {
-  process.type_text(keys)
-  _ = tasks.sleep(200ms)
-}
-
 // Gives two runs the same keys, one at a time and all at once, and expects them to end up alike.
 fn expect_same_at_any_speed(start: Str, strokes: [Stroke]) {
-  write_file("in.txt", eight_lines.join("\n"))
   slow = launch("in.txt slow --topics shipping,billing")
   fast = launch("in.txt fast --topics shipping,billing")
   type_and_pause(slow, start)
@@ -745,7 +660,7 @@ test "on any screen, Escape and any key do together what they do slowly" with sc
   set_time_limit(120s)
   start = each("1", "1t", "1/\r", "1/\r\r", "1/\r\rt", "1/late fee")
   stroke = each(Stroke.all)
-  with_comments(() => expect_same_at_any_speed(start, [:escape, stroke, :search, :undo]))
+  with_list(eight_lines, () => expect_same_at_any_speed(start, [:escape, stroke, :search, :undo]))
 }
 
 test "any keys do together what they do slowly" (strokes: Strokes) with scenarios {
@@ -755,36 +670,32 @@ test "any keys do together what they do slowly" (strokes: Strokes) with scenario
     keys.push(stroke)
   }
 
-  with_comments(() => expect_same_at_any_speed("1", keys))
+  with_list(eight_lines, () => expect_same_at_any_speed("1", keys))
 }
 
 test "keys that start as a terminal's reply does aren't taken for one" with scenarios {
-  with_comments(() => expect_same_at_any_speed("1t", [:escape, :capital, :label, :reply]))
+  with_list(eight_lines, () => expect_same_at_any_speed("1t", [:escape, :capital, :label, :reply]))
 }
 
 test "Escape counts before a key that does nothing, even one that could start a terminal's code"
     with scenarios {
   key = each("[", "O", "]", "P", "_", "^", "X", "\\", "N", "?", "\x01")
-  with_comments(() => {
-    process = launch(first_run)
+  with_csv(() => {
+    process = launch(first_csv_run)
     press(process, "t", "by your label and its guess")
     press(process, "\x1b{key}", "Question 1")
   })
 }
 
 test "Ctrl-C quits straight after Escape" with scenarios {
-  with_comments(() => {
-    process = launch(first_run)
+  with_csv(() => {
+    process = launch(first_csv_run)
     process.type_text("t\x1b\x03")
     expect process.wait_for_exit(5s) == 130
   })
 }
 
 const restart_warning = "so restart"
-
-fn saved_text() -> Text {
-  read_file("work/labels.json") else panic("a run has started")
-}
 
 // Moves the folder away and puts a copy in its place, which no run has locked.
 fn replace_folder(moved_to: Str) {
@@ -795,9 +706,8 @@ fn replace_folder(moved_to: Str) {
 
 test "a run whose folder was replaced doesn't save over another run's answers" with scenarios {
   key = each("3", "u", "+")
-  with_comments(() => {
-    write_file("in.txt", eight_lines.filter(line => line != "7000002").join("\n"))
-    first = launch("in.txt work --topics shipping,billing,account")
+  with_list(eight_lines.filter(line => line != "7000002"), () => {
+    first = launch(first_list_run)
     press(first, "1", "Question 2")
     replace_folder("old")
 
@@ -808,9 +718,12 @@ test "a run whose folder was replaced doesn't save over another run's answers" w
 
     press(first, key, restart_warning)
     type_and_pause(first, "3u+")
-    for text in ["That key was ignored", restart_warning, "Question 2", "at 90% confidence"] {
-      expect screen(first).contains(text)
-    }
+    expect_shown(first, [
+      "That key was ignored",
+      restart_warning,
+      "Question 2",
+      "at 90% confidence",
+    ])
 
     quit(first)
     expect saved_text() == theirs
@@ -821,8 +734,8 @@ test "a run whose folder was replaced doesn't save over another run's answers" w
 
 test "a run doesn't save over a backup that's put back, even the one that it started from"
     with scenarios {
-  with_comments(() => {
-    first = launch_on_the_three()
+  with_list(() => {
+    first = launch(first_list_run, "late fee")
     press(first, "12", "Question 3")
     quit(first)
     backup = saved_text()
@@ -861,8 +774,7 @@ type Actions = List<Action> where it.size <= 10
 test "whatever happens to the saved work, a key saves just if it's as that run left it" (
   actions: Actions,
 ) with scenarios {
-  with_comments(() => {
-    write_file("in.txt", List.filled_by(20, number => "order {number}").join("\n"))
+  with_list(List.filled_by(20, number => "order {number}"), () => {
     first = launch("in.txt work --topics shipping,billing")
     press(first, "1".repeat(10), "Question 11")
     runs = [first, launch_on_a_copy("old")]
@@ -899,8 +811,8 @@ test "whatever happens to the saved work, a key saves just if it's as that run l
 test "of two runs that answer together on a copied folder, one is saved and the other refused"
     with scenarios {
   second_key = each("1", "2")
-  with_comments(() => {
-    runs = [launch_on_the_three(), launch_on_a_copy("old")]
+  with_list(() => {
+    runs = [launch(first_list_run, "late fee"), launch_on_a_copy("old")]
     simulate(only: [], () => {
       runs[0].type_text("1")
       runs[1].type_text(second_key)
@@ -916,8 +828,8 @@ test "of two runs that answer together on a copied folder, one is saved and the 
 }
 
 test "saved work that can't be read is left alone, and the key isn't said to count" with scenarios {
-  with_comments(() => {
-    process = launch(first_run)
+  with_csv(() => {
+    process = launch(first_csv_run)
     press(process, "1", "Question 2")
     main_host().edit_disk(disk => disk.denied = ["work/labels.json"])
     press(process, "2", restart_warning)
@@ -929,14 +841,13 @@ test "saved work that can't be read is left alone, and the key isn't said to cou
 
 test "e refuses a link to the comments that's made during the run, and works once it's gone"
     with scenarios {
-  with_comments(() => {
-    io.make_folders("work")
-    write_file("work/in.txt", the_three)
+  comments = three_lines.join("\n")
+  with_files([("work/in.txt", comments)], () => {
     process = launch("work/in.txt work --topics shipping,billing,account")
     press(process, "1", "Question 2")
     file_details.make_symlink("in.txt", "work/export.csv")
     type_and_pause(process, "e")
-    expect read_file("work/in.txt") == the_three
+    expect read_file("work/in.txt") == comments
     expect screen(process).contains("Couldn't export")
 
     io.remove("work/export.csv")
@@ -987,10 +898,8 @@ test "no key changes the comments, however and whenever one of the folder's file
   is_during_run = each(true, false)
 
   // The second could pass for saved work.
-  comments = each(the_three, `{"topics":["a","b"],"min_confidence":90,"answers":[]}`)
-  with_comments(() => {
-    io.make_folders("work")
-    write_file("work/in.txt", comments)
+  comments = each(three_lines.join("\n"), `{"topics":["a","b"],"min_confidence":90,"answers":[]}`)
+  with_files([("work/in.txt", comments)], () => {
     var path = if is_during_run { "work/in.txt" } else { make_alias(alias, name) }
     process = start_command("{path} work --topics a,b", has_terminal: true)
     if is_during_run {
@@ -1015,9 +924,8 @@ test "the title that's exactly the one wanted wins, whether it's given, remember
     ("comment,id,Comment", "--column Comment", true),
     ("id,id,Comment", "", true),
   )
-  with_comments(() => {
-    write_file("in.csv", "{header}\n{notes_and_comments}")
-    for arguments in ["{first_run} {option}", "in.csv work"] {
+  with_csv("{header}\n{notes_and_comments}", () => {
+    for arguments in ["{first_csv_run} {option}", "in.csv work"] {
       process = launch(arguments)
       press(process, "/\r", if is_third { "List: 2 comments" } else { "List: 1 comment " })
       for text in ["parcel is late", "card charged twice"] {
@@ -1035,35 +943,29 @@ test "a file with two equally good columns is refused, and nothing changes" with
     ("Comment,id,comment", "--column COMMENT", "COMMENT"),
     ("comment,id,comment", "", "comment"),
   )
-  with_comments(() => {
+  with_csv(() => {
     write_file("two.csv", "{header}\n{notes_and_comments}")
     arguments = "two.csv work --topics a,b,c {option}"
     message = "doubtful: two.csv: more than one column is called {title}"
     expect refusal(arguments) == message
     expect not io.exists("work")
 
-    quit(launch(first_run))
+    quit(launch(first_csv_run))
     before = saved_text()
     expect refusal(arguments) == message
     expect saved_text() == before
   })
 }
 
-fn expect_shown(process: HostProcess, texts: [Str]) {
-  for text in texts {
-    expect (text, screen(process).contains(text)) == (text, true)
-  }
-}
-
 // Labels `late fee`, and picks it from a list of the labeled comments about shipping.
 fn pick_late_fee() -> HostProcess {
-  process = launch_on_the_three()
+  process = launch(first_list_run, "late fee")
   press(process, "1/late\r\t\x1b[C\r", "Picked")
   process
 }
 
 test "Escape closes the table, a picked comment and the list in turn" with scenarios {
-  with_comments(() => {
+  with_list(() => {
     process = pick_late_fee()
     press(process, "t\t+", "at 95%")
     expect_shown(process, ["Rows by topic"])
@@ -1085,7 +987,7 @@ test "a search from a picked comment keeps the view and the topic, unless the ta
     ("/", "List: 1 comment ", "View: labeled   Topic: shipping"),
     ("t/", "List: 3 comments", "View: all   Topic: any topic"),
   )
-  with_comments(() => {
+  with_list(() => {
     process = pick_late_fee()
     press(process, keys, title)
     expect_shown(process, ["Search:     ", filter, "enter done"])
@@ -1093,8 +995,8 @@ test "a search from a picked comment keeps the view and the topic, unless the ta
 }
 
 test "an undo closes the table, and keeps the list only behind a pick" with scenarios {
-  with_comments(() => {
-    process = launch_on_the_three()
+  with_list(() => {
+    process = launch(first_list_run, "late fee")
     press(process, "1/\r\x1b[B\r2", "Saved billing: card charged twice")
     press(process, "\rtu", "Undid billing: card charged twice")
     expect_shown(process, ["Picked", "│ card charged twice"])
@@ -1110,8 +1012,8 @@ test "an undo closes the table, and keeps the list only behind a pick" with scen
 }
 
 test "= and - go through the confidences, and a restart keeps the last" with scenarios {
-  with_comments(() => {
-    process = launch_on_the_three()
+  with_list(() => {
+    process = launch(first_list_run, "late fee")
     for (key, steps) in [
       ("=", [95, 98, 99, 100, 100][..]),
       ("-", [99, 98, 95, 90, 85, 80, 70, 60, 50, 0, 0][..]),
@@ -1128,8 +1030,8 @@ test "= and - go through the confidences, and a restart keeps the last" with sce
 }
 
 test "while the saved work is missing, a label is ignored but e works" with scenarios {
-  with_comments(() => {
-    process = launch_on_the_three()
+  with_list(() => {
+    process = launch(first_list_run, "late fee")
     press(process, "1", "Question 2")
     backup = saved_text()
     io.remove("work/labels.json")
@@ -1146,8 +1048,8 @@ test "while the saved work is missing, a label is ignored but e works" with scen
 
 test "a change to the file is seen only by the next run, where a topic can change its case"
     with scenarios {
-  with_comments(() => {
-    first = launch_on_the_three()
+  with_list(() => {
+    first = launch(first_list_run, "late fee")
     press(first, "1", "Question 2")
     write_file("in.txt", "card charged twice\n")
     expect exported_lines(first)[1..].size == 3
@@ -1160,8 +1062,8 @@ test "a change to the file is seen only by the next run, where a topic can chang
 }
 
 test "a name that ends in .csv, in any case, is a CSV, and a .tsv is a plain list" with scenarios {
-  with_comments(() => {
-    for name in ["IN.CSV", "in.tsv"] { write_file(name, "Topic;comment\nold;late fee\n") }
+  text = "Topic;comment\nold;late fee\n"
+  with_files([("IN.CSV", text), ("in.tsv", text)], () => {
     as_csv = launch("IN.CSV work --topics shipping,billing,account")
     press(as_csv, "2", "Finished")
     expect exported_lines(as_csv)
@@ -1175,9 +1077,8 @@ test "a name that ends in .csv, in any case, is a CSV, and a .tsv is a plain lis
 
 test "the totals, the line below them and the export count copies, guesses and blanks alike"
     with scenarios {
-  with_comments(() => {
-    write_file("in.txt", "{the_three}parcel is late\n\nlate fee\n7000002\n")
-    process = launch("in.txt work --topics shipping,billing,account")
+  with_list(three_lines + ["parcel is late", "", "late fee", "7000002"], () => {
+    process = launch(first_list_run)
     answer_from_list(process, "parcel is late", "1")
     answer_from_list(process, "card charged twice", "2")
     answer_from_list(process, "7000002", " ")

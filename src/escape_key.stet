@@ -13,7 +13,7 @@
 //    reports it with Alt, and `is_pressed` takes that for the Escape. The key is lost, but none of
 //    them does anything.
 //
-// This relies on three things that nobody promises:
+// This relies on three things that nobody promises. escape_key.tests tries the first two.
 // - term_ui reads Escape before a focus report as a plain Escape, and nothing acts on the report.
 // - It handles all the keys from one read before it reads again. The event loop calls `set_typing`
 //   after each key, so that's up to date whenever `take_keys` is called.

@@ -1,4 +1,5 @@
 // Runs the real main on a simulated machine, with a terminal, for tests.
+import io
 import json
 import tasks
 import extra/tui
@@ -76,9 +77,8 @@ pub fn exported_lines(process: HostProcess) -> List<Text> {
   (read_file("work/export.csv") else "").lines().map(line => copy line)
 }
 
-pub fn saved_text() -> Text {
-  read_file("work/labels.json") else panic("a run has started")
-}
+// Unlike `read_file`, this follows a link.
+pub fn saved_text() -> Text { io.read_text("work/labels.json") }
 
 // Each answer's comment and topic.
 pub fn saved_answers() -> List<(Text, Text?)> {

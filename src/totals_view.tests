@@ -1,10 +1,15 @@
 import csv
+import server/scenarios { HostProcess, read_file, write_file }
 import ./desk { Desk, Keys, down, left, page_down, page_up, right, screen_of, up }
 import ./fixtures {
   NameSize, TableColumns, TopicCount, after_examples, app_with, orders, reserved, similar_names,
   tested_app, trainable, two_labeled,
 }
 import ./project { Saved }
+import ./runs {
+  expect_shown, exported_lines, first_list_run, launch, press, quit, saved_text, screen,
+  three_lines, with_list,
+}
 import ./screens { total_lines, total_rows }
 
 test "a total says how many of its rows are guesses, and follows + and -" {
@@ -91,4 +96,109 @@ test "after any keys, the totals on the screen are those of the export's topic c
 
     expect total_lines(screen_of(desk.app, "t\t")) == due
   }
+}
+
+// The rest run the whole program, with its files.
+
+const lines_to_total: List<Text> = [
+  "parcel is late",
+  "card charged twice",
+  "late fee",
+  "parcel is late",
+  "",
+  "7000002",
+  "parcel never came",
+  "charged again",
+]
+
+// Gives an answer from the list, and returns to the questions.
+fn answer_from_list(process: HostProcess, text: Str, key: Str) {
+  press(process, "/{text}\r\r", "Picked")
+  press(process, key, "List:")
+  press(process, "\x1b", "Question 1")
+}
+
+// Opens the totals, reads them and goes back.
+fn look_at_totals(process: HostProcess) -> List<Text> {
+  press(process, "t\t", "Rows by topic")
+  lines = total_lines(screen(process))
+  press(process, "t", "t table")
+  lines
+}
+
+test "looking at the totals takes no answer and writes no file" with scenarios {
+  with_list(lines_to_total, () => {
+    process = launch(first_list_run)
+    (question, saved) = (screen(process), saved_text())
+    press(process, "t\t", "Rows by topic")
+    totals = screen(process)
+    expect total_lines(totals)
+      == ["shipping 0 (0%)", "billing 0 (0%)", "account 0 (0%)", "blank 8 (100%)"]
+
+    press(process, "1 \t", "by your label and its guess")
+    press(process, "\t", totals)
+    press(process, "t", question)
+    press(process, "t", "by your label and its guess")
+    quit(process)
+    expect saved_text() == saved and read_file("work/export.csv") is none
+  })
+}
+
+test "the totals follow labels, a skip, an undo and a comment that leaves the file" with scenarios {
+  with_list(lines_to_total, () => {
+    process = launch(first_list_run)
+    answer_from_list(process, "card charged twice", "2")
+    expect look_at_totals(process)
+      == ["billing 1 (12%)", "shipping 0 (0%)", "account 0 (0%)", "blank 7 (87%)"]
+    answer_from_list(process, "parcel is late", "1")
+    expect look_at_totals(process)
+      == ["shipping 2 (25%)", "billing 1 (12%)", "account 0 (0%)", "blank 5 (62%)"]
+
+    answer_from_list(process, "charged again", "2")
+    answer_from_list(process, "7000002", " ")
+    tied = look_at_totals(process)
+    expect tied == ["shipping 2 (25%)", "billing 2 (25%)", "account 0 (0%)", "blank 4 (50%)"]
+    expect screen(process).contains("1 shipping (1)") and screen(process).contains("2 billing  (1)")
+
+    press(process, "t\t", "Rows by topic")
+    expect exported_lines(process)[1..].map(line => copy line.split(',').list()[1])
+      == ["shipping", "billing", "", "shipping", "", "", "", "billing"]
+    expect total_lines(screen(process)) == tied
+
+    answer_from_list(process, "late fee", "2")
+    expect look_at_totals(process)
+      == ["billing 3 (37%)", "shipping 2 (25%)", "account 0 (0%)", "blank 3 (37%)"]
+    press(process, "u", "Undid billing: late fee")
+    expect look_at_totals(process) == tied
+    quit(process)
+
+    write_file("in.txt", lines_to_total.filter(line => line != "parcel is late").join("\n"))
+    expect look_at_totals(launch("in.txt work"))
+      == ["billing 2 (33%)", "shipping 0 (0%)", "account 0 (0%)", "blank 4 (66%)"]
+  })
+}
+
+test "the totals, the line below them and the export count copies, guesses and blanks alike"
+    with scenarios {
+  with_list(three_lines + ["parcel is late", "", "late fee", "7000002"], () => {
+    process = launch(first_list_run)
+    answer_from_list(process, "parcel is late", "1")
+    answer_from_list(process, "card charged twice", "2")
+    answer_from_list(process, "7000002", " ")
+
+    press(process, "t\t-----", "at 50%")
+    expect total_lines(screen(process)) == [
+      "shipping 4 (57%) 2 of them guessed",
+      "billing 1 (14%)",
+      "account 0 (0%)",
+      "blank 2 (28%)",
+    ]
+    expect_shown(process, ["3 human, 2 guessed, 2 blank"])
+    expect exported_lines(process).count(line => line == "late fee,shipping,guess,53%") == 2
+
+    press(process, "+", "at 60%")
+    expect total_lines(screen(process))
+      == ["shipping 2 (28%)", "billing 1 (14%)", "account 0 (0%)", "blank 4 (57%)"]
+    expect_shown(process, ["3 human, 0 guessed, 4 blank"])
+  })
 }

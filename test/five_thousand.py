@@ -13,23 +13,17 @@ from collections import Counter
 from fractions import Fraction
 
 from driver import Program
+from vocabulary import FILLER, TOPICS
 
 COMMENTS, LABELS, CONFIDENCE = 5000, 300, 90
-TOPICS = {
-    "billing": "charged refund invoice card fee price twice payment receipt overcharged",
-    "shipping": "parcel late courier tracking delivery lost box arrived address depot",
-    "account": "password login locked email reset profile code username verify settings",
-    "product": "broken size color quality stitching faulty smaller material scratched fit",
-}
-FILLER = "my the is was and i it please help again why still order not very today".split()
 NAMES = list(TOPICS)
 rng = random.Random(1)
 
 
 def make_comment(number):
     topic = rng.choice(NAMES)
-    words = rng.choices(TOPICS[topic].split(), k=rng.randint(1, 4))
-    words += rng.choices(TOPICS[rng.choice(NAMES)].split(), k=rng.randint(0, 2))
+    words = rng.choices(TOPICS[topic], k=rng.randint(1, 4))
+    words += rng.choices(TOPICS[rng.choice(NAMES)], k=rng.randint(0, 2))
     words += rng.choices(FILLER, k=rng.randint(3, 20))
     rng.shuffle(words)
     return topic, [f"ticket{number}"] + words

@@ -4,18 +4,15 @@ import random
 import re
 
 from driver import Program
+from vocabulary import FILLER, TOPICS
 
-TOPICS = {
-    "billing": "charged refund invoice card fee price twice payment receipt overcharged",
-    "shipping": "parcel late courier tracking delivery lost box arrived address depot",
-}
-FILLER = "my the is was and i it please help again why still order not very today".split()
+NAMES = ["billing", "shipping"]
 rng = random.Random(1)
 
 
 def make_comment(number):
-    key = rng.randint(1, len(TOPICS))
-    words = rng.choices(list(TOPICS.values())[key - 1].split(), k=rng.randint(1, 3))
+    key = rng.randint(1, len(NAMES))
+    words = rng.choices(TOPICS[NAMES[key - 1]], k=rng.randint(1, 3))
     return " ".join([f"ticket{number}key{key}"] + words + rng.choices(FILLER, k=rng.randint(2, 8)))
 
 
@@ -27,7 +24,7 @@ for folder, prefix, allowed in [("bare", "", 0), ("worded", "Order ", 1)]:
     with open("comments.txt", "w") as file:
         file.write("\n".join(lines))
 
-    program = Program("comments.txt", folder, "--topics", ",".join(TOPICS))
+    program = Program("comments.txt", folder, "--topics", ",".join(NAMES))
     wasted, key = 0, ""
     for turn in range(1, 301):
         title, comment = program.settle(key, f"Question {turn}:").splitlines()[:2]

@@ -23,7 +23,7 @@ None.
 - In a one-column CSV, each blank line after the header is a row with an empty comment. With more columns, a blank line isn't a row. The file's last line break starts no row.
 - A CSV's separator is a comma, a semicolon, a tab or a bar. It's the one that gives the header the comments' column, and then the most columns, and the export uses the same one. A row with too many or too few cells is refused.
 - A CSV that lacks the saved column is refused, even if it has only one, with a message that names the column. A plain list ignores the saved column and keeps it, but is refused with `--column`.
-- If a labeled comment leaves the file, its label is kept and still counts, but isn't exported. Undoing that label asks about the comment there and then. After a further undo, or an answer to another comment, it has no say in the questions and isn't asked about again.
+- The file can be sorted or added to between runs. If a labeled comment leaves it, its label is kept and still counts, but isn't exported. Undoing that label asks about the comment there and then. After a further undo, or an answer to another comment, it has no say in the questions and isn't asked about again.
 
 ### Questions and guesses
 - A word is a run of letters and digits, in any case and without apostrophes (' and ’). An emoji isn't a word. Text that has no spaces, such as Chinese, is learned poorly.
@@ -34,6 +34,7 @@ None.
   - A tie, also at zero, goes to the greater doubt and then by a fixed shuffle, but a comment with no words at all comes last. A billionth less than the greatest is still a tie, to allow for the error in the arithmetic.
 - Skipped test comments aren't scored, and if any of them count, the score's line ends with their number, as in `, 5 skipped`.
 - A test comment that was answered as a question always counts, with its present answer. One that was first answered from the list can stop counting when comments are added to the file.
+- A skipped comment's rows count as blank on the screen.
 - The confidence can be 0, 50, 60, 70, 80, 85, 90, 95, 98, 99 or 100%.
 - A guess's confidence is rounded down, after allowing a ten-billionth of a percent for the error in the arithmetic, so odds of exactly 4 to 1 are 80%. It's at most 99%, so choosing 100% withholds every guess.
 - There are 2 to 32 topics, since each needs a key. A topic that has labels, or that an undo could bring back, can't be dropped or renamed by `--topics`.

@@ -1,35 +1,66 @@
 # Label the Doubtful Ones
 
-A full-screen terminal program for giving topics to thousands of comments by labeling a few hundred. It shows one comment, takes a topic's key and updates a naive Bayes classifier. Four questions in five are about a doubtful comment: one that the classifier is unsure of, and whose words other comments have too. The fifth is drawn at random from a fifth of the comments that's reserved for testing.
+This terminal program gives topics to thousands of customer comments when you only have time to label a few hundred. It shows you one comment at a time, and you press a topic's key. From your labels it learns which words go with which topic, using a naive Bayes classifier, and guesses the rest. In its export, each comment has your label, a guess that's marked as a guess, or a blank.
 
-## Running it
+Four questions in five are about a doubtful comment, which is one that the classifier is unsure of, and whose words other comments have too. The fifth is about a test comment. Those are a random fifth of the comments, which never train the classifier, so they show how often its guesses are right.
+
+## An example
+
+Build the program, and start it on the 52 sample comments. Your work is saved in the folder `tmp/work`, which shouldn't exist yet.
 
     stet build
     tmp/main sample/comments.csv tmp/work --topics billing,shipping,account,product
 
-The first file is UTF-8, and is either a `.csv` with a header or has a comment on each line. In a CSV the comments are in the column called `comment`, or the only column, or the one that `--column NAME` gives. A title that's exactly that wins, and failing that, case and surrounding space don't matter. If two columns are equally good, the file is refused, but other titles may repeat.
+The first question is `Please refund the fee that was charged to my card.` Press `1` to label it billing. Then answer the next nine with `3`, `2`, `2`, `1`, `3`, `3`, `3`, `2` and `4`. If you slip, `u` undoes it.
 
-Each answer is saved in the folder at once. To carry on later, leave out the topics, or list them again to add one. `--column` is remembered too, until you give another:
+A guess needs 90% confidence at first, and after ten labels none is that sure. Press `-` three times to lower that to 70%. The screen now says:
+
+    Rows to export: 10 human, 10 guessed, 32 blank
+
+Press `t` and then Tab to see how many rows each topic has:
+
+    account  10 (19%)  6 of them guessed
+    shipping  6 (11%)  3 of them guessed
+    billing   3  (5%)  1 of them guessed
+    product   1  (1%)
+    blank    32 (61%)
+
+Press `e` to export, and `q` to quit. `tmp/work/export.csv` has every row of the sample, with three more columns. Here are its header and three of its rows:
+
+    ticket,comment,topic,source,confidence
+    1001,I was charged twice for the same order.,,,
+    1005,Please refund the fee that was charged to my card.,billing,human,
+    1011,How do I change the email on my account?,account,guess,76%
+
+Ten labels are too few for good guesses. Each answer was saved as you gave it, so you can carry on where you stopped:
 
     tmp/main sample/comments.csv tmp/work
 
-If the saved work changes during a run, as when you restore a backup, a key that would save is ignored with a warning to restart, and that work is left alone. The check comes just before each save, so a file that another program puts there in that instant can still be lost.
+## Using it
+
+Your own file has to be UTF-8, and can be a `.csv` with a header or a plain list with a comment on each line. In a CSV, the comments are in the column called `comment`, or the only column, or the one that `--column NAME` gives. Later runs remember the topics, the column and the confidence. To add a topic, give `--topics` again with the whole list.
 
 | Key | What it does |
 |-|-|
-| `1` to `9`, `0`, then letters | Labels the comment. Beside each topic is how many comments have trained it |
-| Space | Skips the comment, which is then exported blank |
-| `/` | Opens the list of comments, and starts a search |
-| `u` | Undoes the last answer or change, as far back as you like, even from an earlier run |
-| `t` | Shows or hides the table of which topics get confused |
-| Tab | In the table, switches between the confusions and how many rows each topic has |
-| `+` and `-` | Raise and lower the confidence that a guess needs, which starts at 90% |
-| `e` | Writes `export.csv` in the folder |
-| Up, Down, Page Up, Page Down | Scroll a long comment or table |
-| Left, Right | Move a wide table's counts sideways |
-| `q` | Quits |
+| `1` to `9`, `0`, then letters | Labels the comment. Beside each topic is how many comments have trained it. |
+| Space | Skips the comment, which is then exported blank. |
+| `u` | Undoes the last answer or change, as far back as you like, even from an earlier run. |
+| `+` and `-` | Raise and lower the confidence that a guess needs. `=` works as `+`. |
+| `t` | Shows or hides the table of which topics get confused. |
+| Tab | In the table, switches between the confusions and the totals. |
+| `/` | Opens the list of comments, and starts a search. |
+| `e` | Writes `export.csv` in the folder. |
+| Up, Down, Page Up, Page Down | Scroll a long comment or table. |
+| Left, Right | Move a wide table's counts sideways. |
+| `q` | Quits. |
 
-Escape and a key that arrive together do what they do slowly. A terminal sends Alt with a key the same way, so that usually counts as Escape and then the key. While you type a search, it's the other way round: the two are read as Alt, so Alt-Backspace erases a word. Escape and `[` or `O` also start the code for a key such as an arrow, so they may take in the keys that come straight after them.
+### Choosing the confidence
+
+Naive Bayes is often surer than it should be, so 90% confidence doesn't promise that 90% are right. Choose the confidence by the line that says how many guesses on the test comments were right. The table counts only the guesses that reach that confidence, so lower it to 0% to see every confusion.
+
+### Reading the totals
+
+The totals are what you'd get by exporting now and counting the topic column. Each copy of a comment counts, and a share is of all the file's rows, rounded down. The topics' shares are best read at 0% confidence, since withheld guesses can change their order. In the example, account leads at 70%, but shipping leads at 0%.
 
 ### Finding and mending a comment
 
@@ -37,99 +68,43 @@ Press `/`, type the start of some words, and press Enter. Backspace erases, and 
 
 | Key | What it does in the list |
 |-|-|
-| Up, Down, Page Up, Page Down | Select a line |
-| Enter | Opens it as `Picked`. A topic's key or Space replaces its answer, and Escape leaves it as it is |
-| Tab | Shows `all`, `labeled` or `skipped` (latest first), or `guessed` (least confident first) |
-| Right, Left | Keep one topic's labels and guesses, or any topic's |
-| `/` | Starts a new search, in the same view and topic |
-| Escape | Returns to the questions |
-| `u`, `+`, `-`, `e`, `q` | Work as usual |
+| Up, Down, Page Up, Page Down | Select a line. |
+| Enter | Opens it as `Picked`. A topic's key or Space replaces its answer, and Escape leaves it as it is. |
+| Tab | Shows `all`, `labeled` or `skipped` (latest first), or `guessed` (least confident first). |
+| Right, Left | Keep one topic's labels and guesses, or any topic's. |
+| `/` | Starts a new search, in the same view and topic. |
+| Escape | Returns to the questions. |
+| `u`, `+`, `-`, `e`, `q` | Work as usual. |
 
-A picked answer trains and is exported like any other, but doesn't advance the question's number. To keep the score a random sample, a test comment that you first answer from the list is scored only while all those before it in the fixed order have an answer.
+A picked answer trains and is exported like any other, but doesn't count as a question. To keep the score a random sample, a test comment that you first answer from the list is scored only while all those before it in the fixed order have an answer.
 
-### Rows by topic
+## Limits
 
-Press `t` and then Tab to see what you'd get by exporting now and counting the topic column:
-
-    shipping 1,742 (34%)  1,650 of them guessed
-    billing  1,208 (24%)  1,130 of them guessed
-    account      3  (0%)
-    blank    2,047 (40%)
-
-Each copy of a comment counts. A share is of all the file's rows, and is rounded down. The totals include the guesses that reach your confidence, so `+` and `-` change them.
-
-### The export
-
-The export repeats every row and adds three columns:
-
-    ticket,comment,topic,source,confidence
-    1001,I was charged twice for the same order.,billing,human,
-    1002,My parcel is a week late and the tracking hasn't moved.,shipping,guess,96%
-    1036,"Thanks, all sorted now!",,,
-
-A `'` is put before text that a spreadsheet could run as a formula, such as `@support` or a line that starts with a dash. A `'` that's already in a cell never gets another. Always carry on from the original file, and not from an export, where the marked ones would count as new comments.
-
-Naive Bayes is often surer than it should be, so 90% confidence doesn't promise that 90% are right. Choose the confidence by the line that says how many guesses on the test comments were right. The table counts only the guesses that reach that confidence, so lower it to 0% to see every confusion.
-
-### Limits
-
-- The comments are read only at the start, so restart to see a change to the file.
+- The comments are read only at the start, so restart to see a change to the file. An answer goes with its comment's exact text, so an edited comment is a new one, with no answer.
 - Lines must end in LF or CR LF. Any file but a `.csv`, even a `.tsv`, is a plain list, and a CSV's first line is always its header.
-- `e` replaces an `export.csv` in the folder, whoever wrote it.
+- A column with exactly the wanted title wins, and failing that, case and surrounding space don't matter. If two columns are equally good, the file is refused, but other titles may repeat.
 - Copies don't bring a comment's question sooner, so label a much-repeated one from the list.
+- `e` replaces an `export.csv` in the folder, whoever wrote it.
+- The export puts a `'` before text that a spreadsheet could run as a formula, such as `@support` or a line that starts with a dash. A `'` that's already in a cell never gets another. Always carry on from the original file, since an export's marked comments would count as new ones.
+- If the saved work changes during a run, as when you restore a backup, a key that would save is ignored with a warning to restart, and that work is left alone. The check comes just before each save, so a file that another program puts there in that instant can still be lost.
+- A terminal sends Alt with a key as Escape and then that key. So the two count as separate keys, except in a search, where they count as Alt, and Alt-Backspace erases a word. Escape and `[` or `O` also start the code for a key such as an arrow, so they may take in the keys that come straight after them.
 - Selecting text with the mouse usually needs Shift.
 
 ## What's proved
-These limits apply to all of the rules below:
-- They're about the file as it was when the run started, and about the folder as the program finds it each time that it looks.
-- Splitting a text into words is only tested. So is the classifier's arithmetic, which gives each guess its topic and confidence, and each comment its doubt.
-- Drawing the screen is only tested. So is that each key does its job, except for `u`.
-- No proof rules out a crash.
 
-A test comment is one that's reserved for testing. `stet prove --list-claims` prints the claims themselves.
+The compiler proves these rules, for the file as it was when the run started, and for the folder as the program finds it each time that it looks. They all rely on the parts that are only tested, which are listed below, and no proof rules out a crash. `stet prove --list-claims` prints the exact claims.
 
-**Training and undo**
-- The word counts are exactly those of your present labels on comments that aren't test comments, after any changes, undos and restarts. So a test comment never trains the classifier.
-- Comments with the same words, in any order, are either all test comments or all not, so a copy doesn't train it either.
-- An answer goes to the comment that's picked, or else the one that's being asked about. A label comes only from its topic's key, and never in the table or the list. Repeating the present answer records nothing.
-- Unless you're typing a search, `u` takes back the latest answer or change and no other, as long as that can be saved. It restores any earlier answer and every word count exactly. It opens that comment again, as picked or as a question, whichever it was.
-
-**Questions**
-- A question is always about a comment that has no answer, and the questions end only when every comment in the file has one.
-- At the start and after each answer, every fifth question is about a test comment and the others are about doubtful ones, until one kind runs out. Picks and changes don't count as questions. Test comments come in a fixed order that the classifier has no say in. Shuffling them is only tested.
-- Of the waiting comments that aren't test comments, a doubtful question is about the one that's worth most, to within a billionth. A comment's worth is its doubt times its number of useful words, counting 20 at most. NOTES.md defines both. A tie goes to the one that the classifier is less sure of, and the order of any further tie is only tested.
-- A doubtful question is never spent on a comment with no useful word while one that has some is waiting.
-- Which words are useful doesn't depend on a test comment's words or its answer, or on an answer that's been undone.
-
-**Guesses and the test**
-- Every guess, in a question, a picked comment, the list, the test results or the export, is the classifier's for that comment's words, from the current word counts, and reaches the confidence that's chosen now. A test comment has no guess in a question, when it's picked or in the list.
-- There's no guess until two topics have examples, for a comment with no known word, or for a topic with no example. No guess is 100% confident.
-- A test comment counts if you answered it as a question. If you only answered it from the list, it counts while all the file's test comments that come before it in the fixed order have an answer.
-- The test results have just the comments that count and have a label. Each is there once, with its present label. Those that you skipped are counted beside them.
-- The list of confusions agrees with the table, and adds up to the wrong guesses.
-
-**The list**
-- Each line has its comment's present answer, and the list is never out of date. Which comments it has, and their order, are only tested.
-- Searching and looking change no answer. While you type a search, no key answers, undoes, changes the confidence or exports. When the typing starts and ends is only tested.
-
-**The export**
-- It has each row once and in order, with the row's own cells. Then comes your label for that row's text, marked `human`. Failing that, it's the classifier's guess, marked `guess`, with that topic's name and that confidence. It's blank if you skipped the comment, and otherwise only if the guess is withheld or the comment is empty. So a comment that you've answered never gets a guess.
-- Those rows are what the CSV writer is given, and its text is what `e` saves, except that the cells' own `'` pass through it in a code. That code, reading the CSV into rows, and the writer's quoting and `'` marks are only tested.
-
-**The totals**
-- There's a total for each topic, with the most rows first and ties in the topics' order, and then one for the blank rows. They add up to the file's rows.
-- Each is the number of rows that an export made at that moment would give that topic's name, or leave blank. Its number of guesses is how many of those would be marked `guess`. The shares are only tested.
-- `t`, Tab and Escape change no answer and write no file, and a topic's key or Space gives no answer while the totals are open. `u` still undoes there.
-
-**Saving**
-- A key changes the work on the screen only once the changed work has been saved, as JSON that has every answer and change in order, which of them were picked, the topics, the column and the confidence. That a finished save survives a power cut is only tested.
-- Work that this program saved is never refused as damaged, and opens with the same answers, topics and confidence, however the file of comments has changed, as long as that can be read. An answer goes with its comment's exact text, so a comment that's been edited is a new one, with no answer.
-- With a new `--topics`, the saved work is either refused or keeps every answer, even one that's been replaced, on the same comment and topic.
-- The CSV reader is given the `--column` of this run, or else the saved one, and that's the one that's saved. Nothing is saved if the reader refuses the file.
-- Unless a CSV has one column and none was named, the column that's read has exactly the wanted title, or if none has, one that differs only in case, surrounding space or how an accent is typed. No other column matches as well, and a header with such a column isn't refused for its titles. Finding the separator is only tested.
-- Only a missing `labels.json` is taken for a new start. No code changes a file except to make and lock the folder, save the labels and write the export.
+- **Training.** The word counts are exactly those of your present labels, leaving out the test comments and their copies. A label comes only from its topic's key, and goes to the comment that's picked or being asked about. Outside a search, `u` takes back just the latest answer or change, if that can be saved, and restores every count.
+- **Questions.** A question is about a comment with no answer, and they end only when there's none left. Every fifth is about a test comment, in a fixed order, until one kind runs out. The others go to the comment with the greatest doubt times useful words, to within a billionth, as NOTES.md defines those.
+- **Guesses.** Every guess is the classifier's for that comment, from the current counts, and reaches your confidence. There's none until two topics have examples, for a comment with no known word, or for a topic with no example. A question, a pick and the list have no guess for a test comment.
+- **The score.** It counts each labeled test comment once, with its present label, and a picked one only in its turn. The list of confusions agrees with the table.
+- **The list.** Each line has its comment's present answer. Searching and looking change no answer.
+- **The export and the totals.** Each row goes to the CSV writer once and in order, with your label, a guess that's marked `guess`, or a blank. A comment that you've answered never gets a guess. The totals' counts agree with those rows.
+- **Saving.** A key changes the work on the screen only once that's been saved. Saved work opens with the same answers, however the comments have changed, as long as they can be read. A new `--topics` is either refused or keeps every answer. Only a missing `labels.json` is taken for a new start. No code changes a file except to make and lock the folder, save the labels and write the export.
+- **The column.** A CSV is read by the column that best matches the given, saved or usual title, unless it has just one column and none was named.
 
 ## What's checked as it runs
+
 - An answer is recorded only if its topic exists, and it's picked or its comment has none yet.
 - `labels.json` is refused, and left alone, if it can't be read as saved work.
 - Each save is refused unless `labels.json` has what this run last read or wrote, or what its last failed save may have left there.
@@ -137,11 +112,11 @@ A test comment is one that's reserved for testing. `stet prove --list-claims` pr
 - The program can read only what its command line names, and change only the folder.
 
 ## What's only tested
-- The classifier's arithmetic, against exact fractions on small counts. A script also labels 300 of 5,000 comments in the built program, and compares the export with a separate naive Bayes.
-- The whole choice of a doubtful question, against exact fractions, and that test comments don't change it. A script also mixes 300 order numbers into 4,700 comments, and counts the questions that they take.
-- That the draw reserves about one comment in five, and that the same counts give the same guesses and later questions after an undo or a restart.
-- That neither the draw nor what counts as a word changes from one version to the next.
-- Which comments a search, a view and a topic find, their order, and where the selection goes. A script also times typing and moving among 5,000 comments.
-- Splitting words, reading the CSV, quoting the export and naming its added columns.
-- Drawing the screen, including the word "Guess" before a guess and the numbers in the table and the lines below it, the totals' lines and shares, and moving a wide table. Also the event loop, keys that arrive together, and that each key but `u` does its job.
-- What the disk holds after a kill, a power cut, a full disk or a failure at any step of a save, that the warning about a failed or refused save is true, and that two runs don't save over each other, even if the folder has been replaced.
+
+- The classifier's arithmetic, which gives each guess and each doubt, is compared with exact fractions, and with a separate naive Bayes on 5,000 comments. The same counts are tested to give the same guesses and questions after an undo or a restart.
+- The whole choice of a doubtful question is compared with exact fractions too, including its last ties, and that test comments don't change it.
+- Tests cover splitting a text into words, and that the draw reserves about one comment in five, shuffles them, and stays the same from one version to the next.
+- They cover reading a CSV and finding its separator, and the export's quoting, `'` marks and column names.
+- They cover which comments the list finds, their order and the selection, and when the typing of a search starts and ends.
+- They cover all that's drawn on the screen, including the word "Guess", the numbers and the shares. They also cover the event loop, keys that arrive together, and that each key but `u` does its job.
+- Simulations check what the disk holds after a kill, a power cut, a full disk or a failure at any step of a save. They also check that each warning about a save is true, and that two runs don't save over each other.

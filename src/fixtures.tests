@@ -21,6 +21,8 @@ fn draw_word(text: Str, number: Int) -> Text { "{text.replace(" ", "")}{number}"
 pub fn trainable(text: Str) -> Comment { drawn(text, false) }
 pub fn reserved(text: Str) -> Comment { drawn(text, true) }
 
+pub const sample_csv: Str = embed "../sample/comments.csv"
+
 // Only the last two are reserved, and that's their fixed order.
 pub const eight_lines: List<Text> = [
   "parcel is late",

@@ -1,13 +1,43 @@
 // How a run starts, ends and restarts.
 import server/scenarios { read_file, start_command, write_file }
+import ./fixtures { sample_csv }
 import ./runs {
-  expect_shown, first_csv_run, first_list_run, launch, press, quit, refusal, saved_text,
-  type_and_pause, with_csv, with_list,
+  expect_shown, exported_lines, first_csv_run, first_list_run, launch, press, quit, refusal,
+  saved_text, screen, type_and_pause, with_csv, with_list,
 }
+import ./screens { total_lines }
 
 // Only this file can name main, so the helpers in runs.tests start from here.
 pub fn with_files(files: [(Str, [u8])], scene: fn()) {
   scenarios.run(main, autostart: false, files: files, scene)
+}
+
+test "the README's example runs as it's shown" with scenarios {
+  with_csv(sample_csv, () => {
+    process = launch("in.csv work --topics billing,shipping,account,product")
+    expect_shown(process, ["Please refund the fee that was charged to my card."])
+    press(process, "1322133324", "10 human, 0 guessed, 42 blank")
+    press(process, "---", "Rows to export: 10 human, 10 guessed, 32 blank")
+    press(process, "t\t", "Rows by topic")
+    expect total_lines(screen(process)) == [
+      "account 10 (19%) 6 of them guessed",
+      "shipping 6 (11%) 3 of them guessed",
+      "billing 3 (5%) 1 of them guessed",
+      "product 1 (1%)",
+      "blank 32 (61%)",
+    ]
+
+    lines = exported_lines(process)
+    expect [lines[0], lines[1], lines[5], lines[11]] == [
+      "ticket,comment,topic,source,confidence",
+      "1001,I was charged twice for the same order.,,,",
+      "1005,Please refund the fee that was charged to my card.,billing,human,",
+      "1011,How do I change the email on my account?,account,guess,76%",
+    ]
+
+    press(process, "---", "at 0%")
+    expect total_lines(screen(process))[0].starts_with("shipping")
+  })
 }
 
 test "it asks about each different comment once, and q quits" with scenarios {

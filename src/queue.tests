@@ -1,6 +1,6 @@
 import ./app { App, Change }
 import ./desk { Desk }
-import ./fixtures { app_with, five_lines, reserved, trainable, two_labeled }
+import ./fixtures { app_with, five_lines, reserved, sample_csv, trainable, two_labeled }
 import ./labeling { Answer, Reply }
 import ./project { Saved, SavedAnswer }
 import ./sheet
@@ -226,8 +226,6 @@ test "a word isn't made useful by a test comment that has it" {
   expect desk.screen_after(" ").contains("Question 4:")
     and asked_comment(desk.app).text == "late fee"
 }
-
-const sample_csv: Str = embed "../sample/comments.csv"
 
 test "among the sample comments, an order number comes up early only as a test question" {
   // The samples take the four topics in turn.

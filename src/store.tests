@@ -123,6 +123,21 @@ test "if the disk breaks once the file is replaced, the key isn't said to be ign
   })
 }
 
+test "a later key isn't said to be ignored while the file hasn't been put back" with scenarios {
+  with_csv(() => {
+    process = launch(first_csv_run)
+    press(process, "1", "Question 2")
+    main_host().edit_disk(disk => disk.syncs_before_failure = 1)
+    press(process, "u", "may count in the next run")
+
+    before = screen(process)
+    main_host().edit_disk(disk => disk.free_bytes = 0)
+    type_and_pause(process, "2")
+    expect screen(process) != before and screen(process).contains("may count in the next run")
+    expect saved_topics().is_empty()
+  })
+}
+
 // A save has six steps, so failing step 6 of the second lets it put the file back.
 test "whichever steps of a save and of putting it back fail, a power cut bears out the warning"
     with scenarios {

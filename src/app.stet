@@ -91,9 +91,12 @@ fn App.of(take project: Project, comment: Size?, take screen: Screen, take notic
   claim if comment is some(at) { result.question == at } else { result.asks_in_turn() }
 
   classifier = Classifier.new(project.labeling.tallies)
+
+  // The question comes first. After the verdicts, it made a change from a long list a tenth slower.
+  question = comment else queue.next_question(project.labeling, classifier)
   verdicts = export.verdicts(project.labeling, classifier, project.min_confidence)
   App {
-    question: comment else queue.next_question(project.labeling, classifier),
+    question,
     scorecard: scorecard.measure(project.labeling, classifier, project.min_confidence),
     totals: totals.count(project.sheet.value, verdicts, project.topics.names.size),
     lines: lines_for(screen, project, verdicts),

@@ -95,12 +95,12 @@ A picked answer trains and is exported like any other, but doesn't count as a qu
 The compiler proves these rules, for the file as it was when the run started, and for the folder as the program finds it each time that it looks. They all rely on the parts that are only tested, which are listed below, and no proof rules out a crash. `stet prove --list-claims` prints the exact claims.
 
 - **Training.** The word counts are exactly those of your present labels, leaving out the test comments and their copies. A label comes only from its topic's key, and goes to the comment that's picked or being asked about. Outside a search, `u` takes back just the latest answer or change, if that can be saved, and restores every count.
-- **Questions.** A question is about a comment with no answer, and they end only when there's none left. Every fifth is about a test comment, in a fixed order, until one kind runs out. The others go to the comment with the greatest doubt times useful words, to within a billionth, as NOTES.md defines those.
+- **Questions.** A question is about a comment with no answer, and they end only when there's none left. At the start and after each answer, every fifth is about a test comment, in a fixed order, until one kind runs out. The others go to the comment with the greatest doubt times useful words, to within a billionth, as NOTES.md defines those.
 - **Guesses.** Every guess is the classifier's for that comment, from the current counts, and reaches your confidence. There's none until two topics have examples, for a comment with no known word, or for a topic with no example. A question, a pick and the list have no guess for a test comment.
 - **The score.** It counts each labeled test comment once, with its present label, and a picked one only in its turn. The list of confusions agrees with the table.
 - **The list.** Each line has its comment's present answer. Searching and looking change no answer.
 - **The export and the totals.** Each row goes to the CSV writer once and in order, with your label, a guess that's marked `guess`, or a blank. A comment that you've answered never gets a guess. The totals' counts agree with those rows.
-- **Saving.** A key changes the work on the screen only once that's been saved. Saved work opens with the same answers, however the comments have changed, as long as they can be read. A new `--topics` is either refused or keeps every answer. Only a missing `labels.json` is taken for a new start. No code changes a file except to make and lock the folder, save the labels and write the export.
+- **Saving.** A key changes the work on the screen only once that's been saved. Work that this program saved opens with the same answers, however the comments have changed, as long as they can be read. A new `--topics` is either refused or keeps every answer. Only a missing `labels.json` is taken for a new start. No code changes a file except to make and lock the folder, save the labels and write the export.
 - **The column.** A CSV is read by the column that best matches the given, saved or usual title, unless it has just one column and none was named.
 
 ## What's checked as it runs
